@@ -1,0 +1,64 @@
+// The sample kit. Lengths are whole centimetres, apart from focal lengths and the sensor's sides,
+// which are millimetres.
+import json { Json }
+
+pub type Pose = seated | standing | group
+
+// `height` is how much the picture takes in at the sitter. The camera is level, so the middle of
+// the picture is at `lens_height` above the floor.
+pub table Framing | label: Str           | height: Int | lens_height: Int | pose: Pose {
+  headshot        | "Headshot"           | 45          | 114              | :seated
+  shoulders       | "Head and shoulders" | 72          | 105              | :seated
+  half            | "Half length"        | 108         | 135              | :standing
+  three_quarter   | "Three-quarter"      | 144         | 120              | :standing
+  full            | "Full length"        | 216         | 96               | :standing
+  team            | "Team of three"      | 144         | 120              | :group
+}
+
+pub table Lens | focal_length: Int {
+  mm35         | 35
+  mm50         | 50
+  mm85         | 85
+  mm105        | 105
+  mm135        | 135
+  mm200        | 200
+}
+
+// Each backdrop is a roll of paper that hangs from a crossbar between two stands.
+pub table Backdrop | width: Int {
+  cm100            | 100
+  cm136            | 136
+  cm180            | 180
+  cm218            | 218
+  cm272            | 272
+  cm356            | 356
+}
+
+// The gap is the distance from the paper to the sitter.
+pub table Gap | depth: Int | shadow: Str {
+  cm50        | 50         | "Hard shadow"
+  cm75        | 75         | "Clear shadow"
+  cm100       | 100        | "Soft shadow"
+  cm150       | 150        | "Faint shadow"
+  cm200       | 200        | "No shadow"
+  cm250       | 250        | "No shadow, darker paper"
+}
+
+pub Framing is Json
+pub Lens is Json
+pub Backdrop is Json
+pub Gap is Json
+
+// A complete setup has one of each.
+pub data Setup { framing: Framing, lens: Lens, backdrop: Backdrop, gap: Gap }
+
+// The camera is full frame, and is held upright for everything but a group.
+pub fn Framing.is_upright(self) -> Bool { @pose != :group }
+
+pub fn Framing.sensor_width(self) -> Int {
+  if @is_upright() { 24 } else { 36 }
+}
+
+pub fn Framing.sensor_height(self) -> Int {
+  if @is_upright() { 36 } else { 24 }
+}

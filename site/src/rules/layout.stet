@@ -1,0 +1,65 @@
+// Where a setup puts everything. The lens is treated as a pinhole, so what it takes in grows in
+// proportion to the distance. The fit, the drawings and the sheet all read this one Layout.
+import ./kit { Setup }
+
+// The stands' feet hold the paper this far from the wall, and reach this far past each edge.
+pub const stand_reach = 30
+
+// The photographer needs a square of floor this size behind the camera.
+pub const standing_space = 70
+
+// The paper goes on this far past each edge of the picture, to allow for a camera that's off line.
+pub const paper_margin = 5
+
+// The crossbar needs this much space above it.
+pub const headroom = 10
+
+// A camera that's nearer than this crowds the sitter.
+pub const closest_distance = 80
+
+// The first five are measured from the backdrop wall.
+pub data Layout {
+  backdrop: Int,
+  // If the floor is in the picture, the paper is pulled forward over it as far as this.
+  paper_edge: Int?,
+  sitter: Int,
+  camera: Int,
+  standing_limit: Int,
+  // How much of the backdrop's width is in the picture.
+  view_width: Int,
+  crossbar_height: Int,
+}
+
+pub fn Layout.of(setup: Setup) -> Layout {
+  spec focal = setup.lens.focal_length
+  spec sensor = setup.framing.sensor_height()
+
+  // The marks come in order, with the gap that was asked for and with space to stand.
+  claim 0 < result.backdrop < result.sitter < result.camera < result.standing_limit
+  claim result.sitter - result.backdrop == setup.gap.depth
+  claim result.standing_limit - result.camera == standing_space
+  claim if result.paper_edge is some(edge) { result.backdrop < edge < result.camera }
+
+  // The camera is on the nearest whole centimetre that takes in all of the framing.
+  claim (result.camera - result.sitter) * sensor >= setup.framing.height * focal
+  claim (result.camera - result.sitter - 1) * sensor < setup.framing.height * focal
+
+  (framing, focal_length) = (setup.framing, setup.lens.focal_length)
+  sitter = stand_reach + setup.gap.depth
+  camera = sitter + (framing.height * focal_length).ceil_div(framing.sensor_height())
+  throw = camera - stand_reach
+  view_top = framing.lens_height + (throw * framing.sensor_height()).ceil_div(2 * focal_length)
+  floor_seen_to = camera - 2 * framing.lens_height * focal_length / framing.sensor_height()
+
+  Layout {
+    backdrop: stand_reach,
+    paper_edge: if floor_seen_to > stand_reach { floor_seen_to + paper_margin } else { none },
+    sitter,
+    camera,
+    standing_limit: camera + standing_space,
+    view_width: (throw * framing.sensor_width()).ceil_div(focal_length),
+    crossbar_height: view_top + paper_margin,
+  }
+}
+
+pub fn Layout.shooting_distance(self) -> Int { @camera - @sitter }

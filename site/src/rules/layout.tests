@@ -1,0 +1,39 @@
+test "head and shoulders at 85 mm" {
+  // The camera is 72 × 85 / 36 = 170 from the sitter, and so 320 from the paper. There it sees
+  // 320 × 24 / 85 = 90.4 across, and 320 × 18 / 85 = 67.8 above the lens.
+  layout = Layout.of(Setup { framing: :shoulders, lens: :mm85, backdrop: :cm136, gap: :cm150 })
+  expect layout == Layout {
+    backdrop: 30,
+    paper_edge: none,
+    sitter: 180,
+    camera: 350,
+    standing_limit: 420,
+    view_width: 91,
+    crossbar_height: 178,
+  }
+}
+
+test "a full-length picture has paper under the sitter's feet" {
+  // The picture's bottom edge meets the floor 96 × 50 / 18 = 266.7 in front of the camera.
+  layout = Layout.of(Setup { framing: :full, lens: :mm50, backdrop: :cm272, gap: :cm100 })
+  expect layout == Layout {
+    backdrop: 30,
+    paper_edge: 169,
+    sitter: 130,
+    camera: 430,
+    standing_limit: 500,
+    view_width: 192,
+    crossbar_height: 245,
+  }
+}
+
+test "the camera is turned on its side for a team" {
+  layout = Layout.of(Setup { framing: :team, lens: :mm50, backdrop: :cm272, gap: :cm50 })
+  expect (layout.shooting_distance(), layout.view_width, layout.crossbar_height) == (300, 252, 209)
+}
+
+test "a distance between two centimetres is rounded away from the sitter" {
+  // 45 × 85 / 36 = 106.25
+  layout = Layout.of(Setup { framing: :headshot, lens: :mm85, backdrop: :cm100, gap: :cm50 })
+  expect layout.shooting_distance() == 107
+}
