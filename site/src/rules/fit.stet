@@ -1,0 +1,86 @@
+// Whether a setup fits a room, and by how much it misses.
+import ./kit { Setup }
+import ./layout { Layout, closest_distance, headroom, paper_margin, stand_reach, standing_space }
+import ./room { Room }
+
+pub type Reason = short_room | narrow_room | low_ceiling | narrow_backdrop | too_close
+
+pub data Problem { key reason: Reason, shortfall: Int }
+
+// What it means to fit, as someone in the room would check it. The picture's edges are compared by
+// similar triangles, so unlike the code below, this rounds nothing.
+pub spec fn really_fits(setup: Setup, room: Room) -> Bool {
+  marks = Layout.of(setup)
+  (framing, focal) = (setup.framing, setup.lens.focal_length)
+  throw = marks.camera - marks.backdrop
+  paper_above_lens = room.height - headroom - paper_margin - framing.lens_height
+
+  can_stand = marks.camera + standing_space <= room.length
+  stands_fit = setup.backdrop.width / 2 + stand_reach <= room.centre_line()
+  hides_sides = throw * framing.sensor_width() <= (setup.backdrop.width - 2 * paper_margin) * focal
+  hides_top = throw * framing.sensor_height() <= 2 * paper_above_lens * focal
+  keeps_distance = marks.camera - marks.sitter >= closest_distance
+  can_stand and stands_fit and hides_sides and hides_top and keeps_distance
+}
+
+// The centimetres that are left over, which are negative if there are too few.
+pub fn spare(setup: Setup, room: Room, reason: Reason) -> Int {
+  marks = Layout.of(setup)
+  match reason {
+    :short_room => room.length - marks.standing_limit
+    :narrow_room => room.width - (setup.backdrop.width + 2 * stand_reach)
+    :low_ceiling => room.height - (marks.crossbar_height + headroom)
+    :narrow_backdrop => setup.backdrop.width - (marks.view_width + 2 * paper_margin)
+    :too_close => marks.shooting_distance() - closest_distance
+  }
+}
+
+pub fn shortfall(setup: Setup, room: Room, reason: Reason) -> Int {
+  max(0, -spare(setup, room, reason))
+}
+
+pub fn total_shortfall(setup: Setup, room: Room) -> Int {
+  claim result >= 0
+  claim (result == 0) == really_fits(setup, room)
+
+  Reason.all.sum(reason => shortfall(setup, room, reason))
+}
+
+pub fn fits(setup: Setup, room: Room) -> Bool {
+  claim result == really_fits(setup, room)
+
+  total_shortfall(setup, room) == 0
+}
+
+pub fn problems(setup: Setup, room: Room) -> List<Problem> {
+  claim result.is_empty() == really_fits(setup, room)
+  claim every problem in result { problem.shortfall > 0 }
+
+  Reason.all
+    .map(reason => Problem { reason, shortfall: shortfall(setup, room, reason) })
+    .filter(problem => problem.shortfall > 0)
+}
+
+// The room's shortfalls are exact: a larger room is enough just when it makes up each of them, and
+// the setup has no trouble of its own.
+pub proof fn shortfalls_are_exact(setup: Setup, room: Room, larger: Room) {
+  require larger.length >= room.length and larger.width >= room.width
+  require larger.height >= room.height
+  claim really_fits(setup, larger)
+    == (larger.length >= room.length + shortfall(setup, room, :short_room)
+      and larger.width >= room.width + shortfall(setup, room, :narrow_room)
+      and larger.height >= room.height + shortfall(setup, room, :low_ceiling)
+      and shortfall(setup, room, :narrow_backdrop) == 0
+      and shortfall(setup, room, :too_close) == 0)
+}
+
+// The harm to avoid is arriving with a sheet that can't be followed. This uses none of the
+// clearances, so it would notice one that had been made too small.
+pub proof fn a_fit_can_be_taped(setup: Setup, room: Room) {
+  require fits(setup, room)
+
+  spec marks = Layout.of(setup)
+  claim 0 < marks.backdrop and marks.camera + 50 < room.length
+  claim marks.view_width < setup.backdrop.width < room.width
+  claim setup.framing.lens_height < marks.crossbar_height < room.height
+}
