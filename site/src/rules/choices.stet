@@ -1,0 +1,92 @@
+// What the photographer has chosen so far.
+import json { Json }
+import ./kit { Backdrop, Framing, Gap, Lens, Setup }
+
+pub table Part | label: Str {
+  framing      | "Framing"
+  lens         | "Lens"
+  backdrop     | "Backdrop width"
+  gap          | "Gap behind the sitter"
+}
+
+pub type Option = framing(Framing) | lens(Lens) | backdrop(Backdrop) | gap(Gap)
+
+// A part that's none is still open.
+pub data Choices {
+  framing: Framing? = none,
+  lens: Lens? = none,
+  backdrop: Backdrop? = none,
+  gap: Gap? = none,
+}
+
+pub Choices is Json
+
+pub fn Part.options(self) -> List<Option> {
+  match self {
+    :framing => Framing.all.map(framing => Option.framing(framing))
+    :lens => Lens.all.map(lens => Option.lens(lens))
+    :backdrop => Backdrop.all.map(backdrop => Option.backdrop(backdrop))
+    :gap => Gap.all.map(gap => Option.gap(gap))
+  }
+}
+
+pub fn Option.part(self) -> Part {
+  match self {
+    :framing(_) => :framing
+    :lens(_) => :lens
+    :backdrop(_) => :backdrop
+    :gap(_) => :gap
+  }
+}
+
+pub fn option_in(setup: Setup, part: Part) -> Option {
+  match part {
+    :framing => :framing(setup.framing)
+    :lens => :lens(setup.lens)
+    :backdrop => :backdrop(setup.backdrop)
+    :gap => :gap(setup.gap)
+  }
+}
+
+pub fn Choices.get(self, part: Part) -> Option? {
+  match part {
+    :framing => Option.framing(try @framing)
+    :lens => Option.lens(try @lens)
+    :backdrop => Option.backdrop(try @backdrop)
+    :gap => Option.gap(try @gap)
+  }
+}
+
+pub fn Choices.choosing(self, option: Option) -> Choices {
+  claim result.get(option.part()) == option
+  claim every part: Part { part == option.part() or result.get(part) == @get(part) }
+
+  match option {
+    :framing(framing) => Choices { ..self, framing }
+    :lens(lens) => Choices { ..self, lens }
+    :backdrop(backdrop) => Choices { ..self, backdrop }
+    :gap(gap) => Choices { ..self, gap }
+  }
+}
+
+pub fn Choices.without(self, opened: Part) -> Choices {
+  claim result.get(opened) is none
+  claim every part: Part { part == opened or result.get(part) == @get(part) }
+
+  match opened {
+    :framing => Choices { ..self, framing: none }
+    :lens => Choices { ..self, lens: none }
+    :backdrop => Choices { ..self, backdrop: none }
+    :gap => Choices { ..self, gap: none }
+  }
+}
+
+// Whether the setup has everything that's been chosen.
+pub fn Choices.allow(self, setup: Setup) -> Bool {
+  claim result == every part: Part { @get(part) is none or @get(part) == option_in(setup, part) }
+
+  (@framing else setup.framing) == setup.framing
+    and (@lens else setup.lens) == setup.lens
+    and (@backdrop else setup.backdrop) == setup.backdrop
+    and (@gap else setup.gap) == setup.gap
+}

@@ -1,0 +1,73 @@
+// Which options are still available. The kit is small, so every complete setup is tried.
+import ./choices { Choices, Option }
+import ./fit { Problem, really_fits, total_shortfall }
+import ./kit { Backdrop, Framing, Gap, Lens, Setup }
+import ./room { Room }
+
+// A part that's still open is filled in with whatever is nearest to this.
+const usual = Setup { framing: :shoulders, lens: :mm85, backdrop: :cm180, gap: :cm150 }
+
+const setup_count = 6 * 6 * 6 * 6
+
+// A setup's number has a digit in base 6 for each of its parts. If the kit grows and this doesn't,
+// the claim on `completions` fails.
+fn numbered_setup(number: Int) -> Setup {
+  Setup {
+    framing: Framing.all[number / 216],
+    lens: Lens.all[number / 36 % 6],
+    backdrop: Backdrop.all[number / 6 % 6],
+    gap: Gap.all[number % 6],
+  }
+}
+
+spec fn number_of(setup: Setup) -> Int {
+  Int(setup.framing) * 216 + Int(setup.lens) * 36 + Int(setup.backdrop) * 6 + Int(setup.gap)
+}
+
+pub fn completions(choices: Choices) -> List<Setup> {
+  claim every setup: Setup { result.has(setup) == choices.allow(setup) }
+
+  setups = List.filled_by(setup_count, number => numbered_setup(number))
+  prove every setup: Setup { setups[number_of(setup)] == setup and setups.has(setup) }
+  setups.filter(setup => choices.allow(setup))
+}
+
+fn steps_from_usual(setup: Setup) -> Int {
+  (Int(setup.framing) - Int(usual.framing)).abs()
+    + (Int(setup.lens) - Int(usual.lens)).abs()
+    + (Int(setup.backdrop) - Int(usual.backdrop)).abs()
+    + (Int(setup.gap) - Int(usual.gap)).abs()
+}
+
+// Completes the choices with a setup that fits, or else with the one that misses by least.
+pub fn best_setup(choices: Choices, room: Room) -> Setup {
+  claim choices.allow(result)
+  claim every other: Setup {
+    if choices.allow(other) {
+      total_shortfall(result, room) <= total_shortfall(other, room)
+    }
+  }
+
+  completions(choices).min_by(setup => (total_shortfall(setup, room), steps_from_usual(setup)))
+    else panic("any choices can be completed")
+}
+
+pub spec fn some_setup_fits(choices: Choices, room: Room) -> Bool {
+  any setup: Setup { choices.allow(setup) and really_fits(setup, room) }
+}
+
+// What stops the choices from fitting, however the open parts are filled in.
+pub fn conflicts(choices: Choices, room: Room) -> List<Problem> {
+  claim result.is_empty() == some_setup_fits(choices, room)
+
+  fit.problems(best_setup(choices, room), room)
+}
+
+// Why an option is unavailable, which is nothing if it's available. It would replace the choice in
+// its own part, so only the other three count against it.
+pub fn objections(option: Option, choices: Choices, room: Room) -> List<Problem> {
+  claim result.is_empty() == some_setup_fits(choices.choosing(option), room)
+  claim every problem in result { problem.shortfall > 0 }
+
+  conflicts(choices.choosing(option), room)
+}
