@@ -85,8 +85,15 @@ pub fn Choices.without(self, opened: Part) -> Choices {
 pub fn Choices.allow(self, setup: Setup) -> Bool {
   claim result == every part: Part { @get(part) is none or @get(part) == option_in(setup, part) }
 
-  (@framing else setup.framing) == setup.framing
-    and (@lens else setup.lens) == setup.lens
-    and (@backdrop else setup.backdrop) == setup.backdrop
-    and (@gap else setup.gap) == setup.gap
+  @filled_from(setup) == setup
+}
+
+// Takes the open parts from `fallback`.
+pub fn Choices.filled_from(self, fallback: Setup) -> Setup {
+  Setup {
+    framing: @framing else fallback.framing,
+    lens: @lens else fallback.lens,
+    backdrop: @backdrop else fallback.backdrop,
+    gap: @gap else fallback.gap,
+  }
 }

@@ -32,11 +32,11 @@ pub fn completions(choices: Choices) -> List<Setup> {
   setups.filter(setup => choices.allow(setup))
 }
 
-fn steps_from_usual(setup: Setup) -> Int {
-  (Int(setup.framing) - Int(usual.framing)).abs()
-    + (Int(setup.lens) - Int(usual.lens)).abs()
-    + (Int(setup.backdrop) - Int(usual.backdrop)).abs()
-    + (Int(setup.gap) - Int(usual.gap)).abs()
+// How unlike two setups are, counted in places along the kit's lists.
+pub fn steps_between(a: Setup, b: Setup) -> Int {
+  shot = (Int(a.framing) - Int(b.framing)).abs() + (Int(a.lens) - Int(b.lens)).abs()
+  background = (Int(a.backdrop) - Int(b.backdrop)).abs() + (Int(a.gap) - Int(b.gap)).abs()
+  shot + background
 }
 
 // Completes the choices with a setup that fits, or else with the one that misses by least.
@@ -48,7 +48,8 @@ pub fn best_setup(choices: Choices, room: Room) -> Setup {
     }
   }
 
-  completions(choices).min_by(setup => (total_shortfall(setup, room), steps_from_usual(setup)))
+  prove completions(choices).has(choices.filled_from(usual))
+  completions(choices).min_by(setup => (total_shortfall(setup, room), steps_between(setup, usual)))
     else panic("any choices can be completed")
 }
 

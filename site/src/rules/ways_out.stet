@@ -1,0 +1,123 @@
+// What can be offered when the choices don't fit the room. Nothing here takes an offer.
+import ./choices { Choices, Option, Part }
+import ./fit { fits, really_fits, shortfall, total_shortfall }
+import ./kit { Setup }
+import ./room { Room, longest_span }
+import ./search { completions, conflicts, some_setup_fits, steps_between }
+
+const largest_room = Room { length: longest_span, width: longest_span, height: longest_span }
+
+pub data Plan { room: Room, choices: Choices }
+
+pub data Swap { key part: Part, from: Option, to: Option }
+
+// Each choice that differs, so that an offer can say all that it would change.
+pub fn swaps(before: Choices, after: Choices) -> List<Swap> {
+  claim every part: Part {
+    if before.get(part) is some(from) and after.get(part) is some(to) {
+      result.has(Swap { part, from, to }) == (from != to)
+    }
+  }
+
+  Part.all
+    .filter(part => before.get(part) != after.get(part))
+    .filter_map(part => Swap { part, from: try before.get(part), to: try after.get(part) })
+}
+
+// The offers keep whatever is in `kept`. Those that leave the room alone come first, apart from
+// turning it, which costs nothing.
+pub fn ways_out(plan: Plan, kept: Choices) -> List<Plan> {
+  claim every way in result { some_setup_fits(way.choices, way.room) }
+  claim if some_setup_fits(kept, largest_room) { not result.is_empty() }
+
+  var ways = List<Plan>()
+  turned = Plan { ..plan, room: plan.room.turned() }
+  if conflicts(turned.choices, turned.room).is_empty() { ways.push(turned) }
+
+  for setup in distinct_compromises(plan.choices, compromises(plan, kept)) {
+    ways.push(Plan { ..plan, choices: moved_to(plan.choices, setup) })
+  }
+
+  // It isn't worth asking for another room and still compromising, unless nothing else will do.
+  if larger_room(plan, kept) is some(way) and (way.choices == plan.choices or ways.is_empty()) {
+    ways.push(way)
+  }
+
+  ways
+}
+
+// Whatever the room and the choices, there's something to offer.
+pub proof fn never_stuck(plan: Plan) {
+  claim not ways_out(plan, Choices {}).is_empty()
+
+  spec modest = Setup { framing: :half, lens: :mm85, backdrop: :cm272, gap: :cm50 }
+  prove really_fits(modest, largest_room)
+}
+
+// The parts that have been chosen take the setup's options, and the open ones stay open.
+fn moved_to(choices: Choices, setup: Setup) -> Choices {
+  claim result.allow(setup)
+  claim every part: Part { (result.get(part) is none) == (choices.get(part) is none) }
+
+  Choices {
+    framing: choices.framing.map(_ => setup.framing),
+    lens: choices.lens.map(_ => setup.lens),
+    backdrop: choices.backdrop.map(_ => setup.backdrop),
+    gap: choices.gap.map(_ => setup.gap),
+  }
+}
+
+// How many choices a setup would change, and then how far.
+fn upheaval(choices: Choices, setup: Setup) -> (Int, Int) {
+  (changed_parts(choices, setup).size, steps_between(choices.filled_from(setup), setup))
+}
+
+fn changed_parts(choices: Choices, setup: Setup) -> List<Part> {
+  swaps(choices, moved_to(choices, setup)).map(swap => swap.part)
+}
+
+// The setups that fit the room, starting with the nearest to the choices.
+fn compromises(plan: Plan, kept: Choices) -> List<Setup> {
+  claim every setup in result { kept.allow(setup) and really_fits(setup, plan.room) }
+
+  completions(kept)
+    .filter(setup => fits(setup, plan.room))
+    .sorted_by(setup => upheaval(plan.choices, setup))
+}
+
+// Leaves out a setup if it changes all the parts that an earlier one does.
+fn distinct_compromises(choices: Choices, setups: [Setup]) -> List<Setup> {
+  claim every setup in result { setups.has(setup) }
+
+  var found = List<Setup>()
+  for setup in setups {
+    changed = changed_parts(choices, setup)
+    is_covered =
+      found.any(earlier => changed_parts(choices, earlier).all(part => changed.has(part)))
+    if not is_covered { found.push(setup) }
+  }
+
+  found
+}
+
+// Grows the room as little as it can. A choice only changes if no room at all would suit it.
+fn larger_room(plan: Plan, kept: Choices) -> Plan? {
+  claim (result is not none) == some_setup_fits(kept, largest_room)
+  claim if result is some(way) { some_setup_fits(way.choices, way.room) }
+
+  setup = try completions(kept)
+    .filter(other => fits(other, largest_room))
+    .min_by(other => (upheaval(plan.choices, other), total_shortfall(other, plan.room)))
+
+  Plan { room: grown_for(setup, plan.room), choices: moved_to(plan.choices, setup) }
+}
+
+fn grown_for(setup: Setup, room: Room) -> Room {
+  claim really_fits(setup, result) == really_fits(setup, largest_room)
+
+  Room {
+    length: room.length + shortfall(setup, room, :short_room),
+    width: room.width + shortfall(setup, room, :narrow_room),
+    height: room.height + shortfall(setup, room, :low_ceiling),
+  }
+}

@@ -1,0 +1,46 @@
+// This needs a room that's 520 long and 196 wide.
+const wanted = Choices { framing: :shoulders, lens: :mm135, backdrop: :cm136, gap: :cm150 }
+
+fn offers(room: Room, kept: Choices = Choices {}) -> List<Plan> {
+  ways_out(Plan { room, choices: wanted }, kept)
+}
+
+test "each choice that could give way is moved as little as it can be" {
+  room = Room { length: 470, width: 300, height: 250 }
+  expect offers(room) == [
+    Plan { room, choices: Choices { ..wanted, framing: :headshot } },
+    Plan { room, choices: Choices { ..wanted, lens: :mm105 } },
+    Plan { room, choices: Choices { ..wanted, gap: :cm100 } },
+    Plan { room: Room { ..room, length: 520 }, choices: wanted },
+  ]
+}
+
+test "turning the room comes first, when it's enough" {
+  expect offers(Room { length: 300, width: 520, height: 250 }).first()
+    == Plan { room: Room { length: 520, width: 300, height: 250 }, choices: wanted }
+}
+
+test "several choices give way together when one isn't enough" {
+  room = Room { length: 257, width: 200, height: 250 }
+  expect offers(room).first()
+    == Plan { room, choices: Choices { ..wanted, lens: :mm50, gap: :cm50 } }
+}
+
+test "in a cupboard, the only way out is another room" {
+  expect offers(Room { length: 100, width: 100, height: 250 })
+    == [Plan { room: Room { length: 520, width: 196, height: 250 }, choices: wanted }]
+}
+
+test "any option can be had, and the offers keep it and leave open parts open" (
+  room: Room,
+  others: Choices,
+  option: Option,
+) {
+  choices = others.choosing(option)
+  ways = ways_out(Plan { room, choices }, Choices {}.choosing(option))
+  expect not ways.is_empty()
+  for way in ways {
+    expect way.choices.get(option.part()) == option
+    expect Part.all.all(part => (way.choices.get(part) is none) == (choices.get(part) is none))
+  }
+}
