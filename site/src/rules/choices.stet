@@ -97,3 +97,7 @@ pub fn Choices.filled_from(self, fallback: Setup) -> Setup {
     gap: @gap else fallback.gap,
   }
 }
+
+pub fn Choices.of(setup: Setup) -> Choices {
+  Choices { framing: setup.framing, lens: setup.lens, backdrop: setup.backdrop, gap: setup.gap }
+}

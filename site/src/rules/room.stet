@@ -10,6 +10,30 @@ pub type Span = Int where shortest_span <= it <= longest_span
 pub data Room { length: Span, width: Span, height: Span }
 pub Room is Json
 
+pub const largest_room = Room { length: longest_span, width: longest_span, height: longest_span }
+
+pub table Side | label: Str {
+  length       | "Length"
+  width        | "Width"
+  height       | "Ceiling"
+}
+
+pub fn Room.span(self, side: Side) -> Span {
+  match side {
+    :length => @length
+    :width => @width
+    :height => @height
+  }
+}
+
+pub fn Room.resized(self, side: Side, span: Span) -> Room {
+  match side {
+    :length => Room { ..self, length: span }
+    :width => Room { ..self, width: span }
+    :height => Room { ..self, height: span }
+  }
+}
+
 // The same room, with the backdrop moved to the next wall.
 pub fn Room.turned(self) -> Room { Room { length: @width, width: @length, height: @height } }
 

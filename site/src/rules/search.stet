@@ -1,8 +1,8 @@
 // Which options are still available. The kit is small, so every complete setup is tried.
 import ./choices { Choices, Option }
-import ./fit { Problem, really_fits, total_shortfall }
+import ./fit { Problem, fits, really_fits, total_shortfall }
 import ./kit { Backdrop, Framing, Gap, Lens, Setup }
-import ./room { Room }
+import ./room { Room, largest_room }
 
 // A part that's still open is filled in with whatever is nearest to this.
 const usual = Setup { framing: :shoulders, lens: :mm85, backdrop: :cm180, gap: :cm150 }
@@ -39,18 +39,23 @@ pub fn steps_between(a: Setup, b: Setup) -> Int {
   shot + background
 }
 
-// Completes the choices with a setup that fits, or else with the one that misses by least.
+// Completes the choices with a setup that fits. If none does, it gives the one that misses by
+// least, and prefers one that only lacks space. A small room is then blamed for being small, and
+// not for a lens that nobody chose.
 pub fn best_setup(choices: Choices, room: Room) -> Setup {
   claim choices.allow(result)
+  claim really_fits(result, room) == some_setup_fits(choices, room)
   claim every other: Setup {
-    if choices.allow(other) {
-      total_shortfall(result, room) <= total_shortfall(other, room)
-    }
+    if choices.allow(other) { badness(result, room) <= badness(other, room) }
   }
 
   prove completions(choices).has(choices.filled_from(usual))
-  completions(choices).min_by(setup => (total_shortfall(setup, room), steps_between(setup, usual)))
-    else panic("any choices can be completed")
+  best = completions(choices).min_by(setup => (badness(setup, room), steps_between(setup, usual)))
+  best else panic("any choices can be completed")
+}
+
+fn badness(setup: Setup, room: Room) -> (Bool, Int) {
+  (not fits(setup, largest_room), total_shortfall(setup, room))
 }
 
 pub spec fn some_setup_fits(choices: Choices, room: Room) -> Bool {

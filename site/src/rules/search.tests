@@ -40,3 +40,8 @@ test "an option can be ruled out by parts that are still open" {
   expect objections(:gap(:cm75), team, Room { ..room, width: 416 }).is_empty()
   expect objections(:gap(:cm75), team, Room { ..room, length: 685 }).is_empty()
 }
+
+test "a short room is blamed, though a lens that crowds the sitter would miss by less" {
+  expect conflicts(Choices { framing: :shoulders }, Room { ..office, length: 220 })
+    == [Problem { reason: :short_room, shortfall: 30 }]
+}

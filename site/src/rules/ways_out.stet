@@ -2,12 +2,9 @@
 import ./choices { Choices, Option, Part }
 import ./fit { fits, really_fits, shortfall, total_shortfall }
 import ./kit { Setup }
-import ./room { Room, longest_span }
+import ./plan { Plan }
+import ./room { Room, largest_room }
 import ./search { completions, conflicts, some_setup_fits, steps_between }
-
-const largest_room = Room { length: longest_span, width: longest_span, height: longest_span }
-
-pub data Plan { room: Room, choices: Choices }
 
 pub data Swap { key part: Part, from: Option, to: Option }
 

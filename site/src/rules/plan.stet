@@ -1,0 +1,68 @@
+// The room and the choices together, and every way in which they can be changed.
+import json { Json }
+import ./choices { Choices, Option, Part }
+import ./room { Room, Side, Span }
+import ./search { best_setup, conflicts, objections, some_setup_fits }
+
+pub data Plan { room: Room, choices: Choices }
+pub Plan is Json
+
+pub type Change =
+  | resize(Side, Span)
+  | turn
+  | choose(Option)
+  | reopen(Part)
+  | accept_suggestions
+  | clear_choices
+  | adopt(Plan)
+
+// Whether the photographer, in making this change, has asked for that part to be different.
+spec fn asks_to_change(change: Change, part: Part) -> Bool {
+  match change {
+    :resize(_, _) | :turn | :accept_suggestions => false
+    :choose(option) => option.part() == part
+    :reopen(opened) => opened == part
+    :clear_choices | :adopt(_) => true
+  }
+}
+
+pub fn Plan.apply(edit self, change: Change) {
+  // A choice stays as she made it, even when it no longer fits.
+  claim every part: Part {
+    if (old @choices).get(part) is some(chosen) and not asks_to_change(change, part) {
+      @choices.get(part) == chosen
+    }
+  }
+
+  // An option can be chosen exactly when it's available, and otherwise nothing happens.
+  claim if change is :choose(option) {
+    wanted = Plan { ..old self, choices: (old @choices).choosing(option) }
+    self == if some_setup_fits(wanted.choices, wanted.room) { wanted } else { old self }
+  }
+
+  match change {
+    :resize(side, span) => @room = @room.resized(side, span)
+    :turn => @room = @room.turned()
+    :choose(option) => if objections(option, @choices, @room).is_empty() {
+      @choices = @choices.choosing(option)
+    }
+    :reopen(part) => @choices = @choices.without(part)
+    :accept_suggestions => if conflicts(@choices, @room).is_empty() {
+      @choices = Choices.of(best_setup(@choices, @room))
+    }
+    :clear_choices => @choices = Choices {}
+    :adopt(other) => self = other
+  }
+}
+
+pub type Status = draft | ready | conflict
+
+pub fn Plan.status(self) -> Status {
+  claim (result == :conflict) == not some_setup_fits(@choices, @room)
+  claim if result == :ready {
+    every part: Part { @choices.get(part) is not none }
+  }
+
+  if not conflicts(@choices, @room).is_empty() { return :conflict }
+  if Part.all.any(part => @choices.get(part) is none) { :draft } else { :ready }
+}

@@ -1,0 +1,24 @@
+const blank = Plan { room: Room { length: 480, width: 320, height: 250 }, choices: Choices {} }
+
+test "a draft is made ready, and shrinking the room puts it in conflict" {
+  var plan = blank
+  plan.apply(:choose(:lens(:mm105)))
+  expect plan.status() == :draft
+
+  plan.apply(:accept_suggestions)
+  accepted = Choices { framing: :shoulders, lens: :mm105, backdrop: :cm180, gap: :cm150 }
+  expect (plan.status(), plan.choices) == (:ready, accepted)
+
+  plan.apply(:resize(:length, 459))
+  expect (plan.status(), plan.choices) == (:conflict, accepted)
+
+  plan.apply(:reopen(:gap))
+  expect plan.status() == :draft
+}
+
+test "choosing options in any order never leads to a dead end" (options: List<Option>) {
+  var plan = blank
+  for option in options { plan.apply(:choose(option)) }
+  plan.apply(:accept_suggestions)
+  expect plan.status() == :ready
+}
