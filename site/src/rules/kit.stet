@@ -15,23 +15,23 @@ pub table Framing | label: Str           | height: Int | lens_height: Int | pose
   team            | "Team of three"      | 144         | 120              | :group
 }
 
-pub table Lens | focal_length: Int {
-  mm35         | 35
-  mm50         | 50
-  mm85         | 85
-  mm105        | 105
-  mm135        | 135
-  mm200        | 200
+pub table Lens | focal_length: Int | character: Str {
+  mm35         | 35                | "Wide, stretches faces"
+  mm50         | 50                | "Normal, feels close"
+  mm85         | 85                | "Classic portrait"
+  mm105        | 105               | "Gently flattering"
+  mm135        | 135               | "Flattens features"
+  mm200        | 200               | "Very compressed"
 }
 
 // Each backdrop is a roll of paper that hangs from a crossbar between two stands.
-pub table Backdrop | width: Int {
-  cm100            | 100
-  cm136            | 136
-  cm180            | 180
-  cm218            | 218
-  cm272            | 272
-  cm356            | 356
+pub table Backdrop | width: Int | transport: Str {
+  cm100            | 100        | "Goes on the train"
+  cm136            | 136        | "Goes in a taxi"
+  cm180            | 180        | "Goes in a hatchback"
+  cm218            | 218        | "Goes in an estate car"
+  cm272            | 272        | "Needs a van"
+  cm356            | 356        | "Needs a van and a friend"
 }
 
 // The gap is the distance from the paper to the sitter.

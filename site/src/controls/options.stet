@@ -1,0 +1,60 @@
+import icons { Icon }
+import ../job
+import ../rules/choices { Option, Part, option_in }
+import ../rules/search
+import ../wording
+
+pub view OptionGroup(part: Part) {
+  <section id="options-{part.name}" aria-labelledby="heading-{part.name}">
+    <header>
+      <h2 id="heading-{part.name}">{part.label}</h2>
+      if job.current.choices.get(part) is not none {
+        <button
+          class="ghost small"
+          aria-label="Leave open: {part.label}"
+          on.click={job.apply(:reopen(part))}
+        >
+          "Leave open"
+        </button>
+      }
+    </header>
+    <div class="options">
+      for option in part.options() key wording.name(option, :metric) {
+        <OptionTile option={option}/>
+      }
+    </div>
+  </section>
+}
+
+view OptionTile(option: Option) {
+  live objections = search.objections(option, job.current.choices, job.current.room)
+  live complaints = @objections.map(problem => wording.complaint(problem, job.shown_in))
+  live is_available = @objections.is_empty()
+  live chosen = job.current.choices.get(option.part())
+  live is_chosen = @chosen == option
+  live is_suggested =
+    @chosen is none and @is_available and option_in(job.setup, option.part()) == option
+  live name = wording.name(option, job.shown_in)
+
+  <button
+    class="plain option"
+    class.unavailable={not @is_available}
+    class.suggested={@is_suggested}
+    aria-label={@name}
+    aria-description={
+      if @is_available { wording.hint(option) } else { "Unavailable. {@complaints.join(". ")}" }
+    }
+    aria-pressed={@is_chosen}
+    on.click={job.apply(:choose(option))}
+  >
+    <strong>
+      {@name}
+      if @is_chosen {
+        <Icon name={if @is_available { icons.check } else { icons.triangle_alert }}/>
+      }
+    </strong>
+    if @is_available { <span>{wording.hint(option)}</span> }
+    if @is_suggested { <em>"Suggested"</em> }
+    for complaint in @complaints { <span class="complaint">{complaint}</span> }
+  </button>
+}

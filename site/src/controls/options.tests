@@ -1,0 +1,52 @@
+import test_tabs { css }
+import ../helpers { chosen, open_ready, open_with }
+
+with test_tabs
+
+test "nothing is chosen at first, and only the widest paper is ruled out" {
+  tab = open_with([])
+  expect chosen(tab).is_empty()
+  expect tab.texts(css(".suggested strong"))
+    == ["Head and shoulders", "85 mm", "1.80 m paper", "1.50 m gap"]
+  expect tab.texts(css(".unavailable strong")) == ["3.56 m paper"]
+  expect tab.texts(css(".complaint")) == ["Room 76 cm too narrow"]
+}
+
+test "a short lens sees past the paper, and a long one goes through the back wall" {
+  tab = open_with(["Half length", "1.36 m paper", "1.50 m gap"])
+  expect tab.texts(css("#options-lens .unavailable strong"))
+    == ["35 mm", "50 mm", "105 mm", "135 mm", "200 mm"]
+
+  // The view is 72 + 150 × 24 / focal length wide, and the room needs 250 + 3 × focal length.
+  // At 35 mm the view also reaches 135 + 132 above the floor, and the crossbar needs 15 more.
+  expect tab.texts(css("#options-lens .complaint")) == [
+    "Ceiling 22 cm too low",
+    "Paper 49 cm too narrow",
+    "Paper 18 cm too narrow",
+    "Room 45 cm too short",
+    "Room 1.35 m too short",
+    "Room 3.30 m too short",
+  ]
+}
+
+test "an option gives every reason against it" {
+  tab = open_with(["35 mm", "1.80 m paper", "1.00 m gap"])
+  expect tab.attribute("Full length", "aria-description")
+    == "Unavailable. Ceiling 11 cm too low. Paper 43 cm too narrow"
+  expect tab.attribute("Headshot", "aria-description") == "Unavailable. Camera 36 cm too close"
+}
+
+test "pressing an unavailable option doesn't choose it" {
+  tab = open_ready()
+  tab.click("200 mm")
+  expect chosen(tab) == ["Head and shoulders", "105 mm", "1.36 m paper", "1.50 m gap"]
+}
+
+test "a choice can be made twice, replaced, left open or cleared" {
+  tab = open_ready()
+  tab.double_click("85 mm")
+  tab.click("Leave open: Framing")
+  expect chosen(tab) == ["85 mm", "1.36 m paper", "1.50 m gap"]
+  tab.click("Clear choices")
+  expect chosen(tab).is_empty() and tab.is_disabled("Clear choices")
+}

@@ -1,0 +1,70 @@
+import icons { Icon }
+import ../job
+import ../rules/room { Side, Span, longest_span, shortest_span }
+
+pub view RoomForm() {
+  <section aria-labelledby="room-heading">
+    <header>
+      <h2 id="room-heading">"The room"</h2>
+      <button class="ghost small" on.click={job.apply(:turn)}>
+        <Icon name={icons.rotate_cw_square}/>"Use the other wall"
+      </button>
+    </header>
+    <div class="sides">
+      for side in Side.all { <SideField side={side}/> }
+    </div>
+    <small class="muted">"Length runs from the backdrop wall to the wall behind you."</small>
+  </section>
+}
+
+view SideField(side: Side) {
+  live span = job.current.room.span(side)
+  live written = job.shown_in.length(@span)
+  var mistake: Text? = none
+
+  task forget_mistake {
+    restart on @written
+
+    @mistake = none
+  }
+
+  fn enter(typed: Str) {
+    units = job.shown_in
+    length = units.read(typed) else {
+      @mistake = "Still {@written}. Write a length such as {units.example}."
+      return
+    }
+
+    entered = Span.of(length) else {
+      (least, most) = (units.shortfall(shortest_span), units.spare(longest_span))
+      @mistake = "Still {@written}. Enter from {least} to {most}."
+      return
+    }
+
+    @mistake = none
+    job.apply(:resize(side, entered))
+  }
+
+  <div class="side">
+    <label>
+      {side.label}
+      <input
+        autocomplete="off"
+        aria-describedby="mistake-{side.name}"
+        value={@written}
+        on.change={enter(value)}
+      />
+    </label>
+    <input
+      type="range"
+      aria-label="{side.label} slider"
+      aria-valuetext={@written}
+      min="150"
+      max={if side == :height { 450 } else { 1000 }}
+      step="5"
+      value={@span}
+      on.input={job.apply(:resize(side, value))}
+    />
+    <small id="mistake-{side.name}" class="danger mistake" role="alert">{@mistake else ""}</small>
+  </div>
+}

@@ -1,0 +1,49 @@
+import test_tabs { css }
+import ../helpers { chosen, enter, open_ready }
+
+with test_tabs
+
+test "shrinking the room keeps every choice, and marks the conflict" {
+  tab = open_ready()
+  enter(tab, "Length", "4.6")
+  expect tab.count(css(".unavailable[aria-pressed=true]")) == 0
+  enter(tab, "Length", "459 cm")
+  expect chosen(tab) == ["Head and shoulders", "105 mm", "1.36 m paper", "1.50 m gap"]
+  expect tab.texts(css("#options-lens [aria-pressed=true] .complaint")) == ["Room 1 cm too short"]
+}
+
+test "a length doesn't count until it's been typed in full" {
+  tab = open_ready()
+  tab.type("Length", "1")
+  expect tab.value("Length slider") == "520"
+  enter(tab, "Length", "10")
+  expect (tab.value("Length"), tab.value("Length slider")) == ("10.00 m", "1000")
+}
+
+test "a mistake is explained, and leaves the room as it was" {
+  tab = open_ready()
+  enter(tab, "Width", "wide")
+  expect tab.texts(css("#mistake-width")) == ["Still 3.40 m. Write a length such as 4.8 m."]
+  enter(tab, "Width", "340")
+  expect tab.is_visible("Still 3.40 m. Enter from 1.00 m to 50.00 m.")
+  expect tab.value("Width") == "3.40 m"
+  tab.type("Width slider", "300")
+  expect tab.value("Width") == "3.00 m" and not tab.has_text(css("body"), "Still")
+}
+
+test "using the other wall swaps the length and the width" {
+  tab = open_ready()
+  tab.click("Use the other wall")
+  expect ["Length", "Width", "Ceiling"].map(field => tab.value(field))
+    == ["3.40 m", "5.20 m", "2.60 m"]
+}
+
+test "feet can be shown and typed, and switching back loses nothing" {
+  tab = open_ready()
+  tab.click("Feet")
+  expect tab.value("Length") == "17 ft 1 in"
+  expect chosen(tab) == ["Head and shoulders", "105 mm", "4 ft 6 in paper", "4 ft 11 in gap"]
+  enter(tab, "Width", "12 6")
+  tab.click("Metres")
+  expect (tab.value("Length"), tab.value("Width")) == ("5.20 m", "3.81 m")
+}

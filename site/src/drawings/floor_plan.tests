@@ -1,0 +1,54 @@
+import test_tabs { css }
+import ../helpers { enter, measured_mark, number, open_ready, open_with, plan_factor }
+
+with test_tabs
+
+test "the marks are drawn where their labels say" {
+  tab = open_ready()
+  expect tab.texts(css(".mark .place"))
+    == ["A · Backdrop", "B · Sitter", "C · Camera", "D · Keep clear"]
+  expect tab.texts(css(".mark .reading")) == ["0.30 m", "1.80 m", "3.90 m", "4.60 m"]
+  places = ["backdrop", "sitter", "camera", "standing_limit"]
+  expect places.map(place => measured_mark(tab, place, room_length: 520)) == [30, 180, 390, 460]
+}
+
+test "the walls, the kit and the tape measure share one scale" {
+  tab = open_ready()
+  (x, y) = (number(tab, ".floor", "x"), number(tab, ".floor", "y"))
+  factor = plan_factor(tab, room_length: 520)
+  expect tab.texts(css(".wall-label")) == ["5.20 m", "Backdrop wall, 3.40 m"]
+  expect (number(tab, ".floor", "height") / factor).round() == 340.0
+  expect tab.attribute(css(".floor-kit"), "transform")
+    == "translate({x} {y + 170.0 * factor}) scale({factor})"
+
+  expect tab.texts(css(".tape-number")) == ["1", "2", "3", "4", "5"]
+  expect ((number(tab, ".tape-number:last-of-type", "x") - x) / factor).round() == 500.0
+  tab.click("Feet")
+  expect tab.texts(css(".tape-number")).last() == "17"
+  expect ((number(tab, ".tape-number:last-of-type", "x") - x) / factor).round() == 518.0
+}
+
+test "the field of view runs from the camera to the paper" {
+  // It's 360 × 24 / 105 = 82.3 wide there.
+  tab = open_ready()
+  expect tab.attribute(css(".field-of-view"), "points") == "390,0 30,-41.5 30,41.5"
+  expect (number(tab, ".paper", "y"), number(tab, ".paper", "height")) == (-68.0, 136.0)
+  expect tab.attribute(css(".sitter"), "transform") == "translate(180 0)"
+  expect tab.attribute(css(".photographer"), "transform") == "translate(390 0)"
+}
+
+test "the paper is drawn on the floor when the floor is in the picture" {
+  tab = open_with(["Full length", "50 mm", "1.00 m gap"])
+  expect number(tab, ".sweep", "x") + number(tab, ".sweep", "width") == 169.0
+  tab.click("Half length")
+  expect tab.count(css(".sweep")) == 0
+}
+
+test "whatever goes through a wall is marked" {
+  tab = open_ready()
+  expect tab.count(css(".wrong")) == 0
+  enter(tab, "Length", "4")
+  expect (tab.count(css(".standing-space.wrong")), tab.count(css(".footprint.wrong"))) == (1, 0)
+  enter(tab, "Width", "1.9")
+  expect tab.count(css(".footprint.wrong")) == 2
+}

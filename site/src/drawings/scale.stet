@@ -1,0 +1,44 @@
+// Turns centimetres into the floor plan's own units, by the same factor along and across the room.
+
+pub const plan_width = 720.0
+pub const plan_height = 470.0
+
+// The room is drawn in this part of the plan, and the rest is for labels and the tape measure.
+const left = 52.0
+const top = 40.0
+const usable_width = 620.0
+const usable_height = 326.0
+
+// A smaller room isn't enlarged any further, so that its walls are seen to close in.
+const least_length = 560
+const least_width = 340
+
+pub type Scale { pub readonly factor: F64, side_wall: F64 }
+
+// `length` and `width` take in everything that's drawn, including what goes through a wall.
+pub fn Scale.new(length: Int, width: Int, room_width: Int) -> Scale {
+  factor =
+    min(usable_width / F64(max(length, least_length)), usable_height / F64(max(width, least_width)))
+  Scale { factor, side_wall: top + (usable_height - F64(room_width) * factor) / 2.0 }
+}
+
+pub fn Scale.size(self, cm: Int) -> F64 { F64(cm) * @factor }
+
+pub fn Scale.x(self, from_backdrop_wall: Int) -> F64 { left + @size(from_backdrop_wall) }
+
+pub fn Scale.y(self, from_side_wall: Int) -> F64 { @side_wall + @size(from_side_wall) }
+
+// Moves labels apart, keeping them in order and on the plan. Each is given by its middle.
+pub fn spread(wanted: [F64], label_width: F64) -> List<F64> {
+  var placed = List<F64>()
+  for index, x in wanted {
+    leftmost = (placed.last() else (-label_width / 2.0)) + label_width
+    rightmost = plan_width - (F64(wanted.size - index) - 0.5) * label_width
+    placed.push(max(leftmost, min(x, rightmost)))
+  }
+
+  placed
+}
+
+expect spread([100.0, 300.0], 80.0) == [100.0, 300.0]
+expect spread([10.0, 20.0, 700.0, 710.0], 80.0) == [40.0, 120.0, 600.0, 680.0]

@@ -1,0 +1,69 @@
+// The tape measure under the floor plan, which is hooked on the backdrop wall.
+import ../rules/marks { Mark }
+import ../rules/units { Units }
+import ./scale { Scale, spread }
+
+const tape_top = 386.0
+const tape_bottom = 404.0
+const label_top = 420.0
+const label_width = 100.0
+
+// The tape is numbered in metres or in feet.
+table centimetres_per_number(units: Units) -> F64 {
+  :metric   => 100.0
+  :imperial => 30.48
+}
+
+table ticks_per_number(units: Units) -> Int {
+  :metric   => 10
+  :imperial => 4
+}
+
+pub view TapeMeasure(marks: [Mark], length: Int, centre: Int, scale: Scale, units: Units) {
+  live label_xs = spread(marks.map(mark => scale.x(mark.at)), label_width)
+
+  <Tape length={length} scale={scale} units={units}/>
+  for index, mark in marks {
+    (x, label_x) = (scale.x(mark.at), @label_xs[index])
+    <g class="mark mark-{mark.place.name}">
+      <line x1={x} y1={scale.y(centre + 25)} x2={x} y2={tape_top}/>
+      <rect
+        class="floor-tape"
+        x={x - 2.5}
+        y={scale.y(centre + 36)}
+        width="5"
+        height={scale.size(24)}
+      />
+      <path class="leader" d="M{x} {tape_top}V{tape_bottom + 3.0}L{label_x} {label_top}"/>
+      <text class="reading" x={label_x} y={label_top + 17.0}>{units.length(mark.at)}</text>
+      <text class="place" x={label_x} y={label_top + 35.0}>
+        "{mark.letter} · {mark.place.label}"
+      </text>
+    </g>
+  }
+}
+
+view Tape(length: Int, scale: Scale, units: Units) {
+  spacing = centimetres_per_number(units) * scale.factor
+
+  // In a very long room, numbers and ticks are left out until the rest can be read.
+  stride = (24.0 / spacing).ceil().to_int_clamped(1, 100)
+  divisions = if stride == 1 { ticks_per_number(units) } else { 1 }
+  tick_count = (scale.size(length) / spacing * F64(divisions)).to_int_clamped(0, 1000)
+
+  <rect
+    class="tape"
+    x={scale.x(0)}
+    y={tape_top}
+    width={scale.size(length)}
+    height={tape_bottom - tape_top}
+  />
+  for tick in 1..=tick_count {
+    x = scale.x(0) + F64(tick) * spacing / F64(divisions)
+    is_numbered = tick % (divisions * stride) == 0
+    <path class="tick" d="M{x} {tape_top}v{if is_numbered { 15 } else { 4 }}"/>
+    if is_numbered {
+      <text class="tape-number" x={x} dx="-2" y={tape_bottom - 3.0}>"{tick / divisions}"</text>
+    }
+  }
+}
