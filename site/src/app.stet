@@ -3,6 +3,7 @@ import ./controls/room_form { RoomForm }
 import ./controls/toolbar { Toolbar }
 import ./preview { Preview }
 import ./rules/choices { Part }
+import ./sheet/setup_sheet { SetupSheet }
 
 view Page() {
   <div class="app">
@@ -20,6 +21,7 @@ view Page() {
       </div>
       <div class="desk">
         <Preview/>
+        <SetupSheet/>
       </div>
     </main>
   </div>

@@ -1,0 +1,107 @@
+import ../job
+import ../rules/choices { Part, option_in }
+import ../rules/fit { Problem, Reason }
+import ../rules/layout { Layout }
+import ../rules/plan { Status }
+import ../rules/room { Side }
+import ../wording
+import ./mark_table { MarkTable }
+
+table stamp(status: Status) -> Str {
+  :draft    => "Draft"
+  :ready    => "Ready to tape"
+  :conflict => "Does not fit. Do not tape"
+}
+
+table clearance(reason: Reason) -> Str {
+  :short_room      => "Behind you"
+  :narrow_room     => "Beside stands"
+  :low_ceiling     => "Overhead"
+  :narrow_backdrop => "Paper width"
+  :too_close       => "From sitter"
+}
+
+pub view SetupSheet() {
+  <article class="sheet light sheet-{job.status.name}" aria-labelledby="sheet-heading">
+    <header>
+      <hgroup><p>"Portrait room"</p><h2 id="sheet-heading">"Setup sheet"</h2></hgroup>
+      <strong class="stamp" role="status">{stamp(job.status)}</strong>
+    </header>
+    <h3>"1. Room and kit"</h3>
+    <RoomAndKit/>
+    <h3>"2. Tape marks, measured from the backdrop wall"</h3>
+    <MarkTable/>
+    <h3>"3. Line and heights"</h3>
+    <LineAndHeights/>
+    <h3>"4. Clearances"</h3>
+    <Clearances/>
+    <Allowances/>
+  </article>
+}
+
+view Entry(label: Str, children: view()) {
+  <div><dt>{label}</dt><dd>children()</dd></div>
+}
+
+view RoomAndKit() {
+  <dl id="room-entries">
+    for side in Side.all {
+      <Entry label="Room {side.name}">{job.shown_in.length(job.current.room.span(side))}</Entry>
+    }
+    <Entry label="Camera held">
+      if job.setup.framing.is_upright() { "Upright" } else { "Landscape" }
+    </Entry>
+  </dl>
+  <dl id="kit-entries">
+    for part in Part.all {
+      <Entry label={part.label}>
+        {wording.name(option_in(job.setup, part), job.shown_in)}
+        if job.current.choices.get(part) is none { <small>" (not yet chosen)"</small> }
+      </Entry>
+    }
+  </dl>
+}
+
+view LineAndHeights() {
+  units = job.shown_in
+
+  <dl id="height-entries">
+    <Entry label="Centre line, from a side wall">
+      {units.length(job.current.room.centre_line())}
+    </Entry>
+    <Entry label="Lens height, held level">{units.length(job.setup.framing.lens_height)}</Entry>
+    <Entry label="Crossbar height, at least">
+      {units.length(Layout.of(job.setup).crossbar_height)}
+    </Entry>
+  </dl>
+}
+
+view Clearances() {
+  <dl id="clearances">
+    for reason in Reason.all {
+      spare = fit.spare(job.setup, job.current.room, reason)
+      <Entry label={clearance(reason)}>
+        if spare >= 0 {
+          "{job.shown_in.spare(spare)} spare"
+        } else {
+          <span class="danger">
+            {wording.complaint(Problem { reason, shortfall: -spare }, job.shown_in)}
+          </span>
+        }
+      </Entry>
+    }
+  </dl>
+}
+
+view Allowances() {
+  units = job.shown_in
+
+  <p class="allowances">
+    "For a full-frame camera. What's spare is on top of "
+    "{units.shortfall(layout.standing_space)} to stand in, "
+    "{units.shortfall(layout.stand_reach)} round each stand, "
+    "{units.shortfall(layout.headroom)} above the crossbar, "
+    "{units.shortfall(layout.paper_margin)} of paper past each edge of the picture, and "
+    "{units.shortfall(layout.closest_distance)} between the camera and the sitter."
+  </p>
+}
