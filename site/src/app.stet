@@ -1,6 +1,7 @@
 import ./controls/options { OptionGroup }
 import ./controls/room_form { RoomForm }
 import ./controls/toolbar { Toolbar }
+import ./controls/verdict { Verdict }
 import ./preview { Preview }
 import ./rules/choices { Part }
 import ./sheet/setup_sheet { SetupSheet }
@@ -21,6 +22,7 @@ view Page() {
       </div>
       <div class="desk">
         <Preview/>
+        <Verdict/>
         <SetupSheet/>
       </div>
     </main>

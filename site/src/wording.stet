@@ -2,7 +2,10 @@
 import ./rules/choices { Option }
 import ./rules/fit { Problem }
 import ./rules/layout { stand_reach }
+import ./rules/plan { Plan }
+import ./rules/room { Room, Side }
 import ./rules/units { Units }
+import ./rules/ways_out { swaps }
 
 pub fn name(option: Option, units: Units) -> Text {
   match option {
@@ -36,3 +39,42 @@ pub fn complaint(problem: Problem, units: Units) -> Text {
     :too_close => "Camera {amount} too close"
   }
 }
+
+pub fn complaints(problems: [Problem], units: Units) -> Text {
+  problems.map(problem => "{complaint(problem, units)}.").join(" ")
+}
+
+// Names every difference between two plans.
+pub fn offer(stuck: Plan, way: Plan, units: Units) -> Text {
+  var sentences = List<Text>()
+  if way.room != stuck.room { sentences.push(room_offer(stuck.room, way.room, units)) }
+
+  swapped = swaps(stuck.choices, way.choices)
+    .map(swap => "{name(swap.from, units)} for {name(swap.to, units)}")
+  if not swapped.is_empty() { sentences.push("Swap {listed(swapped)}") }
+  sentences.join(". ")
+}
+
+fn room_offer(before: Room, after: Room, units: Units) -> Text {
+  if after == before.turned() {
+    return "Put the backdrop on the {units.length(after.width)} wall"
+  }
+
+  gains = Side.all
+    .filter(side => after.span(side) > before.span(side))
+    .map(side => "{units.shortfall(after.span(side) - before.span(side))} {more(side)}")
+  "Get a room that's {listed(gains)}"
+}
+
+table more(side: Side) -> Str {
+  :length => "longer"
+  :width  => "wider"
+  :height => "higher"
+}
+
+pub fn listed(items: [Text]) -> Text {
+  if items.size < 2 { return items.join("") }
+  "{items[..items.size - 1].join(", ")} and {items[items.size - 1]}"
+}
+
+expect listed(["a", "b", "c"]) == "a, b and c"

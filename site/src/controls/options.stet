@@ -28,7 +28,6 @@ pub view OptionGroup(part: Part) {
 
 view OptionTile(option: Option) {
   live objections = search.objections(option, job.current.choices, job.current.room)
-  live complaints = @objections.map(problem => wording.complaint(problem, job.shown_in))
   live is_available = @objections.is_empty()
   live chosen = job.current.choices.get(option.part())
   live is_chosen = @chosen == option
@@ -42,7 +41,11 @@ view OptionTile(option: Option) {
     class.suggested={@is_suggested}
     aria-label={@name}
     aria-description={
-      if @is_available { wording.hint(option) } else { "Unavailable. {@complaints.join(". ")}" }
+      if @is_available {
+        wording.hint(option)
+      } else {
+        "Unavailable. {wording.complaints(@objections, job.shown_in)}"
+      }
     }
     aria-pressed={@is_chosen}
     on.click={job.apply(:choose(option))}
@@ -55,6 +58,8 @@ view OptionTile(option: Option) {
     </strong>
     if @is_available { <span>{wording.hint(option)}</span> }
     if @is_suggested { <em>"Suggested"</em> }
-    for complaint in @complaints { <span class="complaint">{complaint}</span> }
+    for problem in @objections {
+      <span class="complaint">{wording.complaint(problem, job.shown_in)}</span>
+    }
   </button>
 }

@@ -32,8 +32,8 @@ test "a short lens sees past the paper, and a long one goes through the back wal
 test "an option gives every reason against it" {
   tab = open_with(["35 mm", "1.80 m paper", "1.00 m gap"])
   expect tab.attribute("Full length", "aria-description")
-    == "Unavailable. Ceiling 11 cm too low. Paper 43 cm too narrow"
-  expect tab.attribute("Headshot", "aria-description") == "Unavailable. Camera 36 cm too close"
+    == "Unavailable. Ceiling 11 cm too low. Paper 43 cm too narrow."
+  expect tab.attribute("Headshot", "aria-description") == "Unavailable. Camera 36 cm too close."
 }
 
 test "pressing an unavailable option doesn't choose it" {

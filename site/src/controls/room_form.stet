@@ -13,7 +13,13 @@ pub view RoomForm() {
     <div class="sides">
       for side in Side.all { <SideField side={side}/> }
     </div>
-    <small class="muted">"Length runs from the backdrop wall to the wall behind you."</small>
+    if job.status == :conflict {
+      <small class="danger">
+        "The setup doesn't fit. " <a href="#verdict">"See the ways out"</a>
+      </small>
+    } else {
+      <small class="muted">"Length runs from the backdrop wall to the wall behind you."</small>
+    }
   </section>
 }
 

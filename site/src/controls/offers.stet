@@ -1,0 +1,19 @@
+import icons { Icon }
+import ../job
+import ../rules/plan { Plan }
+import ../wording
+
+// A button for each way out, which says everything that it changes from `stuck`.
+pub view Offers(stuck: Plan, ways: [Plan], on.accept: Plan) {
+  <ul>
+    for way in ways key wording.offer(stuck, way, :metric) {
+      <li>
+        // The second half of a double click was aimed at whatever was here before.
+        <button class="offer" on.click={if event.click_count < 2 { on.accept(way) }}>
+          <Icon name={icons.corner_down_right}/>
+          {wording.offer(stuck, way, job.shown_in)}
+        </button>
+      </li>
+    }
+  </ul>
+}

@@ -1,0 +1,43 @@
+// Between the plan and the sheet, this says how things stand and what to do next.
+import ../job
+import ../rules/choices { Choices, Part, option_in }
+import ../rules/search
+import ../rules/ways_out
+import ../wording
+import ./offers { Offers }
+
+pub view Verdict() {
+  <section id="verdict" class="verdict-{job.status.name}" aria-label="Next step" tabindex="-1">
+    match job.status {
+      :draft => <Draft/>
+      :ready => <p>
+        <strong>"It fits, with space for you to stand."</strong>"The sheet below is ready to tape."
+      </p>
+      :conflict => <Conflict/>
+    }
+  </section>
+}
+
+view Draft() {
+  open_parts = Part.all.filter(part => job.current.choices.get(part) is none)
+  suggestions = open_parts.map(part => wording.name(option_in(job.setup, part), job.shown_in))
+
+  <p>
+    <strong>"{open_parts.size.with_noun("choice", "choices")} still to make."</strong>
+    "For now, the plan shows {wording.listed(suggestions)}."
+  </p>
+  <button class="primary" on.click={if event.click_count < 2 { job.apply(:accept_suggestions) }}>
+    "Use what's suggested"
+  </button>
+}
+
+view Conflict() {
+  live conflicts = search.conflicts(job.current.choices, job.current.room)
+  live ways = ways_out.ways_out(job.current, kept: Choices {})
+
+  <p>
+    <strong class="danger">{wording.complaints(@conflicts, job.shown_in)}</strong>
+    "Your choices are as you left them. Any one of these would make it fit:"
+  </p>
+  <Offers stuck={job.current} ways={@ways} on.accept={job.apply(:adopt(value))}/>
+}

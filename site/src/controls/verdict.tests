@@ -1,0 +1,48 @@
+import test_tabs { css }
+import ../helpers { chosen, enter, open_ready, open_with }
+
+with test_tabs
+
+test "suggestions only become choices when she says so" {
+  tab = open_with(["Half length", "105 mm"])
+  expect tab.texts(css("#verdict strong")) == ["2 choices still to make."]
+  expect tab.has_text(css("#verdict"), "the plan shows 1.80 m paper and 1.00 m gap.")
+  expect chosen(tab) == ["Half length", "105 mm"]
+  tab.click("Use what's suggested")
+  expect chosen(tab) == ["Half length", "105 mm", "1.80 m paper", "1.00 m gap"]
+  expect tab.is_visible("It fits, with space for you to stand.")
+}
+
+test "each way out does what it says, and nothing else" {
+  tab = open_ready()
+  enter(tab, "Length", "4.3")
+  expect tab.is_visible("See the ways out") and tab.count(css(".offer")) == 4
+  expect tab.texts(css("#verdict strong")) == ["Room 30 cm too short."]
+
+  (offer, framing, lens, gap, length) = each(
+    ("Swap Head and shoulders for Headshot", "Headshot", "105 mm", "1.50 m gap", "4.30 m"),
+    ("Swap 105 mm for 85 mm", "Head and shoulders", "85 mm", "1.50 m gap", "4.30 m"),
+    ("Swap 1.50 m gap for 1.00 m gap", "Head and shoulders", "105 mm", "1.00 m gap", "4.30 m"),
+    ("Get a room that's 30 cm longer", "Head and shoulders", "105 mm", "1.50 m gap", "4.60 m"),
+  )
+  tab.click(offer)
+  expect chosen(tab) == [framing, lens, "1.36 m paper", gap] and tab.value("Length") == length
+  expect tab.is_visible("Ready to tape") and not tab.is_visible("See the ways out")
+}
+
+test "a wide room can be used the other way" {
+  tab = open_ready()
+  enter(tab, "Width", "4.6")
+  enter(tab, "Length", "3")
+  tab.click("Put the backdrop on the 3.00 m wall")
+  expect tab.value("Length") == "4.60 m" and tab.is_visible("Ready to tape")
+}
+
+test "a room that's too small for anything still has a way out" {
+  // The least of all is head and shoulders at 50 mm, with the narrowest paper and gap.
+  tab = open_with([])
+  for side in ["Length", "Width", "Ceiling"] { enter(tab, side, "1.5") }
+  enter(tab, "Ceiling", "2")
+  expect tab.count(css(".unavailable")) == 24
+  expect tab.texts(css(".offer")) == ["Get a room that's 1.00 m longer and 10 cm wider"]
+}
