@@ -34,6 +34,8 @@ main { display: grid; grid-template-columns: minmax(0, 1fr) }
   background: var(--desk);
 }
 
+.board { padding: 0.875rem 1rem; border-radius: var(--radius); background: var(--card); box-shadow: var(--lift) }
+
 /* On a wide screen each half scrolls by itself, so the plan stays in sight while she chooses. */
 @media screen and (width >= 68rem) {
   .app { display: grid; grid-template-rows: auto minmax(0, 1fr); height: 100dvh }

@@ -2,7 +2,8 @@ import ./controls/options { OptionGroup }
 import ./controls/room_form { RoomForm }
 import ./controls/toolbar { Toolbar }
 import ./controls/verdict { Verdict }
-import ./preview { Preview }
+import ./drawings/drawings { Drawings }
+import ./job
 import ./rules/choices { Part }
 import ./sheet/setup_sheet { SetupSheet }
 
@@ -21,7 +22,9 @@ view Page() {
         for part in Part.all { <OptionGroup part={part}/> }
       </div>
       <div class="desk">
-        <Preview/>
+        <section class="board" aria-label="Drawings">
+          <Drawings setup={job.setup} room={job.current.room} units={job.shown_in}/>
+        </section>
         <Verdict/>
         <SetupSheet/>
       </div>

@@ -1,10 +1,21 @@
-// People and kit seen from above. Each is life size in centimetres, with its tape mark at 0, 0.
+// The sizes that the drawings share, and the symbols for people and kit seen from above. A symbol
+// is life size in centimetres, with its tape mark at 0, 0.
 import ../rules/kit { Pose }
-import ../rules/layout { stand_reach }
+import ../rules/layout { Layout, headroom, stand_reach }
+import ../rules/room { Room }
 
 // How far each sitter is from the centre line. The one in the middle is last, to be drawn in front.
 pub fn places_across(pose: Pose) -> List<Int> {
   if pose == :group { [-54, 54, 0] } else { [0] }
+}
+
+pub fn head_top(pose: Pose) -> Int {
+  if pose == :seated { 130 } else { 176 }
+}
+
+// The paper goes as high as the picture needs, unless the ceiling stops it.
+pub fn paper_top(marks: Layout, room: Room) -> Int {
+  min(marks.crossbar_height, room.height - headroom)
 }
 
 pub view Stand(is_wrong: Bool) {

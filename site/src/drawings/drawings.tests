@@ -1,0 +1,27 @@
+import test_tabs { css }
+import ../helpers { enter, number, open_ready, open_with }
+
+with test_tabs
+
+test "the viewfinder has the framing's size, with the paper in perspective" {
+  // The paper is 360 from the camera and the sitter 210, so it looks 136 × 210 / 360 wide.
+  tab = open_ready()
+  expect tab.attribute(css(".viewfinder"), "viewBox") == "-24 -36 48 72"
+  expect number(tab, ".seen-paper rect", "width").to_fixed(1) == "79.3"
+}
+
+test "a team is shown in landscape" {
+  tab = open_with(["Team of three"])
+  expect tab.attribute(css(".viewfinder"), "viewBox") == "-108 -72 216 144"
+  expect tab.count(css(".sitter")) == 3
+}
+
+test "the side view shows the picture going past the paper under a low ceiling" {
+  tab = open_ready()
+  expect tab.attribute(css(".side-view .view"), "points") == "390,105 30,167 30,43"
+  expect tab.attribute(css(".hanging-paper"), "d") == "M30 172V3H30"
+    and tab.count(css(".too-high")) == 0
+  enter(tab, "Ceiling", "1.6")
+  expect tab.attribute(css(".hanging-paper"), "d") == "M30 150V3H30"
+    and tab.count(css(".too-high")) == 1
+}

@@ -1,0 +1,56 @@
+// The room from the side, which shows how the view meets the ceiling. The unit is the centimetre.
+import ../rules/fit
+import ../rules/kit { Setup }
+import ../rules/layout { Layout }
+import ../rules/room { Room }
+import ./symbols { head_top, paper_top }
+
+const border = 8
+
+pub view SideView(setup: Setup, room: Room) {
+  marks = Layout.of(setup)
+  lens_height = setup.framing.lens_height
+  length = max(room.length, marks.standing_limit)
+  height = max(room.height, max(marks.crossbar_height, head_top(setup.framing.pose)))
+  view_top = marks.crossbar_height - layout.paper_margin
+
+  <svg
+    class="side-view"
+    viewBox="{-border} {-height - border} {length + 2 * border} {height + 2 * border}"
+    role="img"
+    aria-label="The room from the side"
+  >
+    // Inside this group, y is the height above the floor.
+    <g transform="scale(1 -1)">
+      <rect class="outline" width={room.length} height={room.height}/>
+      // The inner picture cuts the view off at the floor.
+      <svg width={length} height={height}>
+        <polygon
+          class="view"
+          class.too-high={fit.shortfall(setup, room, :low_ceiling) > 0}
+          points="{marks.camera},{lens_height} {marks.backdrop},{view_top} {marks.backdrop},{2 * lens_height - view_top}"
+        />
+      </svg>
+      <path
+        class="hanging-paper"
+        d="M{marks.backdrop} {paper_top(marks, room)}V3H{marks.paper_edge else marks.backdrop}"
+      />
+      <g class="sitter-figure" transform="translate({marks.sitter} 0)">
+        <Figure eye_height={head_top(setup.framing.pose) - 12}/>
+      </g>
+      <g class="photographer-figure" transform="translate({marks.camera + 32} 0) scale(-1 1)">
+        <Figure eye_height={lens_height}/>
+        <rect x="16" y={lens_height - 7} width="22" height="14"/>
+      </g>
+    </g>
+  </svg>
+}
+
+// Someone who faces right, and bends their knees as far as their eye height needs.
+view Figure(eye_height: Int) {
+  hip = eye_height - 70
+  bend = min(40, 94 - hip)
+
+  <circle cy={eye_height} r="12"/>
+  <path d="M0 {eye_height - 24}L{-bend / 4} {hip}L{bend * 3 / 4} 48L{bend / 2} 9"/>
+}
