@@ -2,6 +2,7 @@ import ./controls/options { OptionGroup }
 import ./controls/room_form { RoomForm }
 import ./controls/toolbar { Toolbar }
 import ./controls/verdict { Verdict }
+import ./controls/why_not { WhyNot }
 import ./drawings/drawings { Drawings }
 import ./job
 import ./rules/choices { Part }
@@ -29,5 +30,6 @@ view Page() {
         <SetupSheet/>
       </div>
     </main>
+    <WhyNot/>
   </div>
 }

@@ -1,6 +1,6 @@
 // The words for options and problems, so that each is put the same way all over the page.
 import ./rules/choices { Option }
-import ./rules/fit { Problem }
+import ./rules/fit { Problem, Reason }
 import ./rules/layout { stand_reach }
 import ./rules/plan { Plan }
 import ./rules/room { Room, Side }
@@ -38,6 +38,14 @@ pub fn complaint(problem: Problem, units: Units) -> Text {
     :narrow_backdrop => "Paper {amount} too narrow"
     :too_close => "Camera {amount} too close"
   }
+}
+
+pub table consequence(reason: Reason) -> Str {
+  :short_room      => "You'd be pushed into the back wall."
+  :narrow_room     => "The stands wouldn't fit between the side walls."
+  :low_ceiling     => "The paper couldn't hang high enough for the picture."
+  :narrow_backdrop => "The picture would run up to the paper's edges, or past them."
+  :too_close       => "You'd crowd the sitter, and stretch their face."
 }
 
 pub fn complaints(problems: [Problem], units: Units) -> Text {

@@ -3,6 +3,7 @@ import ../job
 import ../rules/choices { Option, Part, option_in }
 import ../rules/search
 import ../wording
+import ./why_not
 
 pub view OptionGroup(part: Part) {
   <section id="options-{part.name}" aria-labelledby="heading-{part.name}">
@@ -35,6 +36,12 @@ view OptionTile(option: Option) {
     @chosen is none and @is_available and option_in(job.setup, option.part()) == option
   live name = wording.name(option, job.shown_in)
 
+  fn press(click_count: Int) {
+    // The second half of a double click may have been aimed at a dialog that has just closed.
+    if click_count > 1 { return }
+    if @is_available { job.apply(:choose(option)) } else { why_not.explain(option) }
+  }
+
   <button
     class="plain option"
     class.unavailable={not @is_available}
@@ -48,7 +55,8 @@ view OptionTile(option: Option) {
       }
     }
     aria-pressed={@is_chosen}
-    on.click={job.apply(:choose(option))}
+    aria-haspopup={if not @is_available { "dialog" }}
+    on.click={press(event.click_count)}
   >
     <strong>
       {@name}

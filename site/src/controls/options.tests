@@ -39,6 +39,7 @@ test "an option gives every reason against it" {
 test "pressing an unavailable option doesn't choose it" {
   tab = open_ready()
   tab.click("200 mm")
+  tab.press("escape")
   expect chosen(tab) == ["Head and shoulders", "105 mm", "1.36 m paper", "1.50 m gap"]
 }
 

@@ -1,0 +1,55 @@
+// Shows what would go wrong with an unavailable option, and what she could trade to have it. It has
+// drawings of its own, so that those above the sheet never show anything but the sheet's setup.
+import widgets/dialog
+import ../drawings/drawings { Drawings }
+import ../job
+import ../rules/choices { Choices, Option, Part, option_in }
+import ../rules/plan { Plan }
+import ../rules/search
+import ../rules/ways_out
+import ../wording
+import ./offers { Offers }
+
+var asked_about: Option? = none
+
+pub fn explain(option: Option) { @asked_about = option }
+
+// Any change ends the question, whether it's an offer that she took or comes from elsewhere.
+task close_after_change {
+  restart on job.current
+
+  @asked_about = none
+}
+
+pub view WhyNot() {
+  option = @asked_about else return
+
+  <dialog.Dialog class="why-not" aria-labelledby="why-not-heading" on.close={@asked_about = none}>
+    <header>
+      <h2 id="why-not-heading">"Why not {wording.name(option, job.shown_in)}?"</h2>
+      <button autofocus on.click={@asked_about = none}>"Change nothing"</button>
+    </header>
+    <Explanation option={option}/>
+  </dialog.Dialog>
+}
+
+view Explanation(option: Option) {
+  live wished = Plan { ..job.current, choices: job.current.choices.choosing(option) }
+  live nearest = search.best_setup(@wished.choices, @wished.room)
+  live conflicts = search.conflicts(@wished.choices, @wished.room)
+  live ways = ways_out.ways_out(@wished, kept: Choices {}.choosing(option))
+  live kit = Part.all.map(part => wording.name(option_in(@nearest, part), job.shown_in))
+
+  <div>
+    for problem in @conflicts {
+      <p class="reason">
+        <strong class="danger">"{wording.complaint(problem, job.shown_in)}. "</strong>
+        {wording.consequence(problem.reason)}
+      </p>
+    }
+    <p class="muted">"This is how it would look with {wording.listed(@kit)}."</p>
+  </div>
+  <Drawings setup={@nearest} room={@wished.room} units={job.shown_in}/>
+  <h3>"To have {wording.name(option, job.shown_in)} anyway"</h3>
+  <Offers stuck={@wished} ways={@ways} on.accept={job.apply(:adopt(value))}/>
+}

@@ -1,0 +1,34 @@
+import test_tabs { css }
+import ../helpers { chosen, enter, open_ready, open_with }
+
+with test_tabs
+
+test "an unavailable option is drawn as it would be, while the sheet and its plan stay put" {
+  tab = open_ready()
+  tab.click("200 mm")
+  expect tab.texts(css(".reason")) == ["Room 1.30 m too short. You'd be pushed into the back wall."]
+  expect tab.texts(css("dialog .reading")) == ["0.30 m", "1.80 m", "5.80 m", "6.50 m"]
+  expect tab.attribute(css(".board .photographer"), "transform") == "translate(390 0)"
+
+  if each(true, false) { tab.press("escape") } else { tab.click("Change nothing") }
+  expect tab.count(css("dialog")) == 0
+  expect tab.texts(css("td.from-wall")) == ["0.30 m", "1.80 m", "3.90 m", "4.60 m"]
+}
+
+test "she can trade another choice for it" {
+  tab = open_ready()
+  tab.click("200 mm")
+  expect tab.texts(css(".offer"))
+    == ["Swap Head and shoulders for Headshot", "Get a room that's 1.30 m longer"]
+  tab.click("Swap Head and shoulders for Headshot")
+  expect chosen(tab) == ["Headshot", "200 mm", "1.36 m paper", "1.50 m gap"]
+  expect tab.count(css("dialog")) == 0 and tab.is_visible("Ready to tape")
+}
+
+test "an offer that changes both the room and a choice names both" {
+  tab = open_with(["1.00 m paper"])
+  enter(tab, "Width", "2")
+  tab.click("Team of three")
+  expect tab.texts(css(".offer"))
+    == ["Get a room that's 1.32 m wider. Swap 1.00 m paper for 2.72 m paper"]
+}
