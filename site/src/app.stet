@@ -1,3 +1,4 @@
+import widgets/toasts
 import ./controls/options { OptionGroup }
 import ./controls/room_form { RoomForm }
 import ./controls/toolbar { Toolbar }
@@ -31,5 +32,6 @@ view Page() {
       </div>
     </main>
     <WhyNot/>
+    <toasts.ToastList/>
   </div>
 }

@@ -26,6 +26,28 @@ hgroup p { font-size: 0.75rem }
 .sheet-ready .stamp { color: var(--success) }
 .sheet-conflict .stamp { color: var(--destructive) }
 
+label {
+  display: flex;
+  align-items: baseline;
+  gap: 0.5rem;
+  margin-top: 0.625rem;
+  font-size: 0.75rem;
+  font-weight: 600;
+  letter-spacing: 0.06em;
+  text-transform: uppercase;
+}
+
+input {
+  flex: 1;
+  min-width: 0;
+  border: 0;
+  border-bottom: 1px dotted black;
+  border-radius: 0;
+  background: none;
+  box-shadow: none;
+  font-size: 1rem;
+}
+
 /* Neighbouring boxes overlap by a pixel, so that they share one rule. */
 dl { display: flex; flex-wrap: wrap; gap: 0; margin: 0 1px 0 0 }
 dl > div { flex: 1 1 0; margin: 0 -1px -1px 0; padding: 0.25rem 0.5rem; border: 1px solid black }

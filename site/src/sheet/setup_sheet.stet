@@ -27,6 +27,15 @@ pub view SetupSheet() {
       <hgroup><p>"Portrait room"</p><h2 id="sheet-heading">"Setup sheet"</h2></hgroup>
       <strong class="stamp" role="status">{stamp(job.status)}</strong>
     </header>
+    <label>
+      "Job"
+      <input
+        maxlength="80"
+        placeholder="Client, room and date"
+        value={job.title}
+        on.input={job.rename(value)}
+      />
+    </label>
     <h3>"1. Room and kit"</h3>
     <RoomAndKit/>
     <h3>"2. Tape marks, measured from the backdrop wall"</h3>

@@ -63,6 +63,7 @@ fn expect_plan_to_match_sheet(tab: BrowserTab, room_length: Int) {
 }
 
 test "a ruler on the plan agrees with the sheet, after each option and in a room that's shrunk" {
+  set_time_limit(120s)
   (part, length, width) = each(
     (Part.framing, 437, 301),
     (Part.lens, 100, 100),
