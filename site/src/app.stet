@@ -1,4 +1,6 @@
+import widgets/shortcuts
 import widgets/toasts
+import widgets/tooltips
 import ./controls/options { OptionGroup }
 import ./controls/room_form { RoomForm }
 import ./controls/toolbar { Toolbar }
@@ -9,8 +11,18 @@ import ./job
 import ./rules/choices { Part }
 import ./sheet/setup_sheet { SetupSheet }
 
+const commands = [
+  shortcuts.Command { id: job.Direction.back, label: "Undo", keys: "mod+z" },
+  shortcuts.Command { id: job.Direction.forward, label: "Redo", keys: "mod+shift+z" },
+]
+
 view Page() {
-  <div class="app">
+  var listener = shortcuts.Listener()
+
+  <div
+    class="app"
+    on.keydown={if @listener.press(event, commands) is some(direction) { job.travel(direction) }}
+  >
     <header class="masthead">
       <hgroup>
         <h1>"Portrait Room Setup Sheet"</h1>
@@ -33,5 +45,6 @@ view Page() {
     </main>
     <WhyNot/>
     <toasts.ToastList/>
+    <tooltips.Tooltips/>
   </div>
 }

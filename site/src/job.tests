@@ -1,4 +1,4 @@
-import test_tabs { css, open_tab }
+import test_tabs { BrowserTab, css, open_tab }
 import ./helpers { chosen, enter, open_ready, open_with }
 
 with test_tabs
@@ -30,4 +30,47 @@ test "a saved room that's impossible gives way to the sample" {
   tab.store(:local, "job", `{"plan":{"room":{"length":0,"width":300,"height":250},"choices":{}}}`)
   tab.reload()
   expect tab.value("Length") == "5.20 m"
+}
+
+test "Undo and Redo step through real changes only" {
+  tab = open_with(["Headshot"])
+  tab.click("Headshot")
+  enter(tab, "Length", "2")
+  tab.click("Clear choices")
+  tab.click("Undo")
+  expect chosen(tab) == ["Headshot"] and tab.value("Length") == "2.00 m"
+  tab.press("ctrl+z")
+  expect tab.value("Length") == "5.20 m"
+  tab.click("Undo")
+  expect chosen(tab).is_empty() and tab.is_disabled("Undo")
+  tab.click("Redo")
+  expect chosen(tab) == ["Headshot"]
+}
+
+fn drag_length(tab: BrowserTab, xs: [F64]) {
+  middle = tab.bounding_box("Length slider").height / 2.0
+  tab.point_at("Length slider", xs[0], middle)
+  tab.pointer_down()
+  for x in xs { tab.point_at("Length slider", x, middle) }
+  tab.pointer_up()
+}
+
+test "a drag of a slider is undone in one step" {
+  tab = open_with([])
+  drag_length(tab, [60.0, 50.0, 40.0])
+  after_first = tab.value("Length")
+  drag_length(tab, [40.0, 30.0, 20.0])
+  expect after_first != "5.20 m" and after_first != tab.value("Length")
+  tab.click("Undo")
+  expect tab.value("Length") == after_first
+  tab.click("Undo")
+  expect tab.value("Length") == "5.20 m"
+}
+
+test "another tab's change can't be undone here, and closes an offer that's out of date" {
+  (first, second) = (open_ready(), open_tab("/"))
+  first.click("200 mm")
+  expect first.is_visible("Why not 200 mm?")
+  enter(second, "Length", "9")
+  expect not first.is_visible("Why not 200 mm?") and first.is_disabled("Undo")
 }

@@ -69,7 +69,9 @@ view SideField(side: Side) {
       max={if side == :height { 450 } else { 1000 }}
       step="5"
       value={@span}
-      on.input={job.apply(:resize(side, value))}
+      on.input={job.slide(side, value)}
+      on.change={job.stop_sliding()}
+      on.blur={job.stop_sliding()}
     />
     <small id="mistake-{side.name}" class="danger mistake" role="alert">{@mistake else ""}</small>
   </div>

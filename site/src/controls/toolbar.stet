@@ -1,9 +1,28 @@
+import icons { Icon }
 import ../job
 import ../rules/choices { Choices }
 import ../rules/units { Units }
 
 pub view Toolbar() {
   <div class="row">
+    <button
+      class="ghost icon"
+      aria-label="Undo"
+      data-tip="Undo"
+      disabled={not job.history.can_undo()}
+      on.click={job.travel(:back)}
+    >
+      <Icon name={icons.undo_2}/>
+    </button>
+    <button
+      class="ghost icon"
+      aria-label="Redo"
+      data-tip="Redo"
+      disabled={not job.history.can_redo()}
+      on.click={job.travel(:forward)}
+    >
+      <Icon name={icons.redo_2}/>
+    </button>
     <div class="segmented" role="group" aria-label="Units">
       for units in Units.all {
         <button aria-pressed={job.shown_in == units} on.click={job.show_in(units)}>
