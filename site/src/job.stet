@@ -16,6 +16,8 @@ pub Job is Json
 
 live saved = storage.slot("job", Job { plan: sample }, on.outside_change: follow_other_tab())
 
+pub live whole = @saved.value
+pub live is_untouched = @saved.found is none
 pub live current = @saved.value.plan
 pub live shown_in = @saved.value.units
 pub live title = @saved.value.title
@@ -63,6 +65,11 @@ pub fn travel(direction: Direction) {
 pub fn show_in(wanted: Units) { @saved.change(it => it.units = wanted) }
 
 pub fn rename(text: Str) { @saved.change(it => it.title = text) }
+
+pub fn open(other: Job) {
+  @saved.set(other)
+  @history.clear()
+}
 
 // Undo would otherwise erase what the other tab did.
 fn follow_other_tab() {

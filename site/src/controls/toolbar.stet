@@ -1,5 +1,6 @@
 import icons { Icon }
 import ../job
+import ../links
 import ../rules/choices { Choices }
 import ../rules/units { Units }
 
@@ -37,5 +38,6 @@ pub view Toolbar() {
     >
       "Clear choices"
     </button>
+    <button on.click={links.copy_link()}><Icon name={icons.link}/>"Copy link"</button>
   </div>
 }

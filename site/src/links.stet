@@ -1,0 +1,57 @@
+// A link carries the whole job, so that a sheet made at home can be opened on a phone in the room.
+// It's in the fragment, which a browser doesn't send to the host.
+import codec
+import json
+import router
+import widgets/dialog
+import widgets/toasts
+import ./job { Job }
+
+const prefix = "job="
+
+fn encode(shared: Job) -> Text { codec.base64_url(json.encode(shared)) }
+
+fn decode(text: Str) -> Job? {
+  bytes = try codec.from_base64_exact(text, codec.base64_url_safe)
+  json.try_decode<Job>(try bytes.utf8())
+}
+
+pub action copy_link() {
+  skip if running
+
+  address = Window.address()
+  if await Clipboard.write("{address.cut('#').0}#{prefix}{encode(job.whole)}") {
+    toasts.show("Link copied. It opens this sheet as it is now.", kind: :success)
+  } else {
+    toasts.show("This browser wouldn't copy the link.", kind: :error)
+  }
+}
+
+task open_link {
+  restart on router.fragment()
+
+  fragment = router.fragment()
+  text = fragment.strip_prefix(prefix) else return
+  if decode(text) is some(linked) {
+    if await may_replace_with(linked) { job.open(linked) }
+  } else {
+    toasts.show("That link is damaged, so nothing was changed.", kind: :error)
+  }
+
+  // A reload shouldn't open the link again, over whatever she has done since.
+  router.replace("#")
+}
+
+fn may_replace_with(linked: Job) -> Bool {
+  if job.is_untouched or linked == job.whole { return true }
+
+  // A link that's pasted into an open tab is announced as Back is, which would decline the
+  // question.
+  _ = await Window.next_frame()
+  await dialog.confirm(
+    "Open the linked sheet?",
+    detail: "It replaces the room and the choices that are saved in this browser.",
+    accept: "Open it",
+    decline: "Keep mine",
+  )
+}

@@ -1,0 +1,40 @@
+import test_tabs { open_tab }
+import ./helpers { chosen, enter, open_with }
+
+with test_tabs
+
+fn link_to_headshots() -> Text {
+  tab = open_with(["Headshot", "135 mm"])
+  enter(tab, "Length", "4.37")
+  tab.type("Job", "Søren & Co, room #2")
+  tab.click("Copy link")
+  link = tab.copied() else panic("nothing was copied")
+  tab.close()
+  "/#{link.cut('#').1 else ""}"
+}
+
+test "a link opens the same sheet on a phone, and only once" {
+  phone = open_tab(link_to_headshots(), browser: "phone")
+  expect chosen(phone) == ["Headshot", "135 mm"]
+  expect (phone.value("Length"), phone.value("Job")) == ("4.37 m", "Søren & Co, room #2")
+  phone.click("85 mm")
+  phone.reload()
+  expect chosen(phone) == ["Headshot", "85 mm"] and not phone.is_visible("Open the linked sheet?")
+}
+
+test "a link asks before it replaces her choices" {
+  link = link_to_headshots()
+  tab = open_tab("/")
+  tab.click("85 mm")
+  tab.visit(link)
+  expect tab.is_visible("Open the linked sheet?")
+  (answer, lens) = each(("Keep mine", "85 mm"), ("Open it", "135 mm"))
+  tab.click(answer)
+  expect chosen(tab) == ["Headshot", lens]
+}
+
+test "a link that was cut short changes nothing" {
+  tab = open_tab(link_to_headshots().first_bytes(40))
+  expect tab.is_visible("That link is damaged, so nothing was changed.")
+  expect chosen(tab) == ["Headshot", "135 mm"]
+}
