@@ -21,3 +21,9 @@
   --skin: #d9a37e;
   --hair: #43302a;
 }
+
+@page { margin: 10mm }
+
+@media print {
+  :root { font-size: 13px }
+}

@@ -13,7 +13,7 @@ hgroup p { margin: 0; font-size: 0.8125rem }
 
 main { display: grid; grid-template-columns: minmax(0, 1fr) }
 
-.controls { display: grid; align-content: start; gap: 0.625rem; padding: 0.625rem 1rem 1.25rem }
+.controls { display: grid; align-content: start; gap: 0.375rem; padding: 0.375rem 1rem 0.75rem }
 
 .controls :global(section > header) {
   display: flex;
@@ -41,4 +41,11 @@ main { display: grid; grid-template-columns: minmax(0, 1fr) }
   .app { display: grid; grid-template-rows: auto minmax(0, 1fr); height: 100dvh }
   main { grid-template-columns: 33rem minmax(0, 1fr) }
   main > div { position: relative; overflow-y: auto }
+}
+
+/* The printout is the drawings and the sheet, on one page. */
+@media print {
+  .masthead, .controls { display: none }
+  .desk { display: block; padding: 0; background: none }
+  .board { padding: 0; box-shadow: none; print-color-adjust: exact }
 }

@@ -27,7 +27,9 @@ view Page() {
     <header class="masthead">
       <hgroup>
         <h1>"Portrait Room Setup Sheet"</h1>
-        <p>"Enter the room, choose in any order, and get the marks to tape on the floor."</p>
+        <p>
+          "Enter the room and choose in any order. Press a striped option to see why it won't fit."
+        </p>
       </hgroup>
       <Toolbar/>
     </header>

@@ -15,6 +15,10 @@ li { display: grid; margin: 0 }
   width: 100%;
   height: auto;
   padding-block: 0.375rem;
+  border: 1px solid var(--input);
+  background: var(--card);
   text-align: start;
   white-space: normal;
 }
+
+.offer:hover { background: var(--tape); color: var(--on-tape) }

@@ -11,8 +11,8 @@
   align-items: stretch;
   justify-content: start;
   gap: 0;
-  min-height: 4rem;
-  padding: 0.375rem 0.5rem;
+  min-height: 3.7rem;
+  padding: 0.25rem 0.5rem;
   border: 1px solid var(--input);
   border-radius: var(--radius);
   background: var(--card);

@@ -5,7 +5,7 @@ import ../rules/choices { Choices }
 import ../rules/units { Units }
 
 pub view Toolbar() {
-  <div class="row">
+  <div class="row toolbar">
     <button
       class="ghost icon"
       aria-label="Undo"
@@ -38,6 +38,7 @@ pub view Toolbar() {
     >
       "Clear choices"
     </button>
-    <button on.click={links.copy_link()}><Icon name={icons.link}/>"Copy link"</button>
+    <button on.click={links.copy_link()}><Icon name={icons.link}/><span>"Copy link"</span></button>
+    <button on.click={Window.print()}><Icon name={icons.printer}/><span>"Print"</span></button>
   </div>
 }

@@ -15,3 +15,7 @@ section {
 
 p { flex: 1 1 16rem; margin: 0 }
 strong { display: block }
+
+@media print {
+  section { display: none }
+}

@@ -1,10 +1,18 @@
 .drawings {
   display: grid;
-  grid-template: auto 1fr / minmax(0, 4.6fr) minmax(0, 1fr);
+  grid-template: auto 1fr / minmax(0, 3.8fr) minmax(0, 1fr);
   gap: 1rem;
 }
 
 .plan { grid-row: span 2 }
+
+/* The zoom buttons go beside the caption, where they can't cover a mark. */
+.plan :global(.zoomable-buttons) { inset: -1.875rem 0 auto auto }
+
+@media print {
+  .drawings { grid-template-columns: 70% 19%; justify-content: space-between }
+  .plan :global(.zoomable-buttons) { display: none }
+}
 
 @media screen and (width < 44rem) {
   .drawings { grid-template: none / minmax(0, 2fr) minmax(0, 3fr) }

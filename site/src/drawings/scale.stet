@@ -1,12 +1,12 @@
 // Turns centimetres into the floor plan's own units, by the same factor along and across the room.
 
-pub const plan_width = 720.0
+pub const plan_width = 660.0
 pub const plan_height = 470.0
 
 // The room is drawn in this part of the plan, and the rest is for labels and the tape measure.
 const left = 52.0
 const top = 40.0
-const usable_width = 620.0
+const usable_width = 580.0
 const usable_height = 326.0
 
 // A smaller room isn't enlarged any further, so that its walls are seen to close in.
@@ -41,4 +41,4 @@ pub fn spread(wanted: [F64], label_width: F64) -> List<F64> {
 }
 
 expect spread([100.0, 300.0], 80.0) == [100.0, 300.0]
-expect spread([10.0, 20.0, 700.0, 710.0], 80.0) == [40.0, 120.0, 600.0, 680.0]
+expect spread([10.0, 20.0, 640.0, 650.0], 80.0) == [40.0, 120.0, 540.0, 620.0]

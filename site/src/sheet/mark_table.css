@@ -1,4 +1,4 @@
-.marks { --row-background: white; border: 1px solid black; border-radius: 0; background: white }
+.marks { --row-background: white; margin: 0; padding: 0; border: 1px solid black; border-radius: 0; background: white }
 .marks :global(table) { width: 100%; min-width: 0 }
 
 .marks :global(:is(th, td)) {
@@ -16,3 +16,8 @@
 .marks :global(td.mark-name) { font-weight: 600 }
 .marks :global(td.from-wall) { font-size: 1.2rem; font-weight: 700 }
 .marks :global(td.instruction) { white-space: normal }
+
+@container (width < 30rem) {
+  .marks :global(:is(th, td):nth-child(3)) { display: none }
+  .marks :global(td.mark-name), .marks :global(td.instruction) { min-width: 0; font-size: 0.75rem }
+}

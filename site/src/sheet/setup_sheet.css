@@ -60,3 +60,8 @@ dd small { display: block; color: #555; font-size: 0.6875rem; font-style: italic
 @container (width < 34rem) {
   dl > div { flex-basis: 50% }
 }
+
+@media print {
+  .sheet { padding: 0.5rem 2px 0; box-shadow: none }
+  input::placeholder { color: transparent }
+}
