@@ -4,7 +4,7 @@
 
 :root {
   --radius: 6px;
-  --desk: light-dark(#ebe7df, #151413);
+  --desk: light-dark(#ebe7df, #090808);
   --tape: #ffd23f;
   --on-tape: #231f18;
   --lift: 0 1px 2px rgb(0 0 0 / 12%), 0 6px 18px rgb(0 0 0 / 6%);
@@ -26,4 +26,5 @@
 
 @media print {
   :root { font-size: 13px }
+  :root, body { background: white }
 }

@@ -36,11 +36,14 @@ main { display: grid; grid-template-columns: minmax(0, 1fr) }
 
 .board { padding: 0.875rem 1rem; border-radius: var(--radius); background: var(--card); box-shadow: var(--lift) }
 
+.to-plan { position: sticky; bottom: 0.75rem; justify-self: center; margin-top: 0.5rem; box-shadow: var(--lift) }
+
 /* On a wide screen each half scrolls by itself, so the plan stays in sight while she chooses. */
 @media screen and (width >= 68rem) {
   .app { display: grid; grid-template-rows: auto minmax(0, 1fr); height: 100dvh }
   main { grid-template-columns: 33rem minmax(0, 1fr) }
   main > div { position: relative; overflow-y: auto }
+  .to-plan { display: none }
 }
 
 /* The printout is the drawings and the sheet, on one page. */

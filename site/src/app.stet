@@ -37,9 +37,10 @@ view Page() {
       <div class="controls">
         <RoomForm/>
         for part in Part.all { <OptionGroup part={part}/> }
+        <a class="button primary to-plan" href="#drawings">"See the plan and the tape marks"</a>
       </div>
       <div class="desk">
-        <section class="board" aria-label="Drawings">
+        <section id="drawings" class="board" aria-label="Drawings">
           <Drawings setup={job.setup} room={job.current.room} units={job.shown_in}/>
         </section>
         <Verdict/>

@@ -1,5 +1,5 @@
-import test_tabs { css }
-import ./helpers { enter, open_ready, open_with }
+import test_tabs { becomes_true, css }
+import ./helpers { chosen, enter, open_ready, open_with }
 
 with test_tabs
 
@@ -27,4 +27,24 @@ test "nothing overflows or overlaps, on a phone or on a laptop" {
 test "random use never breaks the page" {
   set_time_limit(120s)
   open_ready().run_random_steps(60)
+}
+
+test "on a phone, a link leads from the options to the plan" {
+  tab = open_with([])
+  tab.resize(390, 800)
+  expect tab.bounding_box(css(".floor-plan")).y > 800.0
+  tab.click("See the plan and the tape marks")
+  expect becomes_true(2s, () => 0.0 <= tab.bounding_box(css(".floor-plan")).y < 400.0)
+}
+
+test "a double click on an offer doesn't go through to the option behind the dialog" {
+  tab = open_ready()
+  tab.resize(1280, 800)
+  tiles = tab.bounding_boxes(css(".option"))
+  tab.click("200 mm")
+  offer = "Swap Head and shoulders for Headshot"
+  expect tiles.any(tile => tile.overlaps(tab.bounding_box(offer)))
+  tab.double_click(offer)
+  expect chosen(tab) == ["Headshot", "200 mm", "1.36 m paper", "1.50 m gap"]
+  expect tab.count(css("dialog")) == 0
 }

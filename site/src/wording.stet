@@ -57,9 +57,10 @@ pub fn offer(stuck: Plan, way: Plan, units: Units) -> Text {
   var sentences = List<Text>()
   if way.room != stuck.room { sentences.push(room_offer(stuck.room, way.room, units)) }
 
-  swapped = swaps(stuck.choices, way.choices)
-    .map(swap => "{name(swap.from, units)} for {name(swap.to, units)}")
-  if not swapped.is_empty() { sentences.push("Swap {listed(swapped)}") }
+  for swap in swaps(stuck.choices, way.choices) {
+    sentences.push("Swap {name(swap.from, units)} for {name(swap.to, units)}")
+  }
+
   sentences.join(". ")
 }
 

@@ -46,3 +46,11 @@ test "a room that's too small for anything still has a way out" {
   expect tab.count(css(".unavailable")) == 24
   expect tab.texts(css(".offer")) == ["Get a room that's 1.00 m longer and 10 cm wider"]
 }
+
+test "a way out that needs two swaps names each" {
+  tab = open_ready()
+  enter(tab, "Width", "2")
+  enter(tab, "Length", "2.57")
+  tab.click("Swap 105 mm for 50 mm. Swap 1.50 m gap for 0.50 m gap")
+  expect chosen(tab) == ["Head and shoulders", "50 mm", "1.36 m paper", "0.50 m gap"]
+}

@@ -13,7 +13,7 @@ pub view Drawings(setup: Setup, room: Room, units: Units) {
       <Zoomable label="Floor plan"><FloorPlan setup={setup} room={room} units={units}/></Zoomable>
     </figure>
     <figure>
-      <figcaption>"Through the lens"</figcaption>
+      <figcaption>"Camera view"</figcaption>
       <Viewfinder setup={setup} room={room}/>
     </figure>
     <figure>

@@ -25,16 +25,6 @@ pub view FloorPlan(setup: Setup, room: Room, units: Units) {
     aria-label="Floor plan, to scale"
   >
     <Walls room={room} scale={@scale} units={units}/>
-    // Inside this group the unit is the centimetre, and y is measured from the centre line.
-    <g
-      class="floor-kit"
-      transform="translate({@scale.x(0)} {@scale.y(room.centre_line())}) scale({@scale.factor})"
-    >
-      <line class="centre-line" x2={room.length}/>
-      <Paper layout={@layout} width={setup.backdrop.width} troubles={@troubles}/>
-      <FieldOfView layout={@layout} is_wrong={@troubles.has(:narrow_backdrop)}/>
-      <People layout={@layout} pose={setup.framing.pose} troubles={@troubles}/>
-    </g>
     <TapeMeasure
       marks={tape_marks(@layout)}
       length={@length}
@@ -42,6 +32,19 @@ pub view FloorPlan(setup: Setup, room: Room, units: Units) {
       scale={@scale}
       units={units}
     />
+    // Inside this group the unit is the centimetre, and y is measured from the centre line.
+    <g
+      class="floor-kit"
+      transform="translate({@scale.x(0)} {@scale.y(room.centre_line())}) scale({@scale.factor})"
+    >
+      <line class="centre-line" x2={room.length}/>
+      <Paper layout={@layout} width={setup.backdrop.width} troubles={@troubles}/>
+      <FieldOfView
+        layout={@layout}
+        is_wrong={@troubles.has(:narrow_backdrop) or @troubles.has(:too_close)}
+      />
+      <People layout={@layout} pose={setup.framing.pose} troubles={@troubles}/>
+    </g>
   </svg>
 }
 
@@ -94,7 +97,7 @@ view FieldOfView(layout: Layout, is_wrong: Bool) {
 view People(layout: Layout, pose: Pose, troubles: [Reason]) {
   <rect
     class="standing-space"
-    class.wrong={troubles.has(:short_room) or troubles.has(:too_close)}
+    class.wrong={troubles.has(:short_room)}
     x={layout.camera}
     y={-standing_space / 2}
     width={layout.standing_limit - layout.camera}

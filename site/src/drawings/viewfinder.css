@@ -8,7 +8,7 @@
   print-color-adjust: exact;
 }
 
-.seen-paper { fill: currentColor; stroke: currentColor; stroke-width: 0.5; color: var(--paper) }
+.seen-paper { fill: currentColor; stroke: currentColor; stroke-width: 1.2; color: var(--paper) }
 .unlit { color: color-mix(in srgb, var(--paper), black 18%) }
 
 .on-left { --jacket: #33506e; --skin: #8f5d3f; --hair: #1e1917; --trousers: #2f3338 }

@@ -15,10 +15,10 @@ table stamp(status: Status) -> Str {
 
 table clearance(reason: Reason) -> Str {
   :short_room      => "Behind you"
-  :narrow_room     => "Beside stands"
+  :narrow_room     => "Across the room"
   :low_ceiling     => "Overhead"
-  :narrow_backdrop => "Paper width"
-  :too_close       => "From sitter"
+  :narrow_backdrop => "Across the paper"
+  :too_close       => "Camera to sitter"
 }
 
 pub view SetupSheet() {
