@@ -54,7 +54,9 @@ pub fn fits(setup: Setup, room: Room) -> Bool {
 
 pub fn problems(setup: Setup, room: Room) -> List<Problem> {
   claim result.is_empty() == really_fits(setup, room)
-  claim every problem in result { problem.shortfall > 0 }
+  claim every problem in result {
+    problem.shortfall > 0 and problem.shortfall == shortfall(setup, room, problem.reason)
+  }
 
   Reason.all
     .map(reason => Problem { reason, shortfall: shortfall(setup, room, reason) })

@@ -44,6 +44,15 @@ pub fn Layout.of(setup: Setup) -> Layout {
   claim (result.camera - result.sitter) * sensor >= setup.framing.height * focal
   claim (result.camera - result.sitter - 1) * sensor < setup.framing.height * focal
 
+  // Paper that hangs from the crossbar's height reaches the top of the picture.
+  claim (result.camera - result.backdrop) * sensor
+    <= 2 * (result.crossbar_height - setup.framing.lens_height) * focal
+
+  // No bare floor is in the picture, whose bottom edge is still above the floor where the paper
+  // ends.
+  claim (result.camera - (result.paper_edge else result.backdrop)) * sensor
+    <= 2 * setup.framing.lens_height * focal
+
   (framing, focal_length) = (setup.framing, setup.lens.focal_length)
   sitter = stand_reach + setup.gap.depth
   camera = sitter + (framing.height * focal_length).ceil_div(framing.sensor_height())

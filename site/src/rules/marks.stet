@@ -24,6 +24,8 @@ fn distance_to(place: Place, layout: Layout) -> Int? {
 
 // The marks are lettered in the order that she meets them, walking out from the backdrop wall.
 pub fn tape_marks(layout: Layout) -> List<Mark> {
+  claim every mark in result { distance_to(mark.place, layout) == mark.at }
+
   stops = Place.all.filter_map(place => (place, try distance_to(place, layout)))
   var found = List<Mark>()
   for index, (place, at) in stops.sorted_by(stop => stop.1) {

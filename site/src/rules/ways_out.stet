@@ -25,6 +25,7 @@ pub fn swaps(before: Choices, after: Choices) -> List<Swap> {
 // turning it, which costs nothing.
 pub fn ways_out(plan: Plan, kept: Choices) -> List<Plan> {
   claim every way in result { some_setup_fits(way.choices, way.room) }
+  claim every way in result { are_open_alike(way.choices, plan.choices) }
   claim if some_setup_fits(kept, largest_room) { not result.is_empty() }
 
   var ways = List<Plan>()
@@ -51,10 +52,14 @@ pub proof fn never_stuck(plan: Plan) {
   prove really_fits(modest, largest_room)
 }
 
+spec fn are_open_alike(a: Choices, b: Choices) -> Bool {
+  every part: Part { (a.get(part) is none) == (b.get(part) is none) }
+}
+
 // The parts that have been chosen take the setup's options, and the open ones stay open.
 fn moved_to(choices: Choices, setup: Setup) -> Choices {
   claim result.allow(setup)
-  claim every part: Part { (result.get(part) is none) == (choices.get(part) is none) }
+  claim are_open_alike(result, choices)
 
   Choices {
     framing: choices.framing.map(_ => setup.framing),
@@ -101,6 +106,7 @@ fn distinct_compromises(choices: Choices, setups: [Setup]) -> List<Setup> {
 fn larger_room(plan: Plan, kept: Choices) -> Plan? {
   claim (result is not none) == some_setup_fits(kept, largest_room)
   claim if result is some(way) { some_setup_fits(way.choices, way.room) }
+  claim if result is some(way) { are_open_alike(way.choices, plan.choices) }
 
   setup = try completions(kept)
     .filter(other => fits(other, largest_room))
