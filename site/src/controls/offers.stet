@@ -8,8 +8,7 @@ pub view Offers(stuck: Plan, ways: [Plan], on.accept: Plan) {
   <ul>
     for way in ways key wording.offer(stuck, way, :metric) {
       <li>
-        // The second half of a double click was aimed at whatever was here before.
-        <button class="offer" on.click={if event.click_count < 2 { on.accept(way) }}>
+        <button class="offer" on.click={on.accept(way)}>
           <Icon name={icons.corner_down_right}/>
           {wording.offer(stuck, way, job.shown_in)}
         </button>

@@ -36,12 +36,6 @@ view OptionTile(option: Option) {
     @chosen is none and @is_available and option_in(job.setup, option.part()) == option
   live name = wording.name(option, job.shown_in)
 
-  fn press(click_count: Int) {
-    // The second half of a double click may have been aimed at a dialog that has just closed.
-    if click_count > 1 { return }
-    if @is_available { job.apply(:choose(option)) } else { why_not.explain(option) }
-  }
-
   <button
     class="plain option"
     class.unavailable={not @is_available}
@@ -56,7 +50,7 @@ view OptionTile(option: Option) {
     }
     aria-pressed={@is_chosen}
     aria-haspopup={if not @is_available { "dialog" }}
-    on.click={press(event.click_count)}
+    on.click={if @is_available { job.apply(:choose(option)) } else { why_not.explain(option) }}
   >
     <strong>
       {@name}

@@ -26,9 +26,7 @@ view Draft() {
     <strong>"{open_parts.size.with_noun("choice", "choices")} still to make."</strong>
     "For now, the plan shows {wording.listed(suggestions)}."
   </p>
-  <button class="primary" on.click={if event.click_count < 2 { job.apply(:accept_suggestions) }}>
-    "Use what's suggested"
-  </button>
+  <button class="primary" on.click={job.apply(:accept_suggestions)}>"Use what's suggested"</button>
 }
 
 view Conflict() {

@@ -8,6 +8,9 @@ test "the viewfinder has the framing's size, with the paper in perspective" {
   tab = open_ready()
   expect tab.attribute(css(".viewfinder"), "viewBox") == "-24 -36 48 72"
   expect number(tab, ".seen-paper rect", "width").to_fixed(1) == "79.3"
+
+  // Its top is 172 - 105 above the lens, which shrinks in the same way.
+  expect number(tab, ".seen-paper rect", "y").to_fixed(1) == "-39.1"
 }
 
 test "a team is shown in landscape" {
