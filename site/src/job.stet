@@ -6,7 +6,6 @@ import widgets/toasts
 import ./rules/choices { Choices }
 import ./rules/plan { Change, Plan }
 import ./rules/room { Room, Side, Span }
-import ./rules/search
 import ./rules/units { Units }
 
 const sample = Plan { room: Room { length: 520, width: 340, height: 260 }, choices: Choices {} }
@@ -22,9 +21,7 @@ pub live current = @saved.value.plan
 pub live shown_in = @saved.value.units
 pub live title = @saved.value.title
 
-// The drawings and the sheet all show this setup, which has the page's suggestion for each part
-// that's still open.
-pub live setup = search.best_setup(@current.choices, @current.room)
+pub live setup = @current.shown_setup()
 pub live status = @current.status()
 
 pub var history = undo.History<Plan>.new()

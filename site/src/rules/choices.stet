@@ -57,6 +57,22 @@ pub fn Choices.get(self, part: Part) -> Option? {
   }
 }
 
+// The claims about choices are written with `get`, `option_in` and `part`, which the code uses too.
+// This ties those to the fields, so that a slip in one can't hide a change.
+pub proof fn parts_are_the_fields(choices: Choices, setup: Setup) {
+  claim (choices.get(:framing) == :framing(setup.framing)) == (choices.framing == setup.framing)
+  claim (choices.get(:lens) == :lens(setup.lens)) == (choices.lens == setup.lens)
+  claim (choices.get(:backdrop) == :backdrop(setup.backdrop))
+    == (choices.backdrop == setup.backdrop)
+  claim (choices.get(:gap) == :gap(setup.gap)) == (choices.gap == setup.gap)
+  claim every part: Part {
+    if choices.get(part) is some(option) { option.part() == part }
+  }
+
+  claim every part: Part { Choices.of(setup).get(part) == option_in(setup, part) }
+  claim every other: Setup { Choices.of(setup).allow(other) == (other == setup) }
+}
+
 pub fn Choices.choosing(self, option: Option) -> Choices {
   claim result.get(option.part()) == option
   claim every part: Part { part == option.part() or result.get(part) == @get(part) }

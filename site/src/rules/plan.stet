@@ -1,6 +1,8 @@
 // The room and the choices together, and every way in which they can be changed.
 import json { Json }
-import ./choices { Choices, Option, Part }
+import ./choices { Choices, Option, Part, option_in }
+import ./fit { really_fits }
+import ./kit { Setup }
 import ./room { Room, Side, Span }
 import ./search { best_setup, conflicts, objections, some_setup_fits }
 
@@ -15,6 +17,15 @@ pub type Change =
   | accept_suggestions
   | clear_choices
   | adopt(Plan)
+
+// The drawings and the sheet all show this setup, which has the page's suggestion for each part
+// that's still open.
+pub fn Plan.shown_setup(self) -> Setup {
+  claim @choices.allow(result)
+  claim really_fits(result, @room) == some_setup_fits(@choices, @room)
+
+  best_setup(@choices, @room)
+}
 
 // Whether the photographer, in making this change, has asked for that part to be different.
 spec fn asks_to_change(change: Change, part: Part) -> Bool {
@@ -34,11 +45,45 @@ pub fn Plan.apply(edit self, change: Change) {
     }
   }
 
+  // An open part stays open until she fills it.
+  claim every part: Part {
+    if (old @choices).get(part) is none and not asks_to_change(change, part) {
+      @choices.get(part) is none or change is :accept_suggestions
+    }
+  }
+
+  // The room changes just as she asked, and never to make a choice fit.
+  claim @room == match change {
+    :resize(:length, length) => Room { ..old @room, length }
+    :resize(:width, width) => Room { ..old @room, width }
+    :resize(:height, height) => Room { ..old @room, height }
+    :turn => Room { ..old @room, length: old @room.width, width: old @room.length }
+    :adopt(other) => other.room
+    :choose(_) | :reopen(_) | :accept_suggestions | :clear_choices => old @room
+  }
+
   // An option can be chosen exactly when it's available, and otherwise nothing happens.
   claim if change is :choose(option) {
     wanted = Plan { ..old self, choices: (old @choices).choosing(option) }
     self == if some_setup_fits(wanted.choices, wanted.room) { wanted } else { old self }
   }
+
+  // Accepting the suggestions takes the setup that was shown, unless that doesn't fit.
+  claim if change is :accept_suggestions {
+    shown = (old self).shown_setup()
+    if really_fits(shown, @room) {
+      every part: Part { @choices.get(part) == option_in(shown, part) }
+    } else {
+      self == old self
+    }
+  }
+
+  claim if change is :reopen(part) { @choices.get(part) is none }
+  claim if change is :clear_choices {
+    every part: Part { @choices.get(part) is none }
+  }
+
+  claim if change is :adopt(other) { self == other }
 
   match change {
     :resize(side, span) => @room = @room.resized(side, span)
@@ -48,7 +93,7 @@ pub fn Plan.apply(edit self, change: Change) {
     }
     :reopen(part) => @choices = @choices.without(part)
     :accept_suggestions => if conflicts(@choices, @room).is_empty() {
-      @choices = Choices.of(best_setup(@choices, @room))
+      @choices = Choices.of(@shown_setup())
     }
     :clear_choices => @choices = Choices {}
     :adopt(other) => self = other

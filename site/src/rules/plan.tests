@@ -22,3 +22,19 @@ test "choosing options in any order never leads to a dead end" (options: List<Op
   plan.apply(:accept_suggestions)
   expect plan.status() == :ready
 }
+
+test "changing the room leaves open parts open, and the other sides as they were" {
+  choices = Choices { lens: :mm85 }
+  var plan = Plan { ..blank, choices }
+  plan.apply(:turn)
+  expect plan == Plan { room: Room { length: 320, width: 480, height: 250 }, choices }
+  plan.apply(:resize(:width, 100))
+  expect plan == Plan { room: Room { length: 320, width: 100, height: 250 }, choices }
+}
+
+test "suggestions that don't fit can't be accepted" {
+  cupboard = Plan { ..blank, room: Room { length: 100, width: 100, height: 250 } }
+  var plan = copy cupboard
+  plan.apply(:accept_suggestions)
+  expect plan == cupboard
+}
