@@ -103,9 +103,14 @@ pub fn Plan.apply(edit self, change: Change) {
 pub type Status = draft | ready | conflict
 
 pub fn Plan.status(self) -> Status {
-  claim (result == :conflict) == not some_setup_fits(@choices, @room)
+  spec can_fit = some_setup_fits(@choices, @room)
+  spec is_complete = every part: Part { @choices.get(part) is not none }
+  claim (result == :conflict) == not can_fit
+  claim (result == :ready) == (can_fit and is_complete)
+
+  // She's never told to tape a sheet that doesn't fit, or that has anything she didn't choose.
   claim if result == :ready {
-    every part: Part { @choices.get(part) is not none }
+    really_fits(@shown_setup(), @room) and Choices.of(@shown_setup()) == @choices
   }
 
   if not conflicts(@choices, @room).is_empty() { return :conflict }
