@@ -1,30 +1,18 @@
 // Whether a setup fits a room, and by how much it misses.
 import ./kit { Setup }
-import ./layout { Layout, closest_distance, headroom, paper_margin, stand_reach, standing_space }
+import ./layout { Layout, closest_distance, headroom, paper_margin, stand_reach }
+import ./needs { has_enough, really_fits }
 import ./room { Room }
 
 pub type Reason = short_room | narrow_room | low_ceiling | narrow_backdrop | too_close
 
 pub data Problem { key reason: Reason, shortfall: Int }
 
-// What it means to fit, as someone in the room would check it. The picture's edges are compared by
-// similar triangles, so unlike the code below, this rounds nothing.
-pub spec fn really_fits(setup: Setup, room: Room) -> Bool {
-  marks = Layout.of(setup)
-  (framing, focal) = (setup.framing, setup.lens.focal_length)
-  throw = marks.camera - marks.backdrop
-  paper_above_lens = room.height - headroom - paper_margin - framing.lens_height
-
-  can_stand = marks.camera + standing_space <= room.length
-  stands_fit = setup.backdrop.width / 2 + stand_reach <= room.centre_line()
-  hides_sides = throw * framing.sensor_width() <= (setup.backdrop.width - 2 * paper_margin) * focal
-  hides_top = throw * framing.sensor_height() <= 2 * paper_above_lens * focal
-  keeps_distance = marks.camera - marks.sitter >= closest_distance
-  can_stand and stands_fit and hides_sides and hides_top and keeps_distance
-}
-
 // The centimetres that are left over, which are negative if there are too few.
 pub fn spare(setup: Setup, room: Room, reason: Reason) -> Int {
+  claim has_enough(setup, room, reason, -result)
+  claim not has_enough(setup, room, reason, -result - 1)
+
   marks = Layout.of(setup)
   match reason {
     :short_room => room.length - marks.standing_limit
@@ -36,6 +24,11 @@ pub fn spare(setup: Setup, room: Room, reason: Reason) -> Int {
 }
 
 pub fn shortfall(setup: Setup, room: Room, reason: Reason) -> Int {
+  // That much more would do, and a centimetre less wouldn't.
+  claim result >= 0 and has_enough(setup, room, reason, result)
+  claim result == 0 or not has_enough(setup, room, reason, result - 1)
+  claim (result == 0) == has_enough(setup, room, reason, 0)
+
   max(0, -spare(setup, room, reason))
 }
 
@@ -49,6 +42,10 @@ pub fn total_shortfall(setup: Setup, room: Room) -> Int {
 pub fn fits(setup: Setup, room: Room) -> Bool {
   claim result == really_fits(setup, room)
 
+  // The stands have their space on both sides, though the sheet's centre line is rounded.
+  spec nearest_wall = min(room.centre_line(), room.width - room.centre_line())
+  claim if result { setup.backdrop.width / 2 + 30 <= nearest_wall }
+
   total_shortfall(setup, room) == 0
 }
 
@@ -56,6 +53,11 @@ pub fn problems(setup: Setup, room: Room) -> List<Problem> {
   claim result.is_empty() == really_fits(setup, room)
   claim every problem in result {
     problem.shortfall > 0 and problem.shortfall == shortfall(setup, room, problem.reason)
+  }
+
+  claim every reason: Reason {
+    has_enough(setup, room, reason, 0)
+      or result.has(Problem { reason, shortfall: shortfall(setup, room, reason) })
   }
 
   Reason.all

@@ -1,6 +1,7 @@
 // Where a setup puts everything. The lens is treated as a pinhole, so what it takes in grows in
 // proportion to the distance. The fit, the drawings and the sheet all read this one Layout.
 import ./kit { Setup }
+import ./needs { camera_to_sitter, covers_sides, covers_top, sees_floor }
 
 // The stands' feet hold the paper this far from the wall, and reach this far past each edge.
 pub const stand_reach = 30
@@ -31,27 +32,27 @@ pub data Layout {
 }
 
 pub fn Layout.of(setup: Setup) -> Layout {
-  spec focal = setup.lens.focal_length
-  spec sensor = setup.framing.sensor_height()
-
   // The marks come in order, with the gap that was asked for and with space to stand.
   claim 0 < result.backdrop < result.sitter < result.camera < result.standing_limit
+  claim result.backdrop == 30
   claim result.sitter - result.backdrop == setup.gap.depth
-  claim result.standing_limit - result.camera == standing_space
+  claim result.camera - result.sitter == camera_to_sitter(setup)
+  claim result.standing_limit - result.camera == 70
+
+  // The view is as wide as the picture, and the crossbar is 5 cm above its top. Both round up.
+  claim covers_sides(setup, result.view_width) and not covers_sides(setup, result.view_width - 1)
+  claim covers_top(setup, result.crossbar_height - 5)
+  claim not covers_top(setup, result.crossbar_height - 6)
+
+  // The paper is only pulled out if the floor would show, and then to 5 cm past where it does.
+  claim (result.paper_edge is not none) == sees_floor(setup, result.camera - result.backdrop)
   claim if result.paper_edge is some(edge) { result.backdrop < edge < result.camera }
+  claim if result.paper_edge is some(edge) {
+    sees_floor(setup, result.camera - edge + 6) and not sees_floor(setup, result.camera - edge + 5)
+  }
 
-  // The camera is on the nearest whole centimetre that takes in all of the framing.
-  claim (result.camera - result.sitter) * sensor >= setup.framing.height * focal
-  claim (result.camera - result.sitter - 1) * sensor < setup.framing.height * focal
-
-  // Paper that hangs from the crossbar's height reaches the top of the picture.
-  claim (result.camera - result.backdrop) * sensor
-    <= 2 * (result.crossbar_height - setup.framing.lens_height) * focal
-
-  // No bare floor is in the picture, whose bottom edge is still above the floor where the paper
-  // ends.
-  claim (result.camera - (result.paper_edge else result.backdrop)) * sensor
-    <= 2 * setup.framing.lens_height * focal
+  // No bare floor is in the picture.
+  claim not sees_floor(setup, result.camera - (result.paper_edge else result.backdrop))
 
   (framing, focal_length) = (setup.framing, setup.lens.focal_length)
   sitter = stand_reach + setup.gap.depth

@@ -1,8 +1,8 @@
 // The room and the choices together, and every way in which they can be changed.
 import json { Json }
 import ./choices { Choices, Option, Part, option_in }
-import ./fit { really_fits }
 import ./kit { Setup }
+import ./needs { really_fits }
 import ./room { Room, Side, Span }
 import ./search { best_setup, conflicts, objections, some_setup_fits }
 

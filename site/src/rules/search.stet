@@ -1,7 +1,8 @@
 // Which options are still available. The kit is small, so every complete setup is tried.
 import ./choices { Choices, Option }
-import ./fit { Problem, fits, really_fits, total_shortfall }
+import ./fit { Problem, Reason, fits, shortfall, total_shortfall }
 import ./kit { Backdrop, Framing, Gap, Lens, Setup }
+import ./needs { really_fits }
 import ./room { Room, largest_room }
 
 // A part that's still open is filled in with whatever is nearest to this.
@@ -55,6 +56,10 @@ pub fn best_setup(choices: Choices, room: Room) -> Setup {
 }
 
 fn badness(setup: Setup, room: Room) -> (Bool, Int) {
+  claim result.0 == not really_fits(setup, largest_room)
+  claim result.1 == Reason.all.sum(reason => shortfall(setup, room, reason))
+  claim really_fits(setup, room) == (result <= (false, 0))
+
   (not fits(setup, largest_room), total_shortfall(setup, room))
 }
 

@@ -1,7 +1,8 @@
 // What can be offered when the choices don't fit the room. Nothing here takes an offer.
 import ./choices { Choices, Option, Part }
-import ./fit { fits, really_fits, shortfall, total_shortfall }
+import ./fit { fits, shortfall, total_shortfall }
 import ./kit { Setup }
+import ./needs { really_fits }
 import ./plan { Plan }
 import ./room { Room, largest_room }
 import ./search { completions, conflicts, some_setup_fits, steps_between }
