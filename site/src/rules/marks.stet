@@ -1,5 +1,8 @@
 // The list of tape marks, which the floor plan and the sheet both show.
+import ./kit { Setup }
 import ./layout { Layout }
+import ./needs { really_fits }
+import ./room { Room }
 
 pub table Place  | label: Str {
   backdrop       | "Backdrop"
@@ -22,9 +25,27 @@ fn distance_to(place: Place, layout: Layout) -> Int? {
   }
 }
 
+spec fn has_mark(marks: [Mark], place: Place, at: Int) -> Bool {
+  any mark in marks { mark.place == place and mark.at == at }
+}
+
 // The marks are lettered in the order that she meets them, walking out from the backdrop wall.
 pub fn tape_marks(layout: Layout) -> List<Mark> {
+  // Each place has one mark, at the layout's distance, and there are no others.
+  claim has_mark(result, :backdrop, layout.backdrop)
+  claim has_mark(result, :sitter, layout.sitter)
+  claim has_mark(result, :camera, layout.camera)
+  claim has_mark(result, :standing_limit, layout.standing_limit)
+  claim if layout.paper_edge is some(edge) { has_mark(result, :paper_edge, edge) }
   claim every mark in result { distance_to(mark.place, layout) == mark.at }
+  claim result.size == if layout.paper_edge is none { 4 } else { 5 }
+
+  // They go outward from the wall, and each is measured from the one before.
+  claim every i in 1..result.size { result[i - 1].at <= result[i].at }
+  claim every i in 0..result.size { result[i].letter == ["A", "B", "C", "D", "E"][i] }
+  claim every i in 0..result.size {
+    result[i].previous == if i == 0 { 0 } else { result[i - 1].at }
+  }
 
   stops = Place.all.filter_map(place => (place, try distance_to(place, layout)))
   var found = List<Mark>()
@@ -38,4 +59,12 @@ pub fn tape_marks(layout: Layout) -> List<Mark> {
   }
 
   found
+}
+
+// When a setup fits, every mark is in the room. Only her space to stand may end at the back wall.
+pub proof fn marks_are_on_the_floor(setup: Setup, room: Room) {
+  require really_fits(setup, room)
+  claim every mark in tape_marks(Layout.of(setup)) {
+    0 < mark.at < room.length or (mark.at == room.length and mark.place == :standing_limit)
+  }
 }
