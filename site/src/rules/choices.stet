@@ -22,6 +22,9 @@ pub data Choices {
 pub Choices is Json
 
 pub fn Part.options(self) -> List<Option> {
+  // Nothing is left off a list, so an unavailable option stays in sight.
+  claim every option: Option { result.has(option) == (option.part() == self) }
+
   match self {
     :framing => Framing.all.map(framing => Option.framing(framing))
     :lens => Lens.all.map(lens => Option.lens(lens))

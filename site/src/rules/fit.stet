@@ -49,16 +49,23 @@ pub fn fits(setup: Setup, room: Room) -> Bool {
   total_shortfall(setup, room) == 0
 }
 
-pub fn problems(setup: Setup, room: Room) -> List<Problem> {
-  claim result.is_empty() == really_fits(setup, room)
-  claim every problem in result {
+// Each reason that counts against the setup is listed with its shortfall, and no other is.
+pub spec fn are_problems_of(listed: [Problem], setup: Setup, room: Room) -> Bool {
+  are_real = every problem in listed {
     problem.shortfall > 0 and problem.shortfall == shortfall(setup, room, problem.reason)
   }
 
-  claim every reason: Reason {
+  are_all = every reason: Reason {
     has_enough(setup, room, reason, 0)
-      or result.has(Problem { reason, shortfall: shortfall(setup, room, reason) })
+      or listed.has(Problem { reason, shortfall: shortfall(setup, room, reason) })
   }
+
+  are_real and are_all
+}
+
+pub fn problems(setup: Setup, room: Room) -> List<Problem> {
+  claim result.is_empty() == really_fits(setup, room)
+  claim are_problems_of(result, setup, room)
 
   Reason.all
     .map(reason => Problem { reason, shortfall: shortfall(setup, room, reason) })

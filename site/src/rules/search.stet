@@ -1,6 +1,6 @@
 // Which options are still available. The kit is small, so every complete setup is tried.
-import ./choices { Choices, Option }
-import ./fit { Problem, Reason, fits, shortfall, total_shortfall }
+import ./choices { Choices, Option, Part }
+import ./fit { Problem, Reason, are_problems_of, fits, shortfall, total_shortfall }
 import ./kit { Backdrop, Framing, Gap, Lens, Setup }
 import ./needs { really_fits }
 import ./room { Room, largest_room }
@@ -70,6 +70,7 @@ pub spec fn some_setup_fits(choices: Choices, room: Room) -> Bool {
 // What stops the choices from fitting, however the open parts are filled in.
 pub fn conflicts(choices: Choices, room: Room) -> List<Problem> {
   claim result.is_empty() == some_setup_fits(choices, room)
+  claim are_problems_of(result, best_setup(choices, room), room)
 
   fit.problems(best_setup(choices, room), room)
 }
@@ -79,6 +80,16 @@ pub fn conflicts(choices: Choices, room: Room) -> List<Problem> {
 pub fn objections(option: Option, choices: Choices, room: Room) -> List<Problem> {
   claim result.is_empty() == some_setup_fits(choices.choosing(option), room)
   claim every problem in result { problem.shortfall > 0 }
+  claim are_problems_of(result, best_setup(choices.choosing(option), room), room)
 
   conflicts(choices.choosing(option), room)
+}
+
+// She never loses an option by being given more space, or by leaving a part open.
+pub proof fn more_freedom_never_hurts(choices: Choices, opened: Part, room: Room, larger: Room) {
+  require some_setup_fits(choices, room)
+  require larger.length >= room.length and larger.width >= room.width
+  require larger.height >= room.height
+  claim some_setup_fits(choices, larger)
+  claim some_setup_fits(choices.without(opened), room)
 }
