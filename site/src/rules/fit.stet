@@ -75,8 +75,7 @@ pub fn problems(setup: Setup, room: Room) -> List<Problem> {
 // The room's shortfalls are exact: a larger room is enough just when it makes up each of them, and
 // the setup has no trouble of its own.
 pub proof fn shortfalls_are_exact(setup: Setup, room: Room, larger: Room) {
-  require larger.length >= room.length and larger.width >= room.width
-  require larger.height >= room.height
+  require larger.holds(room)
   claim really_fits(setup, larger)
     == (larger.length >= room.length + shortfall(setup, room, :short_room)
       and larger.width >= room.width + shortfall(setup, room, :narrow_room)

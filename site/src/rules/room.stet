@@ -39,3 +39,8 @@ pub fn Room.turned(self) -> Room { Room { length: @width, width: @length, height
 
 // How far the line through the backdrop's middle, the sitter and the camera is from a side wall.
 pub fn Room.centre_line(self) -> Int { @width / 2 }
+
+// Whether the room is at least as large as the other, on every side.
+pub spec fn Room.holds(self, other: Room) -> Bool {
+  @length >= other.length and @width >= other.width and @height >= other.height
+}

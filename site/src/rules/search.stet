@@ -88,8 +88,7 @@ pub fn objections(option: Option, choices: Choices, room: Room) -> List<Problem>
 // She never loses an option by being given more space, or by leaving a part open.
 pub proof fn more_freedom_never_hurts(choices: Choices, opened: Part, room: Room, larger: Room) {
   require some_setup_fits(choices, room)
-  require larger.length >= room.length and larger.width >= room.width
-  require larger.height >= room.height
+  require larger.holds(room)
   claim some_setup_fits(choices, larger)
   claim some_setup_fits(choices.without(opened), room)
 }

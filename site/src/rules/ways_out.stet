@@ -17,6 +17,10 @@ pub fn swaps(before: Choices, after: Choices) -> List<Swap> {
     }
   }
 
+  claim every swap in result {
+    before.get(swap.part) == swap.from and after.get(swap.part) == swap.to
+  }
+
   Part.all
     .filter(part => before.get(part) != after.get(part))
     .filter_map(part => Swap { part, from: try before.get(part), to: try after.get(part) })
@@ -28,6 +32,25 @@ pub fn ways_out(plan: Plan, kept: Choices) -> List<Plan> {
   claim every way in result { some_setup_fits(way.choices, way.room) }
   claim every way in result { are_open_alike(way.choices, plan.choices) }
   claim if some_setup_fits(kept, largest_room) { not result.is_empty() }
+  claim if includes(plan.choices, kept) {
+    every way in result { includes(way.choices, kept) }
+  }
+
+  // A button can only say that the room is turned or larger, so an offer does nothing else to it.
+  claim every way in result { way.room == plan.room.turned() or way.room.holds(plan.room) }
+
+  // She isn't made to leave a room that would do, or to give up choices that some room would suit.
+  claim if some_setup_fits(kept, plan.room) {
+    any way in result { way.room == plan.room }
+  }
+
+  claim if some_setup_fits(plan.choices, plan.room.turned()) {
+    result.first() == Plan { ..plan, room: plan.room.turned() }
+  }
+
+  claim if includes(plan.choices, kept) and some_setup_fits(plan.choices, largest_room) {
+    any way in result { way.choices == plan.choices }
+  }
 
   var ways = List<Plan>()
   turned = Plan { ..plan, room: plan.room.turned() }
@@ -53,6 +76,12 @@ pub proof fn never_stuck(plan: Plan) {
   prove really_fits(modest, largest_room)
 }
 
+spec fn includes(choices: Choices, kept: Choices) -> Bool {
+  every part: Part {
+    kept.get(part) is none or choices.get(part) == kept.get(part)
+  }
+}
+
 spec fn are_open_alike(a: Choices, b: Choices) -> Bool {
   every part: Part { (a.get(part) is none) == (b.get(part) is none) }
 }
@@ -72,6 +101,8 @@ fn moved_to(choices: Choices, setup: Setup) -> Choices {
 
 // How many choices a setup would change, and then how far.
 fn upheaval(choices: Choices, setup: Setup) -> (Int, Int) {
+  claim result.0 >= 0 and (result.0 == 0) == choices.allow(setup)
+
   (changed_parts(choices, setup).size, steps_between(choices.filled_from(setup), setup))
 }
 
@@ -82,6 +113,7 @@ fn changed_parts(choices: Choices, setup: Setup) -> List<Part> {
 // The setups that fit the room, starting with the nearest to the choices.
 fn compromises(plan: Plan, kept: Choices) -> List<Setup> {
   claim every setup in result { kept.allow(setup) and really_fits(setup, plan.room) }
+  claim result.is_empty() == not some_setup_fits(kept, plan.room)
 
   completions(kept)
     .filter(setup => fits(setup, plan.room))
@@ -91,6 +123,7 @@ fn compromises(plan: Plan, kept: Choices) -> List<Setup> {
 // Leaves out a setup if it changes all the parts that an earlier one does.
 fn distinct_compromises(choices: Choices, setups: [Setup]) -> List<Setup> {
   claim every setup in result { setups.has(setup) }
+  claim result.first() == setups.first()
 
   var found = List<Setup>()
   for setup in setups {
@@ -108,6 +141,11 @@ fn larger_room(plan: Plan, kept: Choices) -> Plan? {
   claim (result is not none) == some_setup_fits(kept, largest_room)
   claim if result is some(way) { some_setup_fits(way.choices, way.room) }
   claim if result is some(way) { are_open_alike(way.choices, plan.choices) }
+  claim if result is some(way) { way.room.holds(plan.room) }
+  claim if result is some(way) and includes(plan.choices, kept) {
+    includes(way.choices, kept)
+      and (way.choices == plan.choices or not some_setup_fits(plan.choices, largest_room))
+  }
 
   setup = try completions(kept)
     .filter(other => fits(other, largest_room))

@@ -44,3 +44,29 @@ test "any option can be had, and the offers keep it and leave open parts open" (
     expect Part.all.all(part => (way.choices.get(part) is none) == (choices.get(part) is none))
   }
 }
+
+fn parts_given_up(before: Choices, after: Choices) -> List<Part> {
+  Part.all.filter(part => before.get(part) is not none and before.get(part) != after.get(part))
+}
+
+// Most conflicts that a swap can mend are in rooms of about this size.
+type OfficeSpan = Int where 200 <= it <= 600
+
+test "the swaps on offer give up just the smallest sets of choices that would do" (
+  length: OfficeSpan,
+  width: OfficeSpan,
+  setup: Setup,
+  opened: Part?,
+) {
+  room = Room { length, width, height: 250 }
+  choices = if opened is some(part) { Choices.of(setup).without(part) } else { Choices.of(setup) }
+  offered = ways_out(Plan { room, choices }, Choices {})
+    .filter(way => way.room == room)
+    .map(way => parts_given_up(choices, way.choices))
+
+  for other in completions(Choices {}).filter(other => fits(other, room)) {
+    would_do = parts_given_up(choices, Choices.of(other))
+    expect offered.any(parts => parts.all(part => would_do.has(part)))
+    expect offered.all(parts => parts == would_do or not would_do.all(part => parts.has(part)))
+  }
+}
