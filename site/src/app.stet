@@ -9,21 +9,64 @@ import ./controls/verdict { Verdict }
 import ./controls/why_not { WhyNot }
 import ./drawings/drawings { Drawings }
 import ./job
+import ./links
 import ./rules/choices { Part }
 import ./sheet/setup_sheet { SetupSheet }
+
+// The page never silently changes a choice. These claims cover every handler and task, even one
+// that's added later. First, all that's saved goes through one function.
+claim never uses Storage.set except [job.save]
+
+claim never uses job.save except [
+  job.apply,
+  job.slide,
+  job.travel,
+  job.show_in,
+  job.rename,
+  job.open,
+]
+
+claim never uses job.apply except [
+  job.resize,
+  job.turn,
+  job.choose,
+  job.reopen,
+  job.accept_suggestions,
+  job.clear_choices,
+  job.take_offer,
+]
+
+// Each change can only come from the control that's for it.
+claim never uses job.resize except [room_form.SideField]
+claim never uses job.slide except [room_form.SideField]
+claim never uses job.turn except [RoomForm]
+claim never uses job.choose except [options.OptionTile]
+claim never uses job.reopen except [OptionGroup]
+claim never uses job.accept_suggestions except [verdict.Draft]
+claim never uses job.clear_choices except [Toolbar]
+claim never uses job.take_offer except [verdict.Conflict, why_not.Explanation]
+claim never uses job.travel except [Toolbar, follow_shortcut]
+
+// A link only replaces her sheet once she has agreed.
+claim before job.save(update) {
+  if update is :open(linked) {
+    links.loses_nothing(linked) returned true or dialog.confirm returned true
+  }
+}
 
 const commands = [
   shortcuts.Command { id: job.Direction.back, label: "Undo", keys: "mod+z" },
   shortcuts.Command { id: job.Direction.forward, label: "Redo", keys: "mod+shift+z" },
 ]
 
-view Page() {
-  var listener = shortcuts.Listener()
+var listener = shortcuts.Listener()
 
-  <div
-    class="app"
-    on.keydown={if @listener.press(event, commands) is some(direction) { job.travel(direction) }}
-  >
+fn follow_shortcut(key: KeyEvent) {
+  if @listener.press(key, commands) is some(direction) { job.travel(direction) }
+}
+
+view Page() {
+  <div class="app" on.keydown={follow_shortcut(event)}>
     <header class="masthead">
       <hgroup>
         <h1>"Portrait Room Setup Sheet"</h1>

@@ -3,7 +3,7 @@ import json { Json }
 import storage
 import extra/undo
 import widgets/toasts
-import ./rules/choices { Choices }
+import ./rules/choices { Choices, Option, Part }
 import ./rules/plan { Change, Plan }
 import ./rules/room { Room, Side, Span }
 import ./rules/units { Units }
@@ -12,6 +12,30 @@ const sample = Plan { room: Room { length: 520, width: 340, height: 260 }, choic
 
 pub data Job { plan: Plan, units: Units = :metric, title: Text = "" }
 pub Job is Json
+
+type Update = change(Change) | show_in(Units) | rename(Text) | open(Job)
+
+fn Job.update(edit self, update: Update) {
+  claim self == match update {
+    :change(change) => Job { ..old self, plan: changed(old @plan, change) }
+    :show_in(units) => Job { ..old self, units }
+    :rename(text) => Job { ..old self, title: text }
+    :open(other) => other
+  }
+
+  match update {
+    :change(change) => @plan.apply(change)
+    :show_in(units) => @units = units
+    :rename(text) => @title = text
+    :open(other) => self = other
+  }
+}
+
+// A claim can't call a function that edits, so it calls this.
+fn changed(take plan: Plan, change: Change) -> Plan {
+  plan.apply(change)
+  plan
+}
 
 live saved = storage.slot("job", Job { plan: sample }, on.outside_change: follow_other_tab())
 
@@ -27,19 +51,32 @@ pub live status = @current.status()
 pub var history = undo.History<Plan>.new()
 var is_sliding = false
 
-pub fn apply(change: Change) {
+// Nothing else writes to storage. The claims in app.stet say so, and say who may call each of the
+// functions below.
+fn save(update: Update) { @saved.change(it => it.update(update)) }
+
+fn apply(change: Change) {
   before = copy @current
-  @saved.change(it => it.plan.apply(change))
+  save(:change(change))
   if @current != before { @history.record(before) }
   @is_sliding = false
 }
 
+// Each kind of change has its own function, so that a claim can keep it to its own control.
+pub fn resize(side: Side, span: Span) { apply(:resize(side, span)) }
+pub fn turn() { apply(:turn) }
+pub fn choose(option: Option) { apply(:choose(option)) }
+pub fn reopen(part: Part) { apply(:reopen(part)) }
+pub fn accept_suggestions() { apply(:accept_suggestions) }
+pub fn clear_choices() { apply(:clear_choices) }
+pub fn take_offer(way: Plan) { apply(:adopt(way)) }
+
 // A whole drag of a slider is one step to undo.
 pub fn slide(side: Side, span: Span) {
   if @is_sliding {
-    @saved.change(it => it.plan.apply(:resize(side, span)))
+    save(:change(:resize(side, span)))
   } else if span != @current.room.span(side) {
-    apply(:resize(side, span))
+    resize(side, span)
     @is_sliding = true
   }
 }
@@ -55,16 +92,16 @@ pub fn travel(direction: Direction) {
     :forward => @history.redo(edit restored)
   }
 
-  @saved.change(it => it.plan = copy restored)
+  save(:change(:adopt(restored)))
   @is_sliding = false
 }
 
-pub fn show_in(wanted: Units) { @saved.change(it => it.units = wanted) }
+pub fn show_in(wanted: Units) { save(:show_in(wanted)) }
 
-pub fn rename(text: Str) { @saved.change(it => it.title = text) }
+pub fn rename(text: Str) { save(:rename(text)) }
 
 pub fn open(other: Job) {
-  @saved.set(other)
+  save(:open(other))
   @history.clear()
 }
 

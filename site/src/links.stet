@@ -42,8 +42,10 @@ task open_link {
   router.replace("#")
 }
 
+fn loses_nothing(linked: Job) -> Bool { job.is_untouched or linked == job.whole }
+
 fn may_replace_with(linked: Job) -> Bool {
-  if job.is_untouched or linked == job.whole { return true }
+  if loses_nothing(linked) { return true }
 
   // A link that's pasted into an open tab is announced as Back is, which would decline the
   // question.

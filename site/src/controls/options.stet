@@ -13,7 +13,7 @@ pub view OptionGroup(part: Part) {
         <button
           class="ghost small"
           aria-label="Leave open: {part.label}"
-          on.click={job.apply(:reopen(part))}
+          on.click={job.reopen(part)}
         >
           "Leave open"
         </button>
@@ -50,7 +50,7 @@ view OptionTile(option: Option) {
     }
     aria-pressed={@is_chosen}
     aria-haspopup={if not @is_available { "dialog" }}
-    on.click={if @is_available { job.apply(:choose(option)) } else { why_not.explain(option) }}
+    on.click={if @is_available { job.choose(option) } else { why_not.explain(option) }}
   >
     <strong>
       {@name}

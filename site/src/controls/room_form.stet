@@ -6,7 +6,7 @@ pub view RoomForm() {
   <section aria-labelledby="room-heading">
     <header>
       <h2 id="room-heading">"The room"</h2>
-      <button class="ghost small" on.click={job.apply(:turn)}>
+      <button class="ghost small" on.click={job.turn()}>
         <Icon name={icons.rotate_cw_square}/>"Use the other wall"
       </button>
     </header>
@@ -48,7 +48,7 @@ view SideField(side: Side) {
     }
 
     @mistake = none
-    job.apply(:resize(side, entered))
+    job.resize(side, entered)
   }
 
   <div class="side">

@@ -34,7 +34,7 @@ pub view Toolbar() {
     <button
       class="ghost"
       disabled={job.current.choices == Choices {}}
-      on.click={job.apply(:clear_choices)}
+      on.click={job.clear_choices()}
     >
       "Clear choices"
     </button>

@@ -26,7 +26,7 @@ view Draft() {
     <strong>"{open_parts.size.with_noun("choice", "choices")} still to make."</strong>
     "For now, the plan shows {wording.listed(suggestions)}."
   </p>
-  <button class="primary" on.click={job.apply(:accept_suggestions)}>"Use what's suggested"</button>
+  <button class="primary" on.click={job.accept_suggestions()}>"Use what's suggested"</button>
 }
 
 view Conflict() {
@@ -37,5 +37,5 @@ view Conflict() {
     <strong class="danger">{wording.complaints(@conflicts, job.shown_in)}</strong>
     "Your choices are as you left them. Any one of these would make it fit:"
   </p>
-  <Offers stuck={job.current} ways={@ways} on.accept={job.apply(:adopt(value))}/>
+  <Offers stuck={job.current} ways={@ways} on.accept={job.take_offer(value)}/>
 }

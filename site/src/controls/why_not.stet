@@ -51,5 +51,5 @@ view Explanation(option: Option) {
   </div>
   <Drawings setup={@nearest} room={@wished.room} units={job.shown_in}/>
   <h3>"To have {wording.name(option, job.shown_in)} anyway"</h3>
-  <Offers stuck={@wished} ways={@ways} on.accept={job.apply(:adopt(value))}/>
+  <Offers stuck={@wished} ways={@ways} on.accept={job.take_offer(value)}/>
 }
