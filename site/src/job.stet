@@ -13,22 +13,33 @@ const sample = Plan { room: Room { length: 520, width: 340, height: 260 }, choic
 pub data Job { plan: Plan, units: Units = :metric, title: Text = "" }
 pub Job is Json
 
-type Update = change(Change) | show_in(Units) | rename(Text) | open(Job)
+// `seen` is the plan that was on her screen. Another tab may have saved a newer one meanwhile.
+type Update = change(change: Change, seen: Plan) | show_in(Units) | rename(Text) | open(Job)
 
-fn Job.update(edit self, update: Update) {
+// Returns the plan as it was before.
+fn Job.update(edit self, update: Update) -> Plan {
+  claim result == old @plan
   claim self == match update {
-    :change(change) => Job { ..old self, plan: changed(old @plan, change) }
+    :change(:adopt(_) | :accept_suggestions, seen) if seen != old @plan => old self
+    :change(change, _) => Job { ..old self, plan: changed(old @plan, change) }
     :show_in(units) => Job { ..old self, units }
     :rename(text) => Job { ..old self, title: text }
     :open(other) => other
   }
 
+  before = copy @plan
   match update {
-    :change(change) => @plan.apply(change)
+    :change(change, seen) => {
+      // An offer, an Undo or a suggestion is only good for the plan that it was made from.
+      is_stale = seen != before and change is :adopt(_) | :accept_suggestions
+      if not is_stale { @plan.apply(change) }
+    }
     :show_in(units) => @units = units
     :rename(text) => @title = text
     :open(other) => self = other
   }
+
+  before
 }
 
 // A claim can't call a function that edits, so it calls this.
@@ -53,11 +64,10 @@ var is_sliding = false
 
 // Nothing else writes to storage. The claims in app.stet say so, and say who may call each of the
 // functions below.
-fn save(update: Update) { @saved.change(it => it.update(update)) }
+fn save(update: Update) -> ignorable Plan { @saved.change(it => it.update(update)) }
 
 fn apply(change: Change) {
-  before = copy @current
-  save(:change(change))
+  before = save(:change(change, seen: @current))
   if @current != before { @history.record(before) }
   @is_sliding = false
 }
@@ -74,7 +84,7 @@ pub fn take_offer(way: Plan) { apply(:adopt(way)) }
 // A whole drag of a slider is one step to undo.
 pub fn slide(side: Side, span: Span) {
   if @is_sliding {
-    save(:change(:resize(side, span)))
+    save(:change(:resize(side, span), seen: @current))
   } else if span != @current.room.span(side) {
     resize(side, span)
     @is_sliding = true
@@ -92,7 +102,7 @@ pub fn travel(direction: Direction) {
     :forward => @history.redo(edit restored)
   }
 
-  save(:change(:adopt(restored)))
+  save(:change(:adopt(restored), seen: @current))
   @is_sliding = false
 }
 

@@ -74,3 +74,29 @@ test "another tab's change can't be undone here, and closes an offer that's out 
   enter(second, "Length", "9")
   expect not first.is_visible("Why not 200 mm?") and first.is_disabled("Undo")
 }
+
+// Another tab saves, and this one hasn't heard of it by the time of her next press.
+fn save_headshots_elsewhere(tab: BrowserTab) {
+  plan = Plan { room: Room { ..sample.room, length: 900 }, choices: Choices { framing: :headshot } }
+  tab.store(:local, "job", json.encode(Job { plan }), is_heard: false)
+}
+
+test "an offer, a suggestion or an Undo that's out of date leaves the other tab's sheet alone" {
+  tab = open_with(["Head and shoulders", "105 mm", "1.50 m gap"])
+  (length, button) =
+    each(("4.3", "Swap 105 mm for 85 mm"), ("5", "Use what's suggested"), ("5", "Undo"))
+  enter(tab, "Length", length)
+  save_headshots_elsewhere(tab)
+  tab.click(button)
+  expect chosen(tab) == ["Headshot"] and tab.value("Length") == "9.00 m"
+  expect tab.is_visible("This sheet was changed in another tab.") and tab.is_disabled("Undo")
+}
+
+test "a choice that crosses with another tab's keeps both, and Undo takes back only her own" {
+  tab = open_with([])
+  save_headshots_elsewhere(tab)
+  tab.click("135 mm")
+  expect chosen(tab) == ["Headshot", "135 mm"]
+  tab.click("Undo")
+  expect chosen(tab) == ["Headshot"] and tab.value("Length") == "9.00 m"
+}
