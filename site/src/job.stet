@@ -115,6 +115,13 @@ pub fn open(other: Job) {
   @history.clear()
 }
 
+// The sample stands in for a sheet that can't be read, as when one of its options has left the kit.
+task report_unreadable {
+  run while @saved.is_unreadable
+
+  toasts.show("The saved sheet couldn't be read, so this is a new one.", kind: :error)
+}
+
 // Undo would otherwise erase what the other tab did.
 fn follow_other_tab() {
   @history.clear()

@@ -32,6 +32,22 @@ test "a saved room that's impossible gives way to the sample" {
   expect tab.value("Length") == "5.20 m"
 }
 
+test "she's told if her saved choices can't be read" {
+  notice = "The saved sheet couldn't be read, so this is a new one."
+  tab = open_ready()
+  tab.reload()
+  expect not tab.is_visible(notice)
+  tab.store(:local, "job", tab.stored(:local, "job")?.replace("mm105", "mm70"), is_heard: false)
+  tab.reload()
+  expect chosen(tab).is_empty() and tab.is_visible(notice)
+}
+
+test "Undo's keys leave the choices alone while she's typing" {
+  tab = open_with(["Headshot"])
+  tab.press_in(each("Job", "Length"), "ctrl+z")
+  expect chosen(tab) == ["Headshot"]
+}
+
 test "Undo and Redo step through real changes only" {
   tab = open_with(["Headshot"])
   tab.click("Headshot")
