@@ -1,4 +1,4 @@
-import ./room { Span }
+import ./room { Span, longest_span }
 
 const metric = Units.metric
 const imperial = Units.imperial
@@ -41,4 +41,47 @@ test "what's written reads back" (cm: Span) {
   expect metric.read(metric.length(cm)) == cm
   expect imperial.read(imperial.length(cm)).map(read => imperial.length(read))
     == imperial.length(cm)
+}
+
+// What someone takes a written length to be, in tenths of a millimetre. It doesn't use `read`.
+fn understood(written: Str) -> Int {
+  match written.words().list() {
+    [cm, "cm"] => digits(cm) * 100
+    [m, "m"] if m.find('.') == m.size - 3 => digits(m.replace(".", "")) * 100
+    [inches, "in"] => digits(inches) * 254
+    [ft, "ft", inches, "in"] if digits(inches) < 12 => (digits(ft) * 12 + digits(inches)) * 254
+    else => panic("{written} isn't a length")
+  }
+}
+
+fn digits(text: Str) -> Int { text.parse_digits(10) else panic("{text} isn't a number") }
+
+test "every length up to the longest wall is written truly, and rounded the safe way" {
+  for cm in 0..=longest_span {
+    exact = cm * 100
+    for written in [metric.length(cm), metric.shortfall(cm), metric.spare(cm)] {
+      expect understood(written) == exact
+    }
+
+    expect (understood(imperial.length(cm)) - exact).abs() <= 127
+    expect exact <= understood(imperial.shortfall(cm)) < exact + 254
+    expect exact - 254 < understood(imperial.spare(cm)) <= exact
+  }
+}
+
+test "measuring from the last mark lands on the mark as it's written" (
+  a: Span,
+  b: Span,
+  units: Units,
+) {
+  (last, next) = (min(a, b), max(a, b))
+  expect understood(units.length(last)) + understood(units.between(last, next))
+    == understood(units.length(next))
+}
+
+test "no room that's typed in feet and inches is taken to be larger than it is" {
+  for inches in 0..=2000 {
+    cm = imperial.read("{inches / 12} ft {inches % 12} in") else panic("it wasn't read")
+    expect cm * 100 <= inches * 254 < (cm + 1) * 100
+  }
 }
