@@ -1,4 +1,12 @@
+import json
+import random
 import test_tabs { BrowserTab, css, open_tab }
+import ./job { Job }
+import ./rules/choices { Choices }
+import ./rules/kit { Backdrop, Framing, Gap, Lens }
+import ./rules/plan { Plan, Status }
+import ./rules/room { Room }
+import ./rules/units { Units }
 
 pub fn enter(tab: BrowserTab, field: Str, text: Str) {
   tab.type(field, text)
@@ -16,6 +24,39 @@ pub fn open_with(options: [Str]) -> BrowserTab {
 // These take 30 + 150 + 210 + 70 = 460 of the room's length.
 pub fn open_ready() -> BrowserTab {
   open_with(["Head and shoulders", "105 mm", "1.36 m paper", "1.50 m gap"])
+}
+
+// The tab takes the sheet as it would from another tab, without reloading.
+pub fn show(tab: BrowserTab, sheet: Job) { tab.store(:local, "job", json.encode(sheet)) }
+
+// A sheet for each lens with this framing, in rooms where some setups fit and others don't.
+pub fn varied_sheets(framing: Framing) -> List<Job> {
+  var dice = random.new(Int(framing))
+  var sheets = List<Job>()
+  for lens in Lens.all {
+    room = Room {
+      length: 300 + dice.below(800),
+      width: 220 + dice.below(300),
+      height: 220 + dice.below(100),
+    }
+
+    choices = Choices {
+      framing,
+      lens,
+      backdrop: Backdrop.all.get(dice.below(8)),
+      gap: Gap.all.get(dice.below(8)),
+    }
+
+    sheets.push(Job { plan: Plan { room, choices }, units: Units.all[dice.below(2)] })
+  }
+
+  sheets
+}
+
+test "the varied sheets have every status, in both units" {
+  (status, units) = (each(Status.draft, :ready, :conflict), each(Units.metric, :imperial))
+  sheets = Framing.all.flat_map(varied_sheets)
+  expect sheets.any(sheet => sheet.plan.status() == status and sheet.units == units)
 }
 
 pub fn chosen(tab: BrowserTab) -> List<Text> { tab.texts(css(".option[aria-pressed=true] strong")) }

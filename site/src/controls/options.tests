@@ -1,5 +1,8 @@
-import test_tabs { css }
-import ../helpers { chosen, open_ready, open_with }
+import test_tabs { BrowserTab, css }
+import ../helpers { chosen, open_ready, open_with, show, varied_sheets }
+import ../rules/kit { Framing }
+import ../rules/plan { Plan }
+import ../rules/units { Units }
 
 with test_tabs
 
@@ -50,4 +53,36 @@ test "a choice can be made twice, replaced, left open or cleared" {
   expect chosen(tab) == ["85 mm", "1.36 m paper", "1.50 m gap"]
   tab.click("Clear choices")
   expect chosen(tab).is_empty() and tab.is_disabled("Clear choices")
+}
+
+test "the whole kit is listed" {
+  expect open_with([]).texts(css(".option strong")).chunks(6).map(row => row.join(", ")) == [
+    "Headshot, Head and shoulders, Half length, Three-quarter, Full length, Team of three",
+    "35 mm, 50 mm, 85 mm, 105 mm, 135 mm, 200 mm",
+    "1.00 m paper, 1.36 m paper, 1.80 m paper, 2.18 m paper, 2.72 m paper, 3.56 m paper",
+    "0.50 m gap, 0.75 m gap, 1.00 m gap, 1.50 m gap, 2.00 m gap, 2.50 m gap",
+  ]
+}
+
+fn expect_options_to_follow_rules(tab: BrowserTab, plan: Plan, units: Units) {
+  (choices, room) = (plan.choices, plan.room)
+  options = Part.all.flat_map(part => part.options())
+  ruled_out = options.filter(option => not search.objections(option, choices, room).is_empty())
+  problems = ruled_out.flat_map(option => search.objections(option, choices, room))
+
+  expect tab.texts(css(".option strong")) == options.map(option => wording.name(option, units))
+  expect tab.texts(css(".unavailable strong"))
+    == ruled_out.map(option => wording.name(option, units))
+  expect tab.texts(css(".complaint")) == problems.map(problem => wording.complaint(problem, units))
+  expect chosen(tab) == Part.all.filter_map(part => wording.name(try choices.get(part), units))
+  expect (tab.count(css(".offer")) == 0) == search.conflicts(choices, room).is_empty()
+}
+
+test "on many sheets, each option shows what the rules say of it" {
+  set_time_limit(120s)
+  tab = open_with([])
+  for sheet in Framing.all.flat_map(varied_sheets) {
+    show(tab, sheet)
+    expect_options_to_follow_rules(tab, sheet.plan, sheet.units)
+  }
 }

@@ -1,6 +1,10 @@
 import test_tabs { BrowserTab, css }
-import ../helpers { chosen, enter, measured_mark, open_ready, open_with }
-import ../rules/marks { Place }
+import ../helpers {
+  chosen, enter, measured_mark, number, open_ready, open_with, plan_factor, show, varied_sheets,
+}
+import ../rules/kit { Framing }
+import ../rules/marks { Place, tape_marks }
+import ../rules/plan { Plan }
 import ../rules/units { Units }
 
 with test_tabs
@@ -79,5 +83,72 @@ test "a ruler on the plan agrees with the sheet, after each option and in a room
     enter(tab, "Width", "{width} cm")
     expect chosen(tab) == [wording.name(option, :metric)]
     expect_plan_to_match_sheet(tab, length)
+  }
+}
+
+// The people, the paper and the field of view stand on the marks that the ruler finds.
+fn expect_kit_on_marks(tab: BrowserTab, plan: Plan) {
+  (length, setup) = (plan.room.length, plan.shown_setup())
+  factor = plan_factor(tab, length)
+  middle = number(tab, ".floor", "y") + F64(plan.room.width / 2) * factor
+  placed = numbers(tab, ".floor-kit", "transform")
+  for at, wanted in [number(tab, ".floor", "x"), middle, factor] {
+    expect (placed[at] - wanted).abs() < 1e-9
+  }
+
+  expect (number(tab, ".floor", "height") / factor).round() == F64(plan.room.width)
+
+  paper = F64(measured_mark(tab, "backdrop", length))
+  camera = F64(measured_mark(tab, "camera", length))
+  half_view = F64(Layout.of(setup).view_width) / 2.0
+  expect numbers(tab, ".field-of-view", "points")
+    == [camera, 0.0, paper, -half_view, paper, half_view]
+  expect numbers(tab, ".photographer", "transform") == [camera, 0.0]
+  sitter = measured_mark(tab, "sitter", length)
+  expect tab.count(css(".sitter[transform='translate({sitter} 0)']")) == 1
+  expect far_edge(tab, ".paper") == paper
+  expect number(tab, ".paper", "height") == F64(setup.backdrop.width)
+  expect far_edge(tab, ".standing-space") == F64(measured_mark(tab, "standing_limit", length))
+  expect tab.count(css(".sweep")) == tab.count(css(".mark-paper_edge"))
+}
+
+fn numbers(tab: BrowserTab, selector: Str, attribute: Str) -> List<F64> {
+  var text = tab.attribute(css(selector), attribute) else ""
+  for mark in ["(", ")", ","] { text = text.replace(mark, " ") }
+  text.words().list().filter_map(word => word.to_float())
+}
+
+fn far_edge(tab: BrowserTab, selector: Str) -> F64 {
+  number(tab, selector, "x") + number(tab, selector, "width")
+}
+
+fn expect_proved_figures(tab: BrowserTab, plan: Plan, units: Units) {
+  setup = plan.shown_setup()
+  marks = tape_marks(Layout.of(setup))
+
+  expect tab.texts(css(".stamp")) == [stamp(plan.status())]
+  expect tab.texts(css("td.from-wall")) == marks.map(mark => units.length(mark.at))
+  expect tab.texts(css("td.from-previous"))
+    == marks.map(mark => units.between(mark.previous, mark.at))
+  heights = [plan.room.width / 2, setup.framing.lens_height, Layout.of(setup).crossbar_height]
+  expect tab.texts(css("#height-entries dd")) == heights.map(cm => units.length(cm))
+
+  expect tab.texts(css(".mark .place")) == tab.texts(css("td.mark-name"))
+  expect tab.texts(css(".mark .reading")) == tab.texts(css("td.from-wall"))
+  for mark in marks {
+    group = ".mark-{mark.place.name}"
+    x = number(tab, "{group} line", "x1")
+    expect measured_mark(tab, mark.place.name, plan.room.length) == mark.at
+    expect number(tab, "{group} .floor-tape", "x") < x < far_edge(tab, "{group} .floor-tape")
+  }
+}
+
+test "many sheets have the proved figures, and their plans are drawn to them" {
+  set_time_limit(120s)
+  tab = open_with([])
+  for sheet in Framing.all.flat_map(varied_sheets) {
+    show(tab, sheet)
+    expect_proved_figures(tab, sheet.plan, sheet.units)
+    expect_kit_on_marks(tab, sheet.plan)
   }
 }
