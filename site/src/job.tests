@@ -1,4 +1,5 @@
-import test_tabs { BrowserTab, css, open_tab }
+import random
+import test_tabs { BrowserTab, css, open_tab, wait }
 import ./helpers { chosen, enter, open_ready, open_with }
 
 with test_tabs
@@ -72,11 +73,12 @@ fn drag_length(tab: BrowserTab, xs: [F64]) {
 }
 
 test "a drag of a slider is undone in one step" {
-  tab = open_with([])
+  tab = open_with(["Headshot"])
   drag_length(tab, [60.0, 50.0, 40.0])
   after_first = tab.value("Length")
   drag_length(tab, [40.0, 30.0, 20.0])
   expect after_first != "5.20 m" and after_first != tab.value("Length")
+  expect chosen(tab) == ["Headshot"] and tab.value("Width") == "3.40 m"
   tab.click("Undo")
   expect tab.value("Length") == after_first
   tab.click("Undo")
@@ -115,4 +117,89 @@ test "a choice that crosses with another tab's keeps both, and Undo takes back o
   expect chosen(tab) == ["Headshot", "135 mm"]
   tab.click("Undo")
   expect chosen(tab) == ["Headshot"] and tab.value("Length") == "9.00 m"
+}
+
+// The room and the choices as she sees them, with "" for a part that's open.
+data Screen { sides: List<Text>, choices: List<Text> }
+
+fn read_screen(tab: BrowserTab) -> Screen {
+  Screen {
+    sides: Side.all.map(side => tab.value(side.label)),
+    choices: option_names(tab, "[aria-pressed=true]"),
+  }
+}
+
+fn option_names(tab: BrowserTab, selector: Str) -> List<Text> {
+  Part.all.map(part => tab.texts(css("#options-{part.name} {selector} strong")).join(" and "))
+}
+
+type Press = option | leave_open | clear | suggestions | field | slider | other_wall | units | title
+
+// Makes the press, and changes `wanted` as its control promises to. `pick` says which one of its
+// kind.
+fn press(tab: BrowserTab, kind: Press, pick: Int, edit wanted: Screen) {
+  (part, side, cm) = (Part.all[pick % 4], Side.all[pick % 3], 200 + pick % 51 * 5)
+  match kind {
+    :option => {
+      name = tab.texts(css("#options-{part.name} strong"))[pick / 4 % 6]
+      is_striped = tab.texts(css(".unavailable strong")).has(name)
+      tab.click(name)
+      if is_striped { tab.click("Change nothing") } else { wanted.choices[Int(part)] = name }
+    }
+    :leave_open => if wanted.choices[Int(part)] != "" {
+      tab.click("Leave open: {part.label}")
+      wanted.choices[Int(part)] = ""
+    }
+    :clear => if wanted.choices.any(name => name != "") {
+      tab.click("Clear choices")
+      wanted.choices = ["", "", "", ""]
+    }
+    :suggestions => if tab.is_visible("Use what's suggested") {
+      wanted.choices = option_names(tab, ":is(.suggested, [aria-pressed=true])")
+      tab.click("Use what's suggested")
+    }
+    :field => {
+      enter(tab, side.label, "{cm * 2} cm")
+      wanted.sides[Int(side)] = Units.metric.length(cm * 2)
+    }
+    :slider => {
+      tab.type("{side.label} slider", "{cm}")
+      wanted.sides[Int(side)] = Units.metric.length(cm)
+    }
+    :other_wall => {
+      tab.click("Use the other wall")
+      wanted.sides.swap(0, 1)
+    }
+    :units => for label in ["Feet", "Metres"] { tab.click(label) }
+    :title => tab.type("Job", "Room {pick}")
+  }
+}
+
+test "in a long session, each control does just what it says, and Undo retraces it" {
+  set_time_limit(120s)
+  var dice = random.new(each(0..4))
+  tab = open_tab("/")
+  var screens: List<Screen> = [read_screen(tab)]
+  for _ in 0..80 {
+    var wanted = copy screens[screens.size - 1]
+    press(tab, Press.all.get(dice.below(13)) else :option, dice.below(10_000), edit wanted)
+    wait(1m)
+    expect read_screen(tab) == wanted
+    if screens.last() != wanted { screens.push(wanted) }
+  }
+
+  expect screens.size > 20
+  for earlier in screens.reversed()[1..] {
+    tab.click("Undo")
+    expect read_screen(tab) == earlier
+  }
+
+  expect tab.is_disabled("Undo")
+  for later in screens[1..] {
+    tab.click("Redo")
+    expect read_screen(tab) == later
+  }
+
+  tab.reload()
+  expect read_screen(tab) == screens.last()
 }
