@@ -31,6 +31,8 @@ spec fn has_mark(marks: [Mark], place: Place, at: Int) -> Bool {
 
 // The marks are lettered in the order that she meets them, walking out from the backdrop wall.
 pub fn tape_marks(layout: Layout) -> List<Mark> {
+  claim never panics
+
   // Each place has one mark, at the layout's distance, and there are no others.
   claim has_mark(result, :backdrop, layout.backdrop)
   claim has_mark(result, :sitter, layout.sitter)

@@ -38,6 +38,8 @@ spec fn asks_to_change(change: Change, part: Part) -> Bool {
 }
 
 pub fn Plan.apply(edit self, change: Change) {
+  claim never panics
+
   // A choice stays as she made it, even when it no longer fits.
   claim every part: Part {
     if (old @choices).get(part) is some(chosen) and not asks_to_change(change, part) {
@@ -103,6 +105,8 @@ pub fn Plan.apply(edit self, change: Change) {
 pub type Status = draft | ready | conflict
 
 pub fn Plan.status(self) -> Status {
+  claim never panics
+
   spec can_fit = some_setup_fits(@choices, @room)
   spec is_complete = every part: Part { @choices.get(part) is not none }
   claim (result == :conflict) == not can_fit

@@ -78,6 +78,7 @@ pub fn conflicts(choices: Choices, room: Room) -> List<Problem> {
 // Why an option is unavailable, which is nothing if it's available. It would replace the choice in
 // its own part, so only the other three count against it.
 pub fn objections(option: Option, choices: Choices, room: Room) -> List<Problem> {
+  claim never panics
   claim result.is_empty() == some_setup_fits(choices.choosing(option), room)
   claim every problem in result { problem.shortfall > 0 }
   claim are_problems_of(result, best_setup(choices.choosing(option), room), room)

@@ -29,6 +29,7 @@ pub fn swaps(before: Choices, after: Choices) -> List<Swap> {
 // The offers keep whatever is in `kept`. Those that leave the room alone come first, apart from
 // turning it, which costs nothing.
 pub fn ways_out(plan: Plan, kept: Choices) -> List<Plan> {
+  claim never panics
   claim every way in result { some_setup_fits(way.choices, way.room) }
   claim every way in result { are_open_alike(way.choices, plan.choices) }
   claim if some_setup_fits(kept, largest_room) { not result.is_empty() }
