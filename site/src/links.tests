@@ -33,6 +33,16 @@ test "a link asks before it replaces her choices" {
   expect chosen(tab) == ["Headshot", lens]
 }
 
+test "a link asks even if only the room or the job's name differs, and Undo then starts afresh" {
+  link = link_to_headshots()
+  tab = open_tab("/")
+  enter(tab, each("Length", "Job"), "6")
+  tab.visit(link)
+  tab.click("Open it")
+  expect (tab.value("Length"), tab.value("Job")) == ("4.37 m", "Søren & Co, room #2")
+  expect tab.is_disabled("Undo")
+}
+
 test "a link that was cut short changes nothing" {
   tab = open_tab(link_to_headshots().first_bytes(40))
   expect tab.is_visible("That link is damaged, so nothing was changed.")

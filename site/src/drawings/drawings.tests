@@ -1,5 +1,6 @@
 import test_tabs { css }
 import ../helpers { enter, number, open_ready, open_with }
+import ./symbols
 
 with test_tabs
 
@@ -27,4 +28,11 @@ test "the side view shows the picture going past the paper under a low ceiling" 
   enter(tab, "Ceiling", "1.6")
   expect tab.attribute(css(".hanging-paper"), "d") == "M30 150V3H30"
     and tab.count(css(".too-high")) == 1
+}
+
+test "each framing has a little space above the sitter's head" {
+  for framing in kit.Framing.all {
+    space = framing.lens_height + framing.height / 2 - symbols.head_top(framing.pose)
+    expect 0 < space < framing.height / 5
+  }
 }

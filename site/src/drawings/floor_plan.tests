@@ -52,3 +52,15 @@ test "whatever goes through a wall is marked" {
   enter(tab, "Width", "1.9")
   expect tab.count(css(".footprint.wrong")) == 2
 }
+
+test "a label that's moved aside still leads to its own mark" {
+  tab = open_ready()
+  enter(tab, "Length", "30")
+  for place in ["sitter", "camera", "standing_limit"] {
+    mark = ".mark-{place}"
+    (x, label_x) = (number(tab, "{mark} line", "x1"), number(tab, "{mark} .reading", "x"))
+    expect label_x > x and number(tab, "{mark} .place", "x") == label_x
+    expect number(tab, "{mark} line", "x2") == x
+    expect tab.attribute(css("{mark} .leader"), "d") == "M{x} 386V407L{label_x} 420"
+  }
+}

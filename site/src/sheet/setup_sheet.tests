@@ -39,6 +39,21 @@ test "a sheet that doesn't fit says so" {
   expect tab.texts(css("#clearances .danger")) == ["Room 35 cm too short"]
 }
 
+test "an exact fit is no fault, and rounding to inches never flatters a clearance" {
+  // In centimetres, these are 0, 144, -1, 43 and 130.
+  tab = open_ready()
+  enter(tab, "Length", "4.6")
+  enter(tab, "Ceiling", "1.81")
+  tab.click("Feet")
+  expect tab.texts(css("#clearances dd")) == [
+    "0 in spare",
+    "4 ft 8 in spare",
+    "Ceiling 1 in too low",
+    "1 ft 4 in spare",
+    "4 ft 3 in spare",
+  ]
+}
+
 test "the paper's edge takes its turn among the marks, on either side of the sitter" {
   tab = open_with(["Full length", "50 mm", "1.00 m gap"])
   expect tab.texts(css("td.mark-name"))[1..3] == ["B · Sitter", "C · Paper's edge"]
