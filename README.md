@@ -37,46 +37,74 @@ rounded down. In feet, marks are shown to the nearest inch, and shortfalls are r
 
 ## The rules
 
+The proofs cover every room and all choices, and show that working out the options, a change, the
+status, the offers or the marks never panics. They stop where a view begins, since no claim can say
+what's drawn. No rule is left to a check at run time.
+
 **An option is available exactly when some complete setup still fits with it.** That setup has to
 keep her choices in the other three parts, so one lens never rules out another.
 
-- Proved: this rule, for every room and all choices, against a separate statement of what fits. A
-  setup that fits leaves her space to stand, and keeps the sides and top of the picture on the paper.
-  Where the floor is in the picture, the paper is pulled out far enough to cover it.
-- Proved: an unavailable option has at least one reason, each with a shortfall above zero. A setup's
-  shortfalls in the room's length, width and height are exact to the centimetre.
+- Proved: this rule, against the table above as rules/needs.stet states it. That shares only the
+  kit's lists with the code, and has its own geometry, sensor and clearances.
+- Proved: a setup that fits leaves her space to stand, and keeps the sides and top of the picture on
+  the paper. Where the floor is in the picture, the paper is pulled out far enough to cover it.
+  Choices that fit still do in a larger room, or with a part left open.
+- Proved: each part's list has all its options. An unavailable one has every reason that applies and
+  no other, each with a shortfall that's above zero and exact to the centimetre.
 - While parts are open, the reasons are those of the setup that misses by the fewest centimetres in
   all, preferring one that only lacks space. That the search finds such a setup is proved.
-- Only tested: the kit's numbers, the size of the other two shortfalls, and the words on each option.
+- Only tested: the kit's numbers, which of the setups that fit is suggested, and that each option
+  on the page shows what the rules say of it.
 
 **The page never silently changes a choice.**
 
-- Proved: resizing or turning the room, accepting suggestions, and choosing or reopening another
-  part all leave a choice as it was. Choosing an unavailable option changes nothing.
-- Only tested: that each control asks for the right change, Undo, saving, and that a link asks before
-  it replaces a saved sheet. Tabs share one sheet, and each says when another has changed it.
+- Proved: what each change does to the room and to all four parts. Resizing or turning the room, or
+  choosing or reopening another part, leaves a choice as it was and an open part open. Choosing an
+  unavailable option changes nothing. Accepting suggestions takes the setup that the drawings are
+  given, if it fits.
+- Proved: the units and the job's name don't affect the room or the choices. An offer, a suggestion
+  or an Undo does nothing if the saved room or choices are no longer those that it was made from.
+- Checked by the compiler, for every handler and task: only `save` in job.stet writes to storage, and
+  each function that changes the room or the choices is only called by way of its own control.
+- Proved, by Stet's experimental model of a page: a link only replaces the sheet after she agrees,
+  or `loses_nothing` finds that there's no other sheet to lose. That finding is only tested.
+- Only tested: that `save` and the short functions that call it pass on the right change, and that a
+  control asks for it just when it's pressed. So are Undo's history, saving, and the notice when a
+  saved sheet can't be read.
+- Only tested: tabs share one sheet, and each says when another has changed it. A browser has no
+  lock on its storage, so of two saves within a few milliseconds, one may still be lost.
 
 **Shrinking the room marks the conflict, and offers a way out.** That may be to use the other wall,
 to swap some choices or to get a larger room.
 
-- Proved: there's a conflict exactly when no complete setup fits her choices. There's always at least
-  one way out, and each leads to choices that fit and leaves open parts open.
+- Proved: there's a conflict exactly when no complete setup fits her choices, and the sheet is ready
+  exactly when she has made four choices that fit.
+- Proved: there's always at least one way out, and each leads to choices that fit and leaves open
+  parts open. The other wall comes first if it's enough. One offer keeps her room if anything fits
+  there, and one keeps her choices if any room would suit them. A trade for an unavailable option
+  keeps that option.
 - Only tested: that the offers change as little as they can, that each button names all that it
-  changes, and that a trade for an unavailable option keeps that option.
+  changes, and that every unavailable option has a trade.
 
 **The drawing and the tape measurements always agree.** Both are made from one list of marks.
 
-- Proved: each mark on that list is at the distance that was checked for fit. The sitter's mark
-  leaves the chosen gap, and the camera's is on the nearest centimetre that takes in the framing.
-- Only tested: all that's drawn and printed, and the writing and reading of lengths. Page tests
-  measure the plan against its own walls, as a ruler would, and compare that with the sheet.
+- Proved: that list has one mark for each place, at the distance that was checked for fit. They're
+  lettered in order from the wall, and each is measured from the one before. If the setup fits,
+  they're all in the room.
+- Proved: the sitter's mark leaves the chosen gap, and the camera's is on the nearest centimetre that
+  takes in the framing. The width of the view, the crossbar's height and the paper's edge are right
+  to the centimetre, rounded up.
+- Only tested: all that's drawn and printed. For every framing with every lens, page tests measure
+  the plan against its own walls, as a ruler would, and compare that with the sheet.
+- Only tested: the reading of lengths, and the writing of each one up to 50 m, in both units.
 
 ## The code
 
 In site/src, rules/ has the kit, the geometry and the search, with their claims and no page in them.
-job.stet has the state, and controls/, drawings/ and sheet/ have the views. To use your own kit and
-clearances, edit rules/kit.stet and rules/layout.stet. If a list no longer has six options, the
-numbering in rules/search.stet has to follow.
+job.stet has the state, and app.stet the claims about who may change it. controls/, drawings/ and
+sheet/ have the views. To use your own kit and clearances, edit rules/kit.stet and rules/layout.stet.
+A new sensor or clearance also has to go in the claims, starting with rules/needs.stet. If a list no
+longer has six options, the numbering in rules/search.stet has to follow.
 
 The page uses Stet's look, icons, dialog, toasts, tooltips, shortcuts, data_table, zoomable and undo.
 It leaves out tabs, since the three drawings are meant to be seen together, and it doesn't put the
