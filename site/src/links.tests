@@ -48,3 +48,15 @@ test "a link that was cut short changes nothing" {
   expect tab.is_visible("That link is damaged, so nothing was changed.")
   expect chosen(tab) == ["Headshot", "135 mm"]
 }
+
+test "a link asks before it replaces a sheet that this tab hasn't heard of" {
+  link = link_to_headshots()
+  tab = open_tab("/", browser: "phone")
+  hers = `{"plan":{"room":{"length":900,"width":300,"height":250},"choices":{"lens":"mm50"}}}`
+  tab.store(:local, "job", hers, is_heard: false)
+  tab.visit(link)
+  expect tab.is_visible("Open the linked sheet?")
+  tab.click("Keep mine")
+  tab.reload()
+  expect chosen(tab) == ["50 mm"] and tab.value("Length") == "9.00 m"
+}
