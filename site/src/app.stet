@@ -9,7 +9,6 @@ import ./controls/verdict { Verdict }
 import ./controls/why_not { WhyNot }
 import ./drawings/drawings { Drawings }
 import ./job
-import ./links
 import ./rules/choices { Part }
 import ./sheet/setup_sheet { SetupSheet }
 
@@ -49,9 +48,7 @@ claim never uses job.travel except [Toolbar, follow_shortcut]
 
 // A link only replaces her sheet once she has agreed.
 claim before job.save(update) {
-  if update is :open(linked) {
-    links.loses_nothing(linked) returned true or dialog.confirm returned true
-  }
+  if update is :open(_) { dialog.confirm returned true }
 }
 
 const commands = [
