@@ -23,6 +23,7 @@ claim never uses job.save except [
   job.show_in,
   job.rename,
   job.open,
+  job.open_if_blank,
 ]
 
 claim never uses job.apply except [

@@ -13,8 +13,10 @@ const sample = Plan { room: Room { length: 520, width: 340, height: 260 }, choic
 pub data Job { plan: Plan, units: Units = :metric, title: Text = "" }
 pub Job is Json
 
+const blank = Job { plan: sample }
+
 // `seen` is the plan that was on her screen. Another tab may have saved a newer one meanwhile.
-type Update = change(change: Change, seen: Plan) | show_in(Units) | rename(Text) | open(Job)
+type Update = change(change: Change, seen: Plan) | show_in(Units) | rename(Text) | open(Job) | open_if_blank(Job)
 
 // Returns the plan as it was before.
 fn Job.update(edit self, update: Update) -> Plan {
@@ -25,6 +27,7 @@ fn Job.update(edit self, update: Update) -> Plan {
     :show_in(units) => Job { ..old self, units }
     :rename(text) => Job { ..old self, title: text }
     :open(other) => other
+    :open_if_blank(other) => if old self == blank { other } else { old self }
   }
 
   before = copy @plan
@@ -37,6 +40,7 @@ fn Job.update(edit self, update: Update) -> Plan {
     :show_in(units) => @units = units
     :rename(text) => @title = text
     :open(other) => self = other
+    :open_if_blank(other) => if self == blank { self = other }
   }
 
   before
@@ -48,10 +52,9 @@ fn changed(take plan: Plan, change: Change) -> Plan {
   plan
 }
 
-live saved = storage.slot("job", Job { plan: sample }, on.outside_change: follow_other_tab())
+live saved = storage.slot("job", blank, on.outside_change: follow_other_tab())
 
 pub live whole = @saved.value
-pub live is_untouched = @saved.found is none
 pub live current = @saved.value.plan
 pub live shown_in = @saved.value.units
 pub live title = @saved.value.title
@@ -113,6 +116,12 @@ pub fn rename(text: Str) { save(:rename(text)) }
 pub fn open(other: Job) {
   save(:open(other))
   @history.clear()
+}
+
+// This goes by what's saved, which may be newer than what this tab shows.
+pub fn open_if_blank(other: Job) {
+  before = save(:open_if_blank(other))
+  if @current != before { @history.clear() }
 }
 
 // The sample stands in for a sheet that can't be read, as when one of its options has left the kit.

@@ -33,7 +33,8 @@ task open_link {
   fragment = router.fragment()
   text = fragment.strip_prefix(prefix) else return
   if decode(text) is some(linked) {
-    if await may_replace_with(linked) { job.open(linked) }
+    job.open_if_blank(linked)
+    if job.whole != linked and await agrees_to_replace() { job.open(linked) }
   } else {
     toasts.show("That link is damaged, so nothing was changed.", kind: :error)
   }
@@ -42,11 +43,7 @@ task open_link {
   router.replace("#")
 }
 
-fn loses_nothing(linked: Job) -> Bool { job.is_untouched or linked == job.whole }
-
-fn may_replace_with(linked: Job) -> Bool {
-  if loses_nothing(linked) { return true }
-
+fn agrees_to_replace() -> Bool {
   // A link that's pasted into an open tab is announced as Back is, which would decline the
   // question.
   _ = await Window.next_frame()

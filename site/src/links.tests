@@ -43,6 +43,11 @@ test "a link asks even if only the room or the job's name differs, and Undo then
   expect tab.is_disabled("Undo")
 }
 
+test "a link to the sheet that she already has asks nothing" {
+  tab = open_tab(link_to_headshots())
+  expect chosen(tab) == ["Headshot", "135 mm"] and not tab.is_visible("Open the linked sheet?")
+}
+
 test "a link that was cut short changes nothing" {
   tab = open_tab(link_to_headshots().first_bytes(40))
   expect tab.is_visible("That link is damaged, so nothing was changed.")
