@@ -1,4 +1,4 @@
-import test_tabs { open_tab }
+import test_tabs { css, open_tab }
 import ./helpers { chosen, enter, open_with }
 
 with test_tabs
@@ -64,4 +64,12 @@ test "a link asks before it replaces a sheet that this tab hasn't heard of" {
   tab.click("Keep mine")
   tab.reload()
   expect chosen(tab) == ["50 mm"] and tab.value("Length") == "9.00 m"
+}
+
+test "the question warns her that the job's name goes too" {
+  link = link_to_headshots()
+  tab = open_tab("/")
+  tab.type("Job", "Acme, room 4")
+  tab.visit(link)
+  expect tab.has_text(css("dialog"), "whole sheet") and tab.has_text(css("dialog"), "job's name")
 }
