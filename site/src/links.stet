@@ -49,7 +49,7 @@ fn agrees_to_replace() -> Bool {
   _ = await Window.next_frame()
   await dialog.confirm(
     "Open the linked sheet?",
-    detail: "It replaces the room and the choices that are saved in this browser.",
+    detail: "It replaces the whole sheet that's saved in this browser, including the job's name.",
     accept: "Open it",
     decline: "Keep mine",
   )
