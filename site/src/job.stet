@@ -16,7 +16,12 @@ pub Job is Json
 const blank = Job { plan: sample }
 
 // `seen` is the plan that was on her screen. Another tab may have saved a newer one meanwhile.
-type Update = change(change: Change, seen: Plan) | show_in(Units) | rename(Text) | open(Job) | open_if_blank(Job)
+type Update =
+  | change(change: Change, seen: Plan)
+  | show_in(Units)
+  | rename(Text)
+  | open(Job)
+  | open_if_blank(Job)
 
 // Returns the plan as it was before.
 fn Job.update(edit self, update: Update) -> Plan {

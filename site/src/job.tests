@@ -26,6 +26,16 @@ test "two tabs keep each other's choices, and say that they've changed" {
   }
 }
 
+test "a tab that was out of sight still says that another changed her choice" {
+  (first, second) = (open_with(["Headshot"]), open_tab("/"))
+  first.hide()
+  second.click("Half length")
+  wait(1m)
+  first.show()
+  expect chosen(first) == ["Half length"]
+  expect first.is_visible("This sheet was changed in another tab.")
+}
+
 test "a saved room that's impossible gives way to the sample" {
   tab = open_with([])
   tab.store(:local, "job", `{"plan":{"room":{"length":0,"width":300,"height":250},"choices":{}}}`)
@@ -41,6 +51,8 @@ test "she's told if her saved choices can't be read" {
   tab.store(:local, "job", tab.stored(:local, "job")?.replace("mm105", "mm70"), is_heard: false)
   tab.reload()
   expect chosen(tab).is_empty() and tab.is_visible(notice)
+  wait(1h)
+  expect tab.is_visible(notice)
 }
 
 test "Undo's keys leave the choices alone while she's typing" {

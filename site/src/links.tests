@@ -1,4 +1,4 @@
-import test_tabs { css, open_tab }
+import test_tabs { css, open_tab, wait }
 import ./helpers { chosen, enter, open_with }
 
 with test_tabs
@@ -50,6 +50,7 @@ test "a link to the sheet that she already has asks nothing" {
 
 test "a link that was cut short changes nothing" {
   tab = open_tab(link_to_headshots().first_bytes(40))
+  wait(each(0s, 1h))
   expect tab.is_visible("That link is damaged, so nothing was changed.")
   expect chosen(tab) == ["Headshot", "135 mm"]
 }
