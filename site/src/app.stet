@@ -52,6 +52,9 @@ claim before job.save(update) {
   if update is :open(_) { dialog.confirm returned true }
 }
 
+// She may not be looking, so only good news goes away by itself.
+claim before toasts.show(_, kind, duration) { kind == :success or duration == 0s }
+
 const commands = [
   shortcuts.Command { id: job.Direction.back, label: "Undo", keys: "mod+z" },
   shortcuts.Command { id: job.Direction.forward, label: "Redo", keys: "mod+shift+z" },
