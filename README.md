@@ -67,7 +67,8 @@ keep her choices in the other three parts, so one lens never rules out another.
 - Checked by the compiler, for every handler and task: only `save` in job.stet writes to storage, and
   each function that changes the room or the choices is only called by way of its own control.
 - Proved, by Stet's experimental model of a page: a link only replaces the sheet after she agrees,
-  or if what's saved is just the sample room, with no choices and no name.
+  or if what's saved is just the sample room, with no choices and no name. No warning is given a
+  time limit, since she may not be looking.
 - Only tested: that `save` and the short functions that call it pass on the right change, and that a
   control asks for it just when it's pressed. So are Undo's history, saving, and the notice when a
   saved sheet can't be read.

@@ -54,6 +54,7 @@ claim before job.save(update) {
 
 // She may not be looking, so only good news goes away by itself.
 claim before toasts.show(_, kind, duration) { kind == :success or duration == 0s }
+claim before toasts.show_with_button(_, _, kind, duration) { kind == :success or duration == 0s }
 
 const commands = [
   shortcuts.Command { id: job.Direction.back, label: "Undo", keys: "mod+z" },

@@ -2,11 +2,11 @@
 import json { Json }
 import storage
 import extra/undo
-import widgets/toasts
 import ./rules/choices { Choices, Option, Part }
 import ./rules/plan { Change, Plan }
 import ./rules/room { Room, Side, Span }
 import ./rules/units { Units }
+import ./warnings
 
 const sample = Plan { room: Room { length: 520, width: 340, height: 260 }, choices: Choices {} }
 
@@ -133,19 +133,11 @@ pub fn open_if_blank(other: Job) {
 task report_unreadable {
   run while @saved.is_unreadable
 
-  toasts.show("The saved sheet couldn't be read, so this is a new one.", kind: :error)
+  warnings.show("The saved sheet couldn't be read, so this is a new one.")
 }
 
 // Undo would otherwise erase what the other tab did.
 fn follow_other_tab() {
   @history.clear()
-  notice_other_tab()
-}
-
-// One notice covers a burst of changes, such as typing.
-action notice_other_tab() {
-  skip if running
-
-  toasts.show("This sheet was changed in another tab.", duration: 10s)
-  await sleep(10s)
+  warnings.show("This sheet was changed in another tab.")
 }

@@ -6,6 +6,7 @@ import router
 import widgets/dialog
 import widgets/toasts
 import ./job { Job }
+import ./warnings
 
 const prefix = "job="
 
@@ -23,7 +24,7 @@ pub action copy_link() {
   if await Clipboard.write("{address.cut('#').0}#{prefix}{encode(job.whole)}") {
     toasts.show("Link copied. It opens this sheet as it is now.", kind: :success)
   } else {
-    toasts.show("This browser wouldn't copy the link.", kind: :error)
+    warnings.show("This browser wouldn't copy the link.")
   }
 }
 
@@ -36,7 +37,7 @@ task open_link {
     job.open_if_blank(linked)
     if job.whole != linked and await agrees_to_replace() { job.open(linked) }
   } else {
-    toasts.show("That link is damaged, so nothing was changed.", kind: :error)
+    warnings.show("That link is damaged, so nothing was changed.")
   }
 
   // A reload shouldn't open the link again, over whatever she has done since.
