@@ -54,3 +54,19 @@ test "a way out that needs two swaps names each" {
   tab.click("Swap 105 mm for 50 mm. Swap 1.50 m gap for 0.50 m gap")
   expect chosen(tab) == ["Head and shoulders", "50 mm", "1.36 m paper", "0.50 m gap"]
 }
+
+test "a room that would do with the other wall and a swap isn't given up" {
+  tab = open_ready()
+  enter(tab, "Width", "4.2")
+  enter(tab, "Length", "2.4")
+  expect tab.texts(css(".offer")) == [
+    "Put the backdrop on the 2.40 m wall. Swap Head and shoulders for Headshot",
+    "Put the backdrop on the 2.40 m wall. Swap 105 mm for 85 mm",
+    "Put the backdrop on the 2.40 m wall. Swap 1.50 m gap for 1.00 m gap",
+    "Get a room that's 2.20 m longer",
+  ]
+
+  tab.click("Put the backdrop on the 2.40 m wall. Swap 105 mm for 85 mm")
+  expect chosen(tab) == ["Head and shoulders", "85 mm", "1.36 m paper", "1.50 m gap"]
+  expect tab.value("Length") == "4.20 m" and tab.is_visible("Ready to tape")
+}
