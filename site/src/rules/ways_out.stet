@@ -45,6 +45,10 @@ pub fn ways_out(plan: Plan, kept: Choices) -> List<Plan> {
     any way in result { way.room == plan.room }
   }
 
+  claim if some_setup_fits(kept, plan.room.turned()) {
+    any way in result { way.room == plan.room or way.room == plan.room.turned() }
+  }
+
   claim if some_setup_fits(plan.choices, plan.room.turned()) {
     result.first() == Plan { ..plan, room: plan.room.turned() }
   }
