@@ -76,16 +76,17 @@ keep her choices in the other three parts, so one lens never rules out another.
   lock on its storage, so of two saves within a few milliseconds, one may still be lost.
 
 **Shrinking the room marks the conflict, and offers a way out.** That may be to use the other wall,
-to swap some choices or to get a larger room.
+to swap some choices or to get a larger room. The other wall and swaps are offered together when
+neither would do alone.
 
 - Proved: there's a conflict exactly when no complete setup fits her choices, and the sheet is ready
   exactly when she has made four choices that fit.
 - Proved: there's always at least one way out, and each leads to choices that fit and leaves open
   parts open. The other wall comes first if it's enough. One offer keeps her room if anything fits
-  there, and one keeps her choices if any room would suit them. A trade for an unavailable option
-  keeps that option.
-- Only tested: that the offers change as little as they can, that each button names all that it
-  changes, and that every unavailable option has a trade.
+  there, against either wall, and one keeps her choices if any room would suit them. A trade for an
+  unavailable option keeps that option.
+- Only tested: that the swaps for her own wall change as little as they can, that each button names
+  all that it changes, and that every unavailable option has a trade.
 
 **The drawing and the tape measurements always agree.** Both are made from one list of marks.
 

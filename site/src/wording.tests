@@ -35,8 +35,11 @@ fn option_named(words: Str) -> Option {
   options.first_where(option => name(option, :metric) == words) else panic("there's no {words}")
 }
 
+// Nothing fits in this unless it's turned.
+const shallow_room = Room { length: 240, width: 420, height: 260 }
+
 test "an offer's words are enough to carry it out" (room: Room, others: Choices, option: Option) {
-  stuck = Plan { room, choices: others.choosing(option) }
+  stuck = Plan { room: each(room, shallow_room), choices: others.choosing(option) }
   if stuck.status() != :conflict { return }
   for kept in [Choices {}, Choices {}.choosing(option)] {
     ways = ways_out(stuck, kept)

@@ -61,9 +61,8 @@ pub fn ways_out(plan: Plan, kept: Choices) -> List<Plan> {
   turned = Plan { ..plan, room: plan.room.turned() }
   if conflicts(turned.choices, turned.room).is_empty() { ways.push(turned) }
 
-  for setup in distinct_compromises(plan.choices, compromises(plan, kept)) {
-    ways.push(Plan { ..plan, choices: moved_to(plan.choices, setup) })
-  }
+  ways.append(trades(plan, kept))
+  if ways.is_empty() { ways = trades(turned, kept) }
 
   // It isn't worth asking for another room and still compromising, unless nothing else will do.
   if larger_room(plan, kept) is some(way) and (way.choices == plan.choices or ways.is_empty()) {
@@ -113,6 +112,12 @@ fn upheaval(choices: Choices, setup: Setup) -> (Int, Int) {
 
 fn changed_parts(choices: Choices, setup: Setup) -> List<Part> {
   swaps(choices, moved_to(choices, setup)).map(swap => swap.part)
+}
+
+// The ways to stay in the plan's room by giving up some choices.
+fn trades(plan: Plan, kept: Choices) -> List<Plan> {
+  distinct_compromises(plan.choices, compromises(plan, kept))
+    .map(setup => Plan { ..plan, choices: moved_to(plan.choices, setup) })
 }
 
 // The setups that fit the room, starting with the nearest to the choices.
