@@ -1,4 +1,4 @@
-import test_tabs { becomes_true, css }
+import test_tabs { becomes_true, css, wait }
 import ./helpers { chosen, enter, open_ready, open_with }
 
 with test_tabs
@@ -9,6 +9,15 @@ test "the printout has the plan and the sheet, and no controls" {
   tab.set_printing(true)
   expect not tab.is_visible("Print") and not tab.is_visible("Length slider")
   expect tab.is_visible(css(".floor-plan")) and tab.is_visible("Ready to tape")
+}
+
+test "a plan that she has zoomed in on is printed with all its marks" {
+  tab = open_ready()
+  tab.click("Zoom in")
+  wait(1s)
+  tab.set_printing(true)
+  frame = tab.bounding_box(css(".plan"))
+  expect tab.bounding_boxes(css(".reading")).count(reading => reading.overlaps(frame)) == 4
 }
 
 test "nothing overflows or overlaps, on a phone or on a laptop" {
