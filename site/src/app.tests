@@ -1,4 +1,4 @@
-import test_tabs { becomes_true, css, wait }
+import test_tabs { BoundingBox, BrowserTab, becomes_true, css, role, wait }
 import ./helpers { chosen, enter, open_ready, open_with }
 
 with test_tabs
@@ -18,6 +18,36 @@ test "a plan that she has zoomed in on is printed with all its marks" {
   tab.set_printing(true)
   frame = tab.bounding_box(css(".plan"))
   expect tab.bounding_boxes(css(".reading")).count(reading => reading.overlaps(frame)) == 4
+}
+
+// Where each drawing and figure is on the paper, measured from the top of the drawings.
+fn printout(tab: BrowserTab) -> List<BoundingBox> {
+  tab.resize(718, 1047)
+  tab.set_printing(true)
+  boxes = tab.bounding_boxes(css(".board, .board svg, .reading, .sheet :is(dd, td)"))
+  tab.set_printing(false)
+  boxes.map(box => BoundingBox { ..box, y: box.y - boxes[0].y })
+}
+
+type Look = scroll | why_not | zoom | pan
+
+test "however she has been looking at the sheet, it's printed the same" {
+  set_time_limit(120s)
+  tab = open_ready()
+  untouched = printout(tab)
+  width = each(360, 1280)
+  for look in Look.all {
+    tab.resize(width, 720)
+    match look {
+      :zoom => tab.double_click(css(".floor-plan"))
+      :pan => for key in ["+", "right", "down"] { tab.press_in(role(:group, "Floor plan"), key) }
+      :scroll => tab.click(css(".allowances"))
+      :why_not => for label in ["200 mm", "Change nothing"] { tab.press_in(label, "enter") }
+    }
+
+    wait(1s)
+    expect printout(tab) == untouched
+  }
 }
 
 test "nothing overflows or overlaps, on a phone or on a laptop" {
