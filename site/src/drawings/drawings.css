@@ -12,6 +12,9 @@
 @media print {
   .drawings { grid-template-columns: 70% 19%; justify-content: space-between }
   .plan :global(.zoomable-buttons) { display: none }
+
+  /* The whole plan is printed, however she has zoomed. That has to beat an inline style. */
+  .plan :global(.zoomable-picture) { scale: none !important; translate: none !important; transition: none !important }
 }
 
 @media screen and (width < 44rem) {
