@@ -167,3 +167,11 @@ test "many sheets have the proved figures, and their plans are drawn to them" {
     expect_kit_on_marks(tab, sheet.plan)
   }
 }
+
+test "on a phone, the warning not to tape is clear of the heading" {
+  tab = open_ready()
+  enter(tab, "Length", "3")
+  tab.resize(360, 720)
+  expect not tab.overflows_horizontally(css(".sheet hgroup"))
+  expect not tab.bounding_box(css(".stamp")).overlaps(tab.bounding_box(css(".sheet hgroup")))
+}
