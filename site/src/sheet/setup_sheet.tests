@@ -175,3 +175,17 @@ test "on a phone, the warning not to tape is clear of the heading" {
   expect not tab.overflows_horizontally(css(".sheet hgroup"))
   expect not tab.bounding_box(css(".stamp")).overlaps(tab.bounding_box(css(".sheet hgroup")))
 }
+
+test "no words on the sheet run out of their box, whatever its status and units" {
+  set_time_limit(120s)
+  tab = open_with([])
+  tab.resize(each(320, 390, 718), 720)
+  sheets = Framing.all.flat_map(varied_sheets)
+  for status in Status.all {
+    for units in Units.all {
+      sheet = sheets.first_where(it => it.plan.status() == status and it.units == units)
+      show(tab, sheet else panic("the varied sheets have every status, in both units"))
+      expect not tab.overflows_horizontally(css(".sheet :is(h2, h3, p, .stamp, dt, dd, td)"))
+    }
+  }
+}
