@@ -1,6 +1,6 @@
 import json
 import random
-import test_tabs { BrowserTab, css, open_tab }
+import test_tabs { BrowserTab, css, open_blank_tab, open_tab }
 import ./job { Job }
 import ./rules/choices { Choices }
 import ./rules/kit { Backdrop, Framing, Gap, Lens }
@@ -24,6 +24,21 @@ pub fn open_with(options: [Str]) -> BrowserTab {
 // These take 30 + 150 + 210 + 70 = 460 of the room's length.
 pub fn open_ready() -> BrowserTab {
   open_with(["Head and shoulders", "105 mm", "1.36 m paper", "1.50 m gap"])
+}
+
+pub fn open_phone() -> BrowserTab {
+  phone = open_blank_tab()
+  phone.add_touch_screen()
+  phone.resize(390, 800)
+  phone.visit("/")
+  phone
+}
+
+// The finger starts near the target's top left corner, and moves by this many pixels.
+pub fn swipe(phone: BrowserTab, target: Str, across: F64, down: F64) {
+  phone.finger_down(target, 15.0, 10.0)
+  phone.finger_move(target, 15.0 + across, 10.0 + down)
+  phone.finger_up()
 }
 
 // The tab takes the sheet as it would from another tab, without reloading.

@@ -1,5 +1,5 @@
 import test_tabs { css }
-import ../helpers { chosen, enter, open_ready }
+import ../helpers { chosen, enter, open_phone, open_ready, swipe }
 
 with test_tabs
 
@@ -46,4 +46,10 @@ test "feet can be shown and typed, and switching back loses nothing" {
   enter(tab, "Width", "12 6")
   tab.click("Metres")
   expect (tab.value("Length"), tab.value("Width")) == ("5.20 m", "3.81 m")
+}
+
+test "a scroll that begins on a slider leaves the room as it was" {
+  phone = open_phone()
+  swipe(phone, "Length slider", across: 0.0, down: -120.0)
+  expect phone.value("Length") == "5.20 m"
 }
