@@ -1,5 +1,6 @@
 import test_tabs { BoundingBox, BrowserTab, becomes_true, css, role, wait }
-import ./helpers { chosen, enter, open_ready, open_with }
+import ./helpers { chosen, enter, open_phone, open_ready, open_with, swipe }
+import ./rules/room { Side }
 
 with test_tabs
 
@@ -86,4 +87,23 @@ test "a double click on an offer doesn't go through to the option behind the dia
   tab.double_click(offer)
   expect chosen(tab) == ["Headshot", "200 mm", "1.36 m paper", "1.50 m gap"]
   expect tab.count(css("dialog")) == 0
+}
+
+test "a swipe that scrolls the page changes nothing, wherever it begins" {
+  set_time_limit(120s)
+  phone = open_phone()
+  enter(phone, "Length", "12.37")
+  for label in ["Headshot", "Undo"] { phone.click(label) }
+  before = phone.screen()
+
+  across = each(0.0, 40.0)
+  sliders = Side.all.map(side => "{side.label} slider")
+  for target in sliders + ["Length", "Use the other wall", "Half length", "3.56 m paper"] {
+    swipe(phone, target, across, down: -70.0)
+    wait(1s)
+    expect phone.screen() == before
+  }
+
+  phone.click("Undo")
+  expect phone.value("Length") == "5.20 m"
 }
