@@ -99,6 +99,7 @@ test "a swipe that scrolls the page changes nothing, wherever it begins" {
   across = each(0.0, 40.0)
   sliders = Side.all.map(side => "{side.label} slider")
   for target in sliders + ["Length", "Use the other wall", "Half length", "3.56 m paper"] {
+    phone.tap(css("h1"))  // This scrolls back to the top.
     swipe(phone, target, across, down: -70.0)
     wait(1s)
     expect phone.screen() == before

@@ -68,16 +68,21 @@ pub live setup = @current.shown_setup()
 pub live status = @current.status()
 
 pub var history = undo.History<Plan>.new()
-var is_sliding = false
+var before_drag: Plan? = none
+
+fn forget_history() {
+  @history.clear()
+  @before_drag = none
+}
 
 // Nothing else writes to storage. The claims in app.stet say so, and say who may call each of the
 // functions below.
 fn save(update: Update) -> ignorable Plan { @saved.change(it => it.update(update)) }
 
 fn apply(change: Change) {
+  stop_sliding()
   before = save(:change(change, seen: @current))
   if @current != before { @history.record(before) }
-  @is_sliding = false
 }
 
 // Each kind of change has its own function, so that a claim can keep it to its own control.
@@ -89,21 +94,26 @@ pub fn accept_suggestions() { apply(:accept_suggestions) }
 pub fn clear_choices() { apply(:clear_choices) }
 pub fn take_offer(way: Plan) { apply(:adopt(way)) }
 
-// A whole drag of a slider is one step to undo.
+// A whole drag of a slider is one step to undo, which is recorded when it ends.
 pub fn slide(side: Side, span: Span) {
-  if @is_sliding {
-    save(:change(:resize(side, span), seen: @current))
-  } else if span != @current.room.span(side) {
-    resize(side, span)
-    @is_sliding = true
-  }
+  before = save(:change(:resize(side, span), seen: @current))
+  if @before_drag is none { @before_drag = before }
 }
 
-pub fn stop_sliding() { @is_sliding = false }
+pub fn stop_sliding() {
+  if @before_drag is some(before) and before != @current { @history.record(before) }
+  @before_drag = none
+}
+
+pub fn cancel_sliding(side: Side) {
+  if @before_drag is some(before) { slide(side, before.room.span(side)) }
+  stop_sliding()
+}
 
 pub type Direction = back | forward
 
 pub fn travel(direction: Direction) {
+  stop_sliding()
   var restored = copy @current
   match direction {
     :back => @history.undo(edit restored)
@@ -111,7 +121,6 @@ pub fn travel(direction: Direction) {
   }
 
   save(:change(:adopt(restored), seen: @current))
-  @is_sliding = false
 }
 
 pub fn show_in(wanted: Units) { save(:show_in(wanted)) }
@@ -120,13 +129,13 @@ pub fn rename(text: Str) { save(:rename(text)) }
 
 pub fn open(other: Job) {
   save(:open(other))
-  @history.clear()
+  forget_history()
 }
 
 // This goes by what's saved, which may be newer than what this tab shows.
 pub fn open_if_blank(other: Job) {
   before = save(:open_if_blank(other))
-  if @current != before { @history.clear() }
+  if @current != before { forget_history() }
 }
 
 // The sample stands in for a sheet that can't be read, as when one of its options has left the kit.
@@ -138,6 +147,6 @@ task report_unreadable {
 
 // Undo would otherwise erase what the other tab did.
 fn follow_other_tab() {
-  @history.clear()
+  forget_history()
   warnings.show("This sheet was changed in another tab.")
 }

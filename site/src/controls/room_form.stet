@@ -61,6 +61,7 @@ view SideField(side: Side) {
         on.change={enter(value)}
       />
     </label>
+    // A slider jumps to a finger at once, before the browser knows whether she means to scroll.
     <input
       type="range"
       aria-label="{side.label} slider"
@@ -72,6 +73,7 @@ view SideField(side: Side) {
       on.input={job.slide(side, value)}
       on.change={job.stop_sliding()}
       on.blur={job.stop_sliding()}
+      on.pointercancel={job.cancel_sliding(side)}
     />
     <small id="mistake-{side.name}" class="danger mistake" role="alert">{@mistake else ""}</small>
   </div>

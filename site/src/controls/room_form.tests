@@ -53,3 +53,11 @@ test "a scroll that begins on a slider leaves the room as it was" {
   swipe(phone, "Length slider", across: 0.0, down: -120.0)
   expect phone.value("Length") == "5.20 m"
 }
+
+test "a finger can tap a slider or drag it, and that's one step to undo" {
+  phone = open_phone()
+  swipe(phone, "Length slider", across: each(0.0, 80.0), down: 0.0)
+  expect phone.value("Length") != "5.20 m"
+  phone.click("Undo")
+  expect phone.value("Length") == "5.20 m" and phone.is_disabled("Undo")
+}
