@@ -66,6 +66,11 @@ class Browser:
         self.evaluate(f"""[...document.querySelectorAll("button")]
             .find(button => (button.ariaLabel ?? button.innerText) == "{label}").click()""")
 
+    def enter(self, selector, text):
+        self.evaluate(f'field = document.querySelector("{selector}"); field.focus(); field.select()')
+        self.call("Input.insertText", text=text)
+        self.evaluate("field.blur()")
+
 
 def becomes_true(condition):
     deadline = time.monotonic() + 20
@@ -89,6 +94,9 @@ def outlasts_crash(change):
 
 CHANGES = {
     "her lens": lambda browser: browser.press("135 mm"),
+    "her units": lambda browser: browser.press("Feet"),
+    "her room": lambda browser: browser.enter(".side input", "4.37"),
+    "the job's name": lambda browser: browser.enter(".sheet input", "Acme"),
 }
 
 chromium = os.environ.get("CHROME_PATH") or shutil.which("chromium")
