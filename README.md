@@ -15,7 +15,7 @@ only been tried in Chromium.
 
     stet run --watch                  # serves the page
     stet prove --thorough             # proves the claims
-    stet test --thorough --scripts    # runs the tests, some of which need Chromium
+    stet test --thorough --scripts    # runs the tests, which need Chromium and Python
     stet release                      # writes the site to site/dist
 
 ## What "fits" means
@@ -73,7 +73,9 @@ keep her choices in the other three parts, so one lens never rules out another.
   control asks for it just when it's pressed. So are Undo's history, saving, and the notice when a
   saved sheet can't be read.
 - Only tested: tabs share one sheet, and each says when another has changed it. A browser has no
-  lock on its storage, so of two saves within a few milliseconds, one may still be lost.
+  lock on its storage, so of two saves within a few milliseconds, one may still be lost. The tab
+  that loses then gives that notice.
+- Only tested, by killing Chromium: the sheet outlasts a crash of the browser.
 
 **Shrinking the room marks the conflict, and offers a way out.** That may be to use the other wall,
 to swap some choices or to get a larger room. The other wall and swaps are offered together when

@@ -42,7 +42,7 @@ pub fn swipe(phone: BrowserTab, target: Str, across: F64, down: F64) {
 }
 
 // The tab takes the sheet as it would from another tab, without reloading.
-pub fn show(tab: BrowserTab, sheet: Job) { tab.store(:local, "job", json.encode(sheet)) }
+pub fn show(tab: BrowserTab, sheet: Job) { tab.store(:unsent, "job", json.encode(sheet)) }
 
 // A sheet for each lens with this framing, in rooms where some setups fit and others don't.
 pub fn varied_sheets(framing: Framing) -> List<Job> {

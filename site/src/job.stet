@@ -57,7 +57,22 @@ fn changed(take plan: Plan, change: Change) -> Plan {
   plan
 }
 
-live saved = storage.slot("job", blank, on.outside_change: follow_other_tab())
+// Earlier versions of the page kept the sheet in :local. That one stands until she changes it.
+var earlier_text: Text? = if Storage.get(:unsent, "job") is none {
+  Storage.get(:local, "job")
+} else {
+  none
+}
+
+live earlier_sheet = json.try_decode<Job>(@earlier_text else "")
+
+// Only the area :unsent outlasts a crash of the browser.
+live saved = storage.slot(
+  "job",
+  @earlier_sheet else blank,
+  area: :unsent,
+  on.outside_change: follow_outside_change(),
+)
 
 pub live whole = @saved.value
 pub live current = @saved.value.plan
@@ -140,13 +155,13 @@ pub fn open_if_blank(other: Job) {
 
 // The sample stands in for a sheet that can't be read, as when one of its options has left the kit.
 task report_unreadable {
-  run while @saved.is_unreadable
+  run while @saved.is_unreadable or (@earlier_text is not none and @earlier_sheet is none)
 
   warnings.show("The saved sheet couldn't be read, so this is a new one.")
 }
 
-// Undo would otherwise erase what the other tab did.
-fn follow_other_tab() {
+// Undo would otherwise erase what another tab did.
+fn follow_outside_change() {
   forget_history()
-  warnings.show("This sheet was changed in another tab.")
+  warnings.show("This sheet was changed in another tab, or recovered after a crash.")
 }

@@ -1,8 +1,11 @@
+import codec
 import random
-import test_tabs { BrowserTab, css, open_tab, wait }
+import test_tabs { BrowserTab, css, open_blank_tab, open_tab, wait }
 import ./helpers { chosen, enter, open_ready, open_with }
 
 with test_tabs
+
+const outside_notice = "This sheet was changed in another tab, or recovered after a crash."
 
 test "the sheet is still there in the morning, conflict and all" {
   tab = open_ready()
@@ -22,7 +25,7 @@ test "two tabs keep each other's choices, and say that they've changed" {
   first.click("1.00 m gap")
   for tab in [first, second] {
     expect chosen(tab) == ["Headshot", "135 mm", "1.00 m gap"]
-    expect tab.is_visible("This sheet was changed in another tab.")
+    expect tab.is_visible(outside_notice)
   }
 }
 
@@ -33,12 +36,12 @@ test "a tab that was out of sight still says that another changed her choice" {
   wait(1m)
   first.show()
   expect chosen(first) == ["Half length"]
-  expect first.is_visible("This sheet was changed in another tab.")
+  expect first.is_visible(outside_notice)
 }
 
 test "a saved room that's impossible gives way to the sample" {
   tab = open_with([])
-  tab.store(:local, "job", `{"plan":{"room":{"length":0,"width":300,"height":250},"choices":{}}}`)
+  tab.store(:unsent, "job", `{"plan":{"room":{"length":0,"width":300,"height":250},"choices":{}}}`)
   tab.reload()
   expect tab.value("Length") == "5.20 m"
 }
@@ -48,11 +51,41 @@ test "she's told if her saved choices can't be read" {
   tab = open_ready()
   tab.reload()
   expect not tab.is_visible(notice)
-  tab.store(:local, "job", tab.stored(:local, "job")?.replace("mm105", "mm70"), is_heard: false)
+  tab.store(:unsent, "job", tab.stored(:unsent, "job")?.replace("mm105", "mm70"), is_heard: false)
   tab.reload()
   expect chosen(tab).is_empty() and tab.is_visible(notice)
   wait(1h)
   expect tab.is_visible(notice)
+}
+
+fn open_after_upgrade(earlier: Str) -> BrowserTab {
+  tab = open_blank_tab()
+  tab.store(:local, "job", earlier)
+  tab.visit("/")
+  tab
+}
+
+const earlier_job = `{"plan":{"room":{"length":900,"width":300,"height":250},"choices":{"lens":"mm50"}},"title":"Acme"}`
+
+test "a sheet that an earlier version saved is carried on with" {
+  tab = open_after_upgrade(earlier_job)
+  expect chosen(tab) == ["50 mm"] and tab.count(css("[data-kind=warning]")) == 0
+  tab.click("85 mm")
+  tab.reload()
+  expect chosen(tab) == ["85 mm"] and (tab.value("Length"), tab.value("Job")) == ("9.00 m", "Acme")
+
+  // It doesn't come back in place of a newer one.
+  tab.store(:unsent, "job", "damaged", is_heard: false)
+  tab.reload()
+  expect chosen(tab).is_empty()
+}
+
+test "a sheet that an earlier version saved is never dropped without a word" {
+  is_readable = each(true, false)
+  tab = open_after_upgrade(if is_readable { earlier_job } else { "damaged" })
+  tab.visit("/#job={codec.base64_url(json.encode(blank))}")
+  expect tab.is_visible("Open the linked sheet?") == is_readable
+  expect tab.is_visible("The saved sheet couldn't be read, so this is a new one.") != is_readable
 }
 
 test "Undo's keys leave the choices alone while she's typing" {
@@ -108,7 +141,7 @@ test "another tab's change can't be undone here, and closes an offer that's out 
 // Another tab saves, and this one hasn't heard of it by the time of her next press.
 fn save_headshots_elsewhere(tab: BrowserTab) {
   plan = Plan { room: Room { ..sample.room, length: 900 }, choices: Choices { framing: :headshot } }
-  tab.store(:local, "job", json.encode(Job { plan }), is_heard: false)
+  tab.store(:unsent, "job", json.encode(Job { plan }), is_heard: false)
 }
 
 test "an offer, a suggestion or an Undo that's out of date leaves the other tab's sheet alone" {
@@ -119,7 +152,7 @@ test "an offer, a suggestion or an Undo that's out of date leaves the other tab'
   save_headshots_elsewhere(tab)
   tab.click(button)
   expect chosen(tab) == ["Headshot"] and tab.value("Length") == "9.00 m"
-  expect tab.is_visible("This sheet was changed in another tab.") and tab.is_disabled("Undo")
+  expect tab.is_visible(outside_notice) and tab.is_disabled("Undo")
 }
 
 test "a choice that crosses with another tab's keeps both, and Undo takes back only her own" {

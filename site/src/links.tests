@@ -59,7 +59,7 @@ test "a link asks before it replaces a sheet that this tab hasn't heard of" {
   link = link_to_headshots()
   tab = open_tab("/", browser: "phone")
   hers = `{"plan":{"room":{"length":900,"width":300,"height":250},"choices":{"lens":"mm50"}}}`
-  tab.store(:local, "job", hers, is_heard: false)
+  tab.store(:unsent, "job", hers, is_heard: false)
   tab.visit(link)
   expect tab.is_visible("Open the linked sheet?")
   tab.click("Keep mine")
