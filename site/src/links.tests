@@ -22,6 +22,13 @@ test "a link opens the same sheet on a phone, and only once" {
   expect chosen(phone) == ["Headshot", "85 mm"] and not phone.is_visible("Open the linked sheet?")
 }
 
+test "a link keeps her units" {
+  tab = open_with([])
+  for label in ["Feet", "Copy link"] { tab.click(label) }
+  phone = open_tab("/#{(tab.copied() else "").cut('#').1 else ""}", browser: "phone")
+  expect phone.value("Length") == "17 ft 1 in"
+}
+
 test "a link asks before it replaces her choices" {
   link = link_to_headshots()
   tab = open_tab("/")

@@ -30,6 +30,13 @@ test "each way out does what it says, and nothing else" {
   expect tab.is_visible("Ready to tape") and not tab.is_visible("See the ways out")
 }
 
+test "taking a way out leaves the open parts open" {
+  tab = open_with(["Head and shoulders", "105 mm"])
+  enter(tab, "Length", "3.3")
+  tab.click("Swap 105 mm for 85 mm")
+  expect chosen(tab) == ["Head and shoulders", "85 mm"] and tab.is_visible("Draft")
+}
+
 test "a wide room can be used the other way" {
   tab = open_ready()
   enter(tab, "Width", "4.6")

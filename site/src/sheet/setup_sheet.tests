@@ -24,6 +24,27 @@ test "every figure on a finished sheet" {
     == ["60 cm spare", "1.44 m spare", "78 cm spare", "43 cm spare", "1.30 m spare"]
 }
 
+test "each figure is under the right heading, with the right instruction" {
+  tab = open_ready()
+  expect tab.texts(css(".marks th")) == ["Mark", "From wall", "From last", "Instruction"]
+  expect tab.texts(css("td.instruction")) == [
+    "Hang the paper above this line.",
+    "Centre the stool on the mark.",
+    "Hold the middle of the lens above the mark.",
+    "Clear the furniture as far as here.",
+  ]
+
+  expect tab.texts(css("#room-entries dt"))
+    == ["Room length", "Room width", "Room height", "Camera held"]
+  expect tab.texts(css("#height-entries dt"))
+    == ["Centre line, from a side wall", "Lens height, held level", "Crossbar height, at least"]
+  expect tab.texts(css("#clearances dt"))
+    == ["Behind you", "Across the room", "Overhead", "Across the paper", "Camera to sitter"]
+  for words in ["70 cm to stand", "30 cm round", "10 cm above", " 5 cm of paper", "80 cm between"] {
+    expect tab.has_text(css(".allowances"), words)
+  }
+}
+
 test "a draft says which parts she hasn't chosen" {
   tab = open_with(["Team of three", "50 mm"])
   expect tab.texts(css(".stamp")) == ["Draft"]
