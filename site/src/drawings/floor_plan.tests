@@ -53,10 +53,10 @@ test "whatever goes through a wall is marked" {
   expect tab.count(css(".footprint.wrong")) == 2
 }
 
-test "whatever goes through a wall is still on the plan" {
+test "a mark that's past the back wall is still on the plan" {
   tab = open_with([])
-  for side in ["Length", "Width"] { enter(tab, side, "20") }
-  for option in ["Full length", "200 mm", "3.56 m paper"] { tab.click(option) }
+  enter(tab, "Length", "20")
+  for option in ["Full length", "200 mm"] { tab.click(option) }
   enter(tab, "Length", "2")
   expect number(tab, ".mark-standing_limit line", "x1") < plan_width
 }
