@@ -9,6 +9,7 @@ import ./controls/verdict { Verdict }
 import ./controls/why_not { WhyNot }
 import ./drawings/drawings { Drawings }
 import ./job
+import ./links
 import ./rules/choices { Part }
 import ./sheet/setup_sheet { SetupSheet }
 
@@ -46,6 +47,8 @@ claim never uses job.accept_suggestions except [verdict.Draft]
 claim never uses job.clear_choices except [Toolbar]
 claim never uses job.take_offer except [verdict.Conflict, why_not.Explanation]
 claim never uses job.travel except [Toolbar, follow_shortcut]
+claim never uses job.open except [links.open_link]
+claim never uses job.open_if_blank except [links.open_link]
 
 // A link only replaces her sheet once she has agreed.
 claim before job.save(update) {
