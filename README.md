@@ -18,6 +18,18 @@ only been tried in Chromium.
     stet test --thorough --scripts    # runs the tests, which need Chromium and Python
     stet release                      # writes the site to site/dist
 
+## Questions for the owner
+
+- **Should her space to stand have a height?** It's only a square of floor, so a seated headshot
+  fits under a ceiling of 1.56 m. The alternative is a least ceiling, such as 1.90 m.
+- **Should "Get a room that's 30 cm longer" be a button?** It replaces the room that she measured,
+  and the sheet may then be "Ready to tape" for one that she hasn't got. It could be just advice.
+- **Should a room in feet be kept exactly?** It's kept in centimetres and shown to the nearest inch.
+  So a setup that needs 4.60 m fits a room that's shown as 15 ft 1 in, but is "1 in too short" if she
+  types that. The crossbar's least height can also read half an inch low, within its 5 cm margin.
+- **Does she need more than one sheet?** A browser keeps one, so planning a second room replaces the
+  first, even in another tab. Undo doesn't outlast that, a link or a reload. She can keep a link.
+
 ## What "fits" means
 
 The camera is full frame and level, and its lens is treated as a pinhole. A real lens frames a
@@ -76,6 +88,7 @@ keep her choices in the other three parts, so one lens never rules out another.
   lock on its storage, so of two saves within a few milliseconds, one may still be lost. The tab
   that loses then gives that notice.
 - Only tested, by killing Chromium: the sheet outlasts a crash of the browser.
+- Only tested: a scroll that begins on a slider leaves the room as it was.
 
 **Shrinking the room marks the conflict, and offers a way out.** That may be to use the other wall,
 to swap some choices or to get a larger room. The other wall and swaps are offered together when
@@ -91,6 +104,7 @@ neither would do alone.
   all that it changes, and that every unavailable option has a trade.
 
 **The drawing and the tape measurements always agree.** Both are made from one list of marks.
+The whole plan is printed, however she has zoomed.
 
 - Proved: that list has one mark for each place, at the distance that was checked for fit. They're
   lettered in order from the wall, and each is measured from the one before. If the setup fits,
