@@ -1,12 +1,14 @@
+import codec
 import json
 import random
 import test_tabs { BrowserTab, css, open_blank_tab, open_tab }
 import ./job { Job }
-import ./rules/choices { Choices }
+import ./rules/choices { Choices, Option, Part }
 import ./rules/kit { Backdrop, Framing, Gap, Lens }
 import ./rules/plan { Plan, Status }
-import ./rules/room { Room }
+import ./rules/room { Room, Span }
 import ./rules/units { Units }
+import ./wording
 
 pub fn enter(tab: BrowserTab, field: Str, text: Str) {
   tab.type(field, text)
@@ -24,6 +26,19 @@ pub fn open_with(options: [Str]) -> BrowserTab {
 // These take 30 + 150 + 210 + 70 = 460 of the room's length.
 pub fn open_ready() -> BrowserTab {
   open_with(["Head and shoulders", "105 mm", "1.36 m paper", "1.50 m gap"])
+}
+
+// Opens a link to this room, in centimetres, and these options, which needn't fit it.
+pub fn open_room(length: Span, width: Span, height: Span, names: [Text]) -> BrowserTab {
+  var choices = Choices {}
+  for name in names { choices = choices.choosing(option_named(name)) }
+  sheet = Job { plan: Plan { room: Room { length, width, height }, choices } }
+  open_tab("/#job={codec.base64_url(json.encode(sheet))}")
+}
+
+pub fn option_named(name: Str) -> Option {
+  options = Part.all.flat_map(part => part.options())
+  options.first_where(it => wording.name(it, :metric) == name) else panic("there's no {name}")
 }
 
 pub fn open_phone() -> BrowserTab {

@@ -1,4 +1,5 @@
-import ./rules/choices { Choices, Part }
+import ./helpers { option_named }
+import ./rules/choices { Choices }
 import ./rules/ways_out { ways_out }
 
 // Does what a button says, knowing only its words.
@@ -28,11 +29,6 @@ fn grow(edit room: Room, gain: Str) {
     "higher" => room.height += cm
     else => panic("a room can't be {gain}")
   }
-}
-
-fn option_named(words: Str) -> Option {
-  options = Part.all.flat_map(part => part.options())
-  options.first_where(option => name(option, :metric) == words) else panic("there's no {words}")
 }
 
 // Nothing fits in this unless it's turned.

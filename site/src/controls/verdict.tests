@@ -1,5 +1,5 @@
 import test_tabs { css }
-import ../helpers { chosen, enter, open_ready, open_with }
+import ../helpers { chosen, enter, open_ready, open_room, open_with }
 
 with test_tabs
 
@@ -76,4 +76,21 @@ test "a room that would do with the other wall and a swap isn't given up" {
   tab.click("Put the backdrop on the 2.40 m wall. Swap 105 mm for 85 mm")
   expect chosen(tab) == ["Head and shoulders", "85 mm", "1.36 m paper", "1.50 m gap"]
   expect tab.value("Length") == "4.20 m" and tab.is_visible("Ready to tape")
+}
+
+test "a seated headshot doesn't fit under a ceiling that she can't stand under" {
+  choices: List<Text> = ["Headshot", "200 mm", "1.36 m paper", "0.50 m gap"]
+  tab = open_room(600, 340, 160, choices)
+  expect tab.texts(css("#verdict strong")) == ["Ceiling 30 cm too low."]
+  expect tab.texts(css(".stamp")) == ["Does not fit. Do not tape"]
+  expect chosen(tab) == choices and tab.count(css(".unavailable")) == 24
+
+  enter(tab, "Ceiling", "1.89")
+  expect tab.texts(css("#verdict strong")) == ["Ceiling 1 cm too low."]
+  expect tab.texts(css("#clearances dd"))[2] == "Ceiling 1 cm too low"
+
+  enter(tab, "Ceiling", "1.90")
+  expect tab.texts(css(".stamp")) == ["Ready to tape"]
+  expect tab.texts(css("#clearances dd"))[2] == "0 cm spare"
+  expect tab.texts(css("#height-entries dd"))[2] == "1.46 m"
 }
