@@ -50,7 +50,7 @@ pub spec fn has_enough(setup: Setup, room: Room, reason: Reason, extra: Int) -> 
   match reason {
     :short_room => room.length + extra >= 30 + camera_to_paper(setup) + 70
     :narrow_room => room.width + extra >= 30 + setup.backdrop.width + 30
-    :low_ceiling => covers_top(setup, room.height + extra - 10 - 5)
+    :low_ceiling => room.height + extra >= 190 and covers_top(setup, room.height + extra - 10 - 5)
     :narrow_backdrop => covers_sides(setup, setup.backdrop.width + extra - 5 - 5)
     :too_close => camera_to_sitter(setup) + extra >= 80
   }

@@ -117,6 +117,9 @@ pub fn Plan.status(self) -> Status {
     really_fits(@shown_setup(), @room) and Choices.of(@shown_setup()) == @choices
   }
 
+  // Whatever the kit, she can stand up in a room that isn't marked as a conflict.
+  claim result == :conflict or @room.height >= 190
+
   if not conflicts(@choices, @room).is_empty() { return :conflict }
   if Part.all.any(part => @choices.get(part) is none) { :draft } else { :ready }
 }
