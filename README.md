@@ -20,8 +20,6 @@ only been tried in Chromium.
 
 ## Questions for the owner
 
-- **Should her space to stand have a height?** It's only a square of floor, so a seated headshot
-  fits under a ceiling of 1.56 m. The alternative is a least ceiling, such as 1.90 m.
 - **Should "Get a room that's 30 cm longer" be a button?** It replaces the room that she measured,
   and the sheet may then be "Ready to tape" for one that she hasn't got. It could be just advice.
 - **Should a room in feet be kept exactly?** It's kept in centimetres and shown to the nearest inch.
@@ -40,9 +38,12 @@ Lights aren't allowed for, and the shadow in the camera view is only an impressi
 |-|-|
 | 30 cm behind the paper, the gap, the camera's distance, and 70 cm to stand in | Room too short |
 | The paper's width, and 30 cm on each side for the stands | Room too narrow |
-| Paper 5 cm above the top of the picture, and 10 cm above that | Ceiling too low |
+| 1.90 m to stand up in, or if it's more, paper 5 cm above the picture and 10 cm above that | Ceiling too low |
 | Paper 5 cm past each side of the picture | Paper too narrow |
 | 80 cm between the camera and the sitter | Camera too close |
+
+A ceiling's shortfall and its clearance are measured against the greater need, and "Why not" only
+blames the paper if that needs more than 1.90 m.
 
 Lengths are kept in whole centimetres, and each side of a room is from 1 to 50 m. What you type is
 rounded down. In feet, marks are shown to the nearest inch, and shortfalls are rounded up.
@@ -58,9 +59,10 @@ keep her choices in the other three parts, so one lens never rules out another.
 
 - Proved: this rule, against the table above as rules/needs.stet states it. That shares only the
   kit's lists with the code, and has its own geometry, sensor and clearances.
-- Proved: a setup that fits leaves her space to stand, and keeps the sides and top of the picture on
-  the paper. Where the floor is in the picture, the paper is pulled out far enough to cover it.
-  Choices that fit still do in a larger room, or with a part left open.
+- Proved: a setup that fits leaves her space to stand, under a ceiling of at least 1.90 m, and keeps
+  the sides and top of the picture on the paper. Where the floor is in the picture, the paper is
+  pulled out far enough to cover it. Choices that fit still do in a larger room, or with a part left
+  open.
 - Proved: each part's list has all its options. An unavailable one has every reason that applies and
   no other, each with a shortfall that's above zero and exact to the centimetre.
 - While parts are open, the reasons are those of the setup that misses by the fewest centimetres in

@@ -1,7 +1,8 @@
 // The words for options and problems, so that each is put the same way all over the page.
 import ./rules/choices { Option }
 import ./rules/fit { Problem, Reason }
-import ./rules/layout { stand_reach }
+import ./rules/kit { Setup }
+import ./rules/layout { Layout, stand_reach, standing_height }
 import ./rules/plan { Plan }
 import ./rules/room { Room, Side }
 import ./rules/units { Units }
@@ -40,12 +41,18 @@ pub fn complaint(problem: Problem, units: Units) -> Text {
   }
 }
 
-pub table consequence(reason: Reason) -> Str {
-  :short_room      => "You'd be pushed into the back wall."
-  :narrow_room     => "The stands wouldn't fit between the side walls."
-  :low_ceiling     => "The paper couldn't hang high enough for the picture."
-  :narrow_backdrop => "The picture would run up to the paper's edges, or past them."
-  :too_close       => "You'd crowd the sitter, and stretch their face."
+pub fn consequence(reason: Reason, setup: Setup) -> Str {
+  match reason {
+    :short_room => "You'd be pushed into the back wall."
+    :narrow_room => "The stands wouldn't fit between the side walls."
+    :low_ceiling => if Layout.of(setup).ceiling_for_paper() > standing_height {
+      "The paper couldn't hang high enough for the picture."
+    } else {
+      "You couldn't stand up straight."
+    }
+    :narrow_backdrop => "The picture would run up to the paper's edges, or past them."
+    :too_close => "You'd crowd the sitter, and stretch their face."
+  }
 }
 
 pub fn complaints(problems: [Problem], units: Units) -> Text {

@@ -94,3 +94,10 @@ test "a seated headshot doesn't fit under a ceiling that she can't stand under" 
   expect tab.texts(css("#clearances dd"))[2] == "0 cm spare"
   expect tab.texts(css("#height-entries dd"))[2] == "1.46 m"
 }
+
+test "the ceiling is measured against the paper when that needs more than she does" {
+  tab = open_room(600, 340, 180, ["Half length", "85 mm", "1.80 m paper", "1.00 m gap"])
+  expect tab.texts(css("#verdict strong")) == ["Ceiling 46 cm too low."]
+  expect tab.attribute("Head and shoulders", "aria-description")
+    == "Unavailable. Ceiling 10 cm too low."
+}

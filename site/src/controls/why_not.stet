@@ -44,7 +44,7 @@ view Explanation(option: Option) {
     for problem in @conflicts {
       <p class="reason">
         <strong class="danger">"{wording.complaint(problem, job.shown_in)}. "</strong>
-        {wording.consequence(problem.reason)}
+        {wording.consequence(problem.reason, @nearest)}
       </p>
     }
     <p class="muted">"This is how it would look with {wording.listed(@kit)}."</p>

@@ -1,5 +1,5 @@
 import test_tabs { css }
-import ../helpers { chosen, enter, open_ready, open_with }
+import ../helpers { chosen, enter, open_ready, open_room, open_with }
 
 with test_tabs
 
@@ -31,4 +31,15 @@ test "an offer that changes both the room and a choice names both" {
   tab.click("Team of three")
   expect tab.texts(css(".offer"))
     == ["Get a room that's 1.32 m wider. Swap 1.00 m paper for 2.72 m paper"]
+}
+
+test "a low ceiling is put down to whichever needs more, she or the paper" {
+  // Under 1.60 m neither has enough, but a seated picture's paper needs only 1.78 m.
+  tab = open_room(600, 340, 160, ["85 mm", "1.80 m paper", "1.00 m gap"])
+  (framing, reason) = each(
+    ("Head and shoulders", "Ceiling 30 cm too low. You couldn't stand up straight."),
+    ("Half length", "Ceiling 66 cm too low. The paper couldn't hang high enough for the picture."),
+  )
+  tab.click(framing)
+  expect tab.texts(css(".reason")) == [reason]
 }

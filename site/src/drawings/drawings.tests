@@ -36,3 +36,12 @@ test "each framing has a little space above the sitter's head" {
     expect 0 < space < framing.height / 5
   }
 }
+
+test "the side view marks her space, and not the picture, when only she lacks height" {
+  tab = open_ready()
+  enter(tab, "Ceiling", "1.89")
+  expect (number(tab, ".cramped", "x"), number(tab, ".cramped", "height")) == (390.0, 190.0)
+  expect tab.count(css(".too-high")) == 0
+  enter(tab, "Ceiling", "1.9")
+  expect tab.count(css(".cramped")) == 0
+}

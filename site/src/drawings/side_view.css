@@ -1,10 +1,10 @@
 .side-view { display: block; width: 100%; height: auto; max-height: 6.5rem }
 .side-view svg { overflow: hidden }
 
-.outline, .view { vector-effect: non-scaling-stroke }
+.outline, .view, .cramped { vector-effect: non-scaling-stroke }
 .outline { fill: var(--floor); stroke: var(--wall); stroke-width: 2 }
 .view { fill: var(--view); stroke: var(--primary-text) }
-.too-high { fill: var(--wrong); stroke: var(--destructive) }
+.too-high, .cramped { fill: var(--wrong); stroke: var(--destructive) }
 .hanging-paper { fill: none; stroke: var(--paper); stroke-width: 9 }
 
 .sitter-figure { color: var(--jacket) }

@@ -1,7 +1,6 @@
 // The room from the side, which shows how the view meets the ceiling. The unit is the centimetre.
-import ../rules/fit
 import ../rules/kit { Setup }
-import ../rules/layout { Layout }
+import ../rules/layout { Layout, standing_height, standing_space }
 import ../rules/room { Room }
 import ./symbols { head_top, paper_top }
 
@@ -11,7 +10,7 @@ pub view SideView(setup: Setup, room: Room) {
   marks = Layout.of(setup)
   lens_height = setup.framing.lens_height
   length = max(room.length, marks.standing_limit)
-  height = max(room.height, max(marks.crossbar_height, head_top(setup.framing.pose)))
+  height = max(room.height, max(marks.crossbar_height, standing_height))
   view_top = marks.crossbar_height - layout.paper_margin
 
   <svg
@@ -27,7 +26,7 @@ pub view SideView(setup: Setup, room: Room) {
       <svg width={length} height={height}>
         <polygon
           class="view"
-          class.too-high={fit.shortfall(setup, room, :low_ceiling) > 0}
+          class.too-high={marks.ceiling_for_paper() > room.height}
           points="{marks.camera},{lens_height} {marks.backdrop},{view_top} {marks.backdrop},{2 * lens_height - view_top}"
         />
       </svg>
@@ -35,6 +34,9 @@ pub view SideView(setup: Setup, room: Room) {
         class="hanging-paper"
         d="M{marks.backdrop} {paper_top(marks, room)}V3H{marks.paper_edge else marks.backdrop}"
       />
+      if room.height < standing_height {
+        <rect class="cramped" x={marks.camera} width={standing_space} height={standing_height}/>
+      }
       <g class="sitter-figure" transform="translate({marks.sitter} 0)">
         <Figure eye_height={head_top(setup.framing.pose) - 12}/>
       </g>

@@ -1,6 +1,6 @@
 // Whether a setup fits a room, and by how much it misses.
 import ./kit { Setup }
-import ./layout { Layout, closest_distance, headroom, paper_margin, stand_reach }
+import ./layout { Layout, closest_distance, paper_margin, stand_reach, standing_height }
 import ./needs { has_enough, really_fits }
 import ./room { Room }
 
@@ -17,7 +17,7 @@ pub fn spare(setup: Setup, room: Room, reason: Reason) -> Int {
   match reason {
     :short_room => room.length - marks.standing_limit
     :narrow_room => room.width - (setup.backdrop.width + 2 * stand_reach)
-    :low_ceiling => room.height - (marks.crossbar_height + headroom)
+    :low_ceiling => room.height - max(standing_height, marks.ceiling_for_paper())
     :narrow_backdrop => setup.backdrop.width - (marks.view_width + 2 * paper_margin)
     :too_close => marks.shooting_distance() - closest_distance
   }

@@ -1,13 +1,13 @@
-// This needs a room that's 420 long, 196 wide and 188 high.
+// This needs a room that's 420 long, 196 wide and 190 high.
 const classic = Setup { framing: :shoulders, lens: :mm85, backdrop: :cm136, gap: :cm150 }
 const hall = Room { length: 2000, width: 1000, height: 500 }
 
 test "a setup fits a room with nothing to spare" {
-  expect fits(classic, Room { length: 420, width: 196, height: 188 })
+  expect fits(classic, Room { length: 420, width: 196, height: 190 })
 }
 
 test "each side of the room has its own shortfall" {
-  expect problems(classic, Room { length: 419, width: 194, height: 185 }) == [
+  expect problems(classic, Room { length: 419, width: 194, height: 187 }) == [
     Problem { reason: :short_room, shortfall: 1 },
     Problem { reason: :narrow_room, shortfall: 2 },
     Problem { reason: :low_ceiling, shortfall: 3 },

@@ -9,6 +9,9 @@ pub const stand_reach = 30
 // The photographer needs a square of floor this size behind the camera.
 pub const standing_space = 70
 
+// She needs a ceiling this high to stand up under, however low the paper hangs.
+pub const standing_height = 190
+
 // The paper goes on this far past each edge of the picture, to allow for a camera that's off line.
 pub const paper_margin = 5
 
@@ -73,3 +76,5 @@ pub fn Layout.of(setup: Setup) -> Layout {
 }
 
 pub fn Layout.shooting_distance(self) -> Int { @camera - @sitter }
+
+pub fn Layout.ceiling_for_paper(self) -> Int { @crossbar_height + headroom }

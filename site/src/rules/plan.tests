@@ -41,6 +41,6 @@ test "suggestions that don't fit can't be accepted" {
 
 test "four choices that fit are ready, from the tightest room to the largest" {
   choices = Choices { framing: :shoulders, lens: :mm85, backdrop: :cm136, gap: :cm150 }
-  tightest = Room { length: 420, width: 196, height: 188 }
+  tightest = Room { length: 420, width: 196, height: 190 }
   expect Plan { room: each(tightest, room.largest_room), choices }.status() == :ready
 }

@@ -109,7 +109,8 @@ view Allowances() {
     "For a full-frame camera. What's spare is on top of "
     "{units.shortfall(layout.standing_space)} to stand in, "
     "{units.shortfall(layout.stand_reach)} round each stand, "
-    "{units.shortfall(layout.headroom)} above the crossbar, "
+    "a ceiling of {units.shortfall(layout.standing_height)} to stand under "
+    "(or {units.shortfall(layout.headroom)} above the crossbar, if that's higher), "
     "{units.shortfall(layout.paper_margin)} of paper past each edge of the picture, and "
     "{units.shortfall(layout.closest_distance)} between the camera and the sitter."
   </p>

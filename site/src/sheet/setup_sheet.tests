@@ -21,7 +21,7 @@ test "every figure on a finished sheet" {
   // The view reaches 360 × 18 / 105 = 61.7 above the lens, and is 82.3 wide.
   expect tab.texts(css("#height-entries dd")) == ["1.70 m", "1.05 m", "1.72 m"]
   expect tab.texts(css("#clearances dd"))
-    == ["60 cm spare", "1.44 m spare", "78 cm spare", "43 cm spare", "1.30 m spare"]
+    == ["60 cm spare", "1.44 m spare", "70 cm spare", "43 cm spare", "1.30 m spare"]
 }
 
 test "each figure is under the right heading, with the right instruction" {
@@ -45,6 +45,13 @@ test "each figure is under the right heading, with the right instruction" {
   }
 }
 
+test "the small print gives the least ceiling" {
+  tab = open_ready()
+  expect tab.has_text(css(".allowances"), "a ceiling of 1.90 m to stand under")
+  tab.click("Feet")
+  expect tab.has_text(css(".allowances"), "a ceiling of 6 ft 3 in to stand under")
+}
+
 test "a draft says which parts she hasn't chosen" {
   tab = open_with(["Team of three", "50 mm"])
   expect tab.texts(css(".stamp")) == ["Draft"]
@@ -64,7 +71,7 @@ test "an exact fit is no fault, and rounding to inches never flatters a clearanc
   // In centimetres, these are 0, 144, -1, 43 and 130.
   tab = open_ready()
   enter(tab, "Length", "4.6")
-  enter(tab, "Ceiling", "1.81")
+  enter(tab, "Ceiling", "1.89")
   tab.click("Feet")
   expect tab.texts(css("#clearances dd")) == [
     "0 in spare",
