@@ -101,3 +101,17 @@ test "the ceiling is measured against the paper when that needs more than she do
   expect tab.attribute("Head and shoulders", "aria-description")
     == "Unavailable. Ceiling 10 cm too low."
 }
+
+test "a larger room is only advice, and pressing it leaves the room that she measured" {
+  tab = open_room(430, 340, 260, ["Head and shoulders", "105 mm", "1.36 m paper", "1.50 m gap"])
+  expect tab.texts(css("#verdict button")) == [
+    "Swap Head and shoulders for Headshot",
+    "Swap 105 mm for 85 mm",
+    "Swap 1.50 m gap for 1.00 m gap",
+  ]
+
+  expect tab.texts(css("#verdict ul + p.advice")) == ["Ask for a room at least 4.60 m long."]
+  before = tab.screen()
+  tab.click(css(".advice"))
+  expect tab.screen() == before
+}
