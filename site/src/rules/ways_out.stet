@@ -37,8 +37,9 @@ pub fn ways_out(plan: Plan, kept: Choices) -> List<Plan> {
     every way in result { includes(way.choices, kept) }
   }
 
-  // A button can only say that the room is turned or larger, so an offer does nothing else to it.
-  claim every way in result { way.room == plan.room.turned() or way.room.holds(plan.room) }
+  // She keeps the room that she measured, though its length and width may change places.
+  spec other_wall = Room { ..plan.room, length: plan.room.width, width: plan.room.length }
+  claim every way in result { way.room == plan.room or way.room == other_wall }
 
   // She isn't made to leave a room that would do, or to give up choices that some room would suit.
   claim if some_setup_fits(kept, plan.room) {
