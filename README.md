@@ -20,8 +20,6 @@ only been tried in Chromium.
 
 ## Questions for the owner
 
-- **Should "Get a room that's 30 cm longer" be a button?** It replaces the room that she measured,
-  and the sheet may then be "Ready to tape" for one that she hasn't got. It could be just advice.
 - **Should a room in feet be kept exactly?** It's kept in centimetres and shown to the nearest inch.
   So a setup that needs 4.60 m fits a room that's shown as 15 ft 1 in, but is "1 in too short" if she
   types that. The crossbar's least height can also read half an inch low, within its 5 cm margin.
@@ -92,18 +90,22 @@ keep her choices in the other three parts, so one lens never rules out another.
 - Only tested, by killing Chromium: the sheet outlasts a crash of the browser.
 - Only tested: a scroll that begins on a slider leaves the room as it was.
 
-**Shrinking the room marks the conflict, and offers a way out.** That may be to use the other wall,
-to swap some choices or to get a larger room. The other wall and swaps are offered together when
-neither would do alone.
+**Shrinking the room marks the conflict, and offers a way out.** A button uses the other wall or
+swaps some choices, or does both when neither would do alone. A larger room is only advice, which
+gives the least size to ask for, of each side that falls short.
 
 - Proved: there's a conflict exactly when no complete setup fits her choices, and the sheet is ready
   exactly when she has made four choices that fit.
-- Proved: there's always at least one way out, and each leads to choices that fit and leaves open
-  parts open. The other wall comes first if it's enough. One offer keeps her room if anything fits
-  there, against either wall, and one keeps her choices if any room would suit them. A trade for an
-  unavailable option keeps that option.
-- Only tested: that the swaps for her own wall change as little as they can, that each button names
-  all that it changes, and that every unavailable option has a trade.
+- Proved: no offer changes the room's measurements, except to exchange its length and width. The
+  other wall comes first if it's enough. There's no offer exactly when nothing fits against either
+  wall, or in "Why not" when nothing with that option does.
+- Proved: there's always an offer or advice, for a conflict and for an unavailable option. Each
+  leads to choices that fit, leaves open parts open, and keeps the option that she asked about.
+- Proved: if any room would suit her choices, there's advice that keeps them. If none would, there's
+  advice just when there's no offer, and it has swaps.
+- Only tested: that the swaps for her own wall change as little as they can, that each button takes
+  its own offer and names all that it changes, and that advice can't be pressed. So is that the
+  advised room is the least, and that typing its sizes as they're written, in either unit, is enough.
 
 **The drawing and the tape measurements always agree.** Both are made from one list of marks.
 The whole plan is printed, however she has zoomed.

@@ -31,14 +31,14 @@ pub fn open_ready() -> BrowserTab {
 // Opens a link to this room, in centimetres, and these options, which needn't fit it.
 pub fn open_room(length: Span, width: Span, height: Span, names: [Text]) -> BrowserTab {
   var choices = Choices {}
-  for name in names { choices = choices.choosing(option_named(name)) }
+  for name in names { choices = choices.choosing(option_named(name, :metric)) }
   sheet = Job { plan: Plan { room: Room { length, width, height }, choices } }
   open_tab("/#job={codec.base64_url(json.encode(sheet))}")
 }
 
-pub fn option_named(name: Str) -> Option {
+pub fn option_named(name: Str, units: Units) -> Option {
   options = Part.all.flat_map(part => part.options())
-  options.first_where(it => wording.name(it, :metric) == name) else panic("there's no {name}")
+  options.first_where(it => wording.name(it, units) == name) else panic("there's no {name}")
 }
 
 pub fn open_phone() -> BrowserTab {

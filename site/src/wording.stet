@@ -59,33 +59,35 @@ pub fn complaints(problems: [Problem], units: Units) -> Text {
   problems.map(problem => "{complaint(problem, units)}.").join(" ")
 }
 
-// Names every difference between two plans.
+// Names all that an offer changes.
 pub fn offer(stuck: Plan, way: Plan, units: Units) -> Text {
-  var sentences = List<Text>()
-  if way.room != stuck.room { sentences.push(room_offer(stuck.room, way.room, units)) }
-
-  for swap in swaps(stuck.choices, way.choices) {
-    sentences.push("Swap {name(swap.from, units)} for {name(swap.to, units)}")
+  var sentences = swap_sentences(stuck, way, units)
+  if way.room != stuck.room {
+    sentences.insert(0, "Put the backdrop on the {units.length(way.room.width)} wall")
   }
 
   sentences.join(". ")
 }
 
-fn room_offer(before: Room, after: Room, units: Units) -> Text {
-  if after == before.turned() {
-    return "Put the backdrop on the {units.length(after.width)} wall"
-  }
+pub fn advice(stuck: Plan, advised: Plan, units: Units) -> Text {
+  sizes = Side.all
+    .filter(side => advised.room.span(side) > stuck.room.span(side))
+    .map(side => "{units.at_least(advised.room.span(side))} {adjective(side)}")
+  var text = "Ask for a room at least {listed(sizes)}."
+  for sentence in swap_sentences(stuck, advised, units) { text.add(" {sentence}.") }
 
-  gains = Side.all
-    .filter(side => after.span(side) > before.span(side))
-    .map(side => "{units.shortfall(after.span(side) - before.span(side))} {more(side)}")
-  "Get a room that's {listed(gains)}"
+  text
 }
 
-table more(side: Side) -> Str {
-  :length => "longer"
-  :width  => "wider"
-  :height => "higher"
+fn swap_sentences(stuck: Plan, way: Plan, units: Units) -> List<Text> {
+  swaps(stuck.choices, way.choices)
+    .map(swap => "Swap {name(swap.from, units)} for {name(swap.to, units)}")
+}
+
+table adjective(side: Side) -> Str {
+  :length => "long"
+  :width  => "wide"
+  :height => "high"
 }
 
 pub fn listed(items: [Text]) -> Text {

@@ -1,34 +1,39 @@
 import ./helpers { option_named }
 import ./rules/choices { Choices }
-import ./rules/ways_out { ways_out }
 
-// Does what a button says, knowing only its words.
-fn carry_out(words: Str, stuck: Plan) -> Plan {
+// Does what a button or the advice says, knowing only its words.
+fn carry_out(words: Str, stuck: Plan, units: Units) -> Plan {
   var plan = copy stuck
-  for sentence in words.split_text(". ") {
-    if sentence == "Put the backdrop on the {Units.metric.length(stuck.room.length)} wall" {
+  for sentence in (words.strip_suffix(".") else words).split_text(". ") {
+    if sentence == "Put the backdrop on the {units.length(stuck.room.length)} wall" {
       plan.room = Room { ..stuck.room, length: stuck.room.width, width: stuck.room.length }
-    } else if sentence.strip_prefix("Get a room that's ") is some(gains) {
-      for gain in gains.replace(" and ", ", ").split_text(", ") { grow(edit plan.room, gain) }
+    } else if sentence.strip_prefix("Ask for a room at least ") is some(sizes) {
+      for size in sizes.replace(" and ", ", ").split_text(", ") {
+        grow(edit plan.room, size, units)
+      }
     } else {
       (from, to) = (sentence.strip_prefix("Swap ") else panic("no such offer")).cut_text(" for ")
-      expect stuck.choices.get(option_named(from).part()) == option_named(from)
-      plan.choices = plan.choices.choosing(option_named(to else ""))
+      given_up = option_named(from, units)
+      expect stuck.choices.get(given_up.part()) == given_up
+      plan.choices = plan.choices.choosing(option_named(to else "", units))
     }
   }
 
   plan
 }
 
-fn grow(edit room: Room, gain: Str) {
-  (amount, direction) = gain.cut_last(' ')
-  cm = Units.metric.read(amount) else panic("{amount} isn't a length")
-  match direction else "" {
-    "longer" => room.length += cm
-    "wider" => room.width += cm
-    "higher" => room.height += cm
-    else => panic("a room can't be {gain}")
+fn grow(edit room: Room, size: Str, units: Units) {
+  (amount, direction) = size.cut_last(' ')
+  cm = units.read(amount) else panic("{amount} isn't a length")
+  side: Side = match direction else "" {
+    "long" => :length
+    "wide" => :width
+    "high" => :height
+    else => panic("a room can't be {size}")
   }
+
+  expect cm > room.span(side)
+  room = room.resized(side, cm)
 }
 
 // Nothing fits in this unless it's turned.
@@ -38,18 +43,41 @@ test "an offer's words are enough to carry it out" (room: Room, others: Choices,
   stuck = Plan { room: each(room, shallow_room), choices: others.choosing(option) }
   if stuck.status() != :conflict { return }
   for kept in [Choices {}, Choices {}.choosing(option)] {
-    ways = ways_out(stuck, kept)
+    ways = ways_out.ways_out(stuck, kept)
     buttons = ways.map(way => offer(stuck, way, :metric))
-    expect buttons.map(words => carry_out(words, stuck)) == ways
+    expect buttons.map(words => carry_out(words, stuck, :metric)) == ways
 
     // The words are each button's key.
     expect Set.of(buttons).size == buttons.size
   }
 }
 
-test "an offer of a larger room names each side, and rounds up in feet" {
+// Most rooms that need advice are of about this size.
+type SmallSpan = Int where 100 <= it <= 500
+
+test "doing as the advice says makes her choices fit, and a centimetre less wouldn't" (
+  length: SmallSpan,
+  width: SmallSpan,
+  height: SmallSpan,
+  others: Choices,
+  option: Option,
+) {
+  stuck = Plan { room: Room { length, width, height }, choices: others.choosing(option) }
+  if stuck.status() != :conflict { return }
+  for kept in [Choices {}, Choices {}.choosing(option)] {
+    advised = ways_out.advice(stuck, kept) else continue
+    expect carry_out(advice(stuck, advised, :metric), stuck, :metric) == advised
+    expect carry_out(advice(stuck, advised, :imperial), stuck, :imperial).status() != :conflict
+    for side in Side.all.filter(it => advised.room.span(it) > stuck.room.span(it)) {
+      smaller = advised.room.resized(side, advised.room.span(side) - 1)
+      expect Plan { ..advised, room: smaller }.status() == :conflict
+    }
+  }
+}
+
+test "advice names the sides in order, and rounds up in feet" {
   stuck = Plan { room: Room { length: 300, width: 200, height: 200 }, choices: Choices {} }
   way = Plan { ..stuck, room: Room { length: 331, width: 203, height: 201 } }
-  expect offer(stuck, way, :imperial)
-    == "Get a room that's 1 ft 1 in longer, 2 in wider and 1 in higher"
+  expect advice(stuck, way, :imperial)
+    == "Ask for a room at least 10 ft 11 in long, 6 ft 8 in wide and 6 ft 8 in high."
 }

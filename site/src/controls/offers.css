@@ -8,6 +8,7 @@ ul {
   list-style: none;
 }
 
+ul:not(:has(li)) { display: none }
 li { display: grid; margin: 0 }
 
 .offer {
@@ -22,3 +23,5 @@ li { display: grid; margin: 0 }
 }
 
 .offer:hover { background: var(--tape); color: var(--on-tape) }
+
+.advice { width: 100%; margin: 0 }

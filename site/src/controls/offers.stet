@@ -3,8 +3,9 @@ import ../job
 import ../rules/plan { Plan }
 import ../wording
 
-// A button for each way out, which says everything that it changes from `stuck`.
-pub view Offers(stuck: Plan, ways: [Plan], on.accept: Plan) {
+// A button for each way out, which says everything that it changes from `stuck`. A larger
+// room is only ever advice, since she hasn't got it.
+pub view Offers(stuck: Plan, ways: [Plan], advice: Plan?, on.accept: Plan) {
   <ul>
     for way in ways key wording.offer(stuck, way, :metric) {
       <li>
@@ -15,4 +16,7 @@ pub view Offers(stuck: Plan, ways: [Plan], on.accept: Plan) {
       </li>
     }
   </ul>
+  if advice is some(advised) {
+    <p class="advice">{wording.advice(stuck, advised, job.shown_in)}</p>
+  }
 }

@@ -75,7 +75,7 @@ fn expect_options_to_follow_rules(tab: BrowserTab, plan: Plan, units: Units) {
     == ruled_out.map(option => wording.name(option, units))
   expect tab.texts(css(".complaint")) == problems.map(problem => wording.complaint(problem, units))
   expect chosen(tab) == Part.all.filter_map(part => wording.name(try choices.get(part), units))
-  expect (tab.count(css(".offer")) == 0) == search.conflicts(choices, room).is_empty()
+  expect (tab.count(css(".offer, .advice")) == 0) == search.conflicts(choices, room).is_empty()
 }
 
 test "on many sheets, each option shows what the rules say of it" {

@@ -32,10 +32,16 @@ view Draft() {
 view Conflict() {
   live conflicts = search.conflicts(job.current.choices, job.current.room)
   live ways = ways_out.ways_out(job.current, kept: Choices {})
+  live advice = ways_out.advice(job.current, kept: Choices {})
 
   <p>
     <strong class="danger">{wording.complaints(@conflicts, job.shown_in)}</strong>
-    "Your choices are as you left them. Any one of these would make it fit:"
+    "Your choices are as you left them. "
+    if @ways.is_empty() {
+      "Nothing fits this room against either wall."
+    } else {
+      "Any one of these would make it fit:"
+    }
   </p>
-  <Offers stuck={job.current} ways={@ways} on.accept={job.take_offer(value)}/>
+  <Offers stuck={job.current} ways={@ways} advice={@advice} on.accept={job.take_offer(value)}/>
 }

@@ -1,4 +1,4 @@
-import test_tabs { css }
+import test_tabs { BrowserTab, css }
 import ../helpers { chosen, enter, open_ready, open_room, open_with }
 
 with test_tabs
@@ -16,17 +16,17 @@ test "suggestions only become choices when she says so" {
 test "each way out does what it says, and nothing else" {
   tab = open_ready()
   enter(tab, "Length", "4.3")
-  expect tab.is_visible("See the ways out") and tab.count(css(".offer")) == 4
+  expect tab.is_visible("See the ways out") and tab.count(css(".offer")) == 3
   expect tab.texts(css("#verdict strong")) == ["Room 30 cm too short."]
+  expect tab.has_text(css("#verdict"), "Any one of these would make it fit")
 
-  (offer, framing, lens, gap, length) = each(
-    ("Swap Head and shoulders for Headshot", "Headshot", "105 mm", "1.50 m gap", "4.30 m"),
-    ("Swap 105 mm for 85 mm", "Head and shoulders", "85 mm", "1.50 m gap", "4.30 m"),
-    ("Swap 1.50 m gap for 1.00 m gap", "Head and shoulders", "105 mm", "1.00 m gap", "4.30 m"),
-    ("Get a room that's 30 cm longer", "Head and shoulders", "105 mm", "1.50 m gap", "4.60 m"),
+  (offer, framing, lens, gap) = each(
+    ("Swap Head and shoulders for Headshot", "Headshot", "105 mm", "1.50 m gap"),
+    ("Swap 105 mm for 85 mm", "Head and shoulders", "85 mm", "1.50 m gap"),
+    ("Swap 1.50 m gap for 1.00 m gap", "Head and shoulders", "105 mm", "1.00 m gap"),
   )
   tab.click(offer)
-  expect chosen(tab) == [framing, lens, "1.36 m paper", gap] and tab.value("Length") == length
+  expect chosen(tab) == [framing, lens, "1.36 m paper", gap] and tab.value("Length") == "4.30 m"
   expect tab.is_visible("Ready to tape") and not tab.is_visible("See the ways out")
 }
 
@@ -45,13 +45,19 @@ test "a wide room can be used the other way" {
   expect tab.value("Length") == "4.60 m" and tab.is_visible("Ready to tape")
 }
 
+fn expect_only_advice(tab: BrowserTab, advice: Str) {
+  expect tab.has_text(css("#verdict"), "Nothing fits this room against either wall.")
+  expect not tab.has_text(css("#verdict"), "Any one of these would make it fit")
+  expect tab.count(css("#verdict button")) == 0 and tab.texts(css(".advice")) == [advice]
+}
+
 test "a room that's too small for anything still has a way out" {
   // The least of all is head and shoulders at 50 mm, with the narrowest paper and gap.
   tab = open_with([])
   for side in ["Length", "Width", "Ceiling"] { enter(tab, side, "1.5") }
   enter(tab, "Ceiling", "2")
   expect tab.count(css(".unavailable")) == 24
-  expect tab.texts(css(".offer")) == ["Get a room that's 1.00 m longer and 10 cm wider"]
+  expect_only_advice(tab, "Ask for a room at least 2.50 m long and 1.60 m wide.")
 }
 
 test "a way out that needs two swaps names each" {
@@ -70,9 +76,9 @@ test "a room that would do with the other wall and a swap isn't given up" {
     "Put the backdrop on the 2.40 m wall. Swap Head and shoulders for Headshot",
     "Put the backdrop on the 2.40 m wall. Swap 105 mm for 85 mm",
     "Put the backdrop on the 2.40 m wall. Swap 1.50 m gap for 1.00 m gap",
-    "Get a room that's 2.20 m longer",
   ]
 
+  expect tab.texts(css(".advice")) == ["Ask for a room at least 4.60 m long."]
   tab.click("Put the backdrop on the 2.40 m wall. Swap 105 mm for 85 mm")
   expect chosen(tab) == ["Head and shoulders", "85 mm", "1.36 m paper", "1.50 m gap"]
   expect tab.value("Length") == "4.20 m" and tab.is_visible("Ready to tape")
@@ -84,6 +90,7 @@ test "a seated headshot doesn't fit under a ceiling that she can't stand under" 
   expect tab.texts(css("#verdict strong")) == ["Ceiling 30 cm too low."]
   expect tab.texts(css(".stamp")) == ["Does not fit. Do not tape"]
   expect chosen(tab) == choices and tab.count(css(".unavailable")) == 24
+  expect_only_advice(tab, "Ask for a room at least 1.90 m high.")
 
   enter(tab, "Ceiling", "1.89")
   expect tab.texts(css("#verdict strong")) == ["Ceiling 1 cm too low."]
@@ -98,6 +105,7 @@ test "a seated headshot doesn't fit under a ceiling that she can't stand under" 
 test "the ceiling is measured against the paper when that needs more than she does" {
   tab = open_room(600, 340, 180, ["Half length", "85 mm", "1.80 m paper", "1.00 m gap"])
   expect tab.texts(css("#verdict strong")) == ["Ceiling 46 cm too low."]
+  expect_only_advice(tab, "Ask for a room at least 2.26 m high.")
   expect tab.attribute("Head and shoulders", "aria-description")
     == "Unavailable. Ceiling 10 cm too low."
 }
@@ -114,4 +122,26 @@ test "a larger room is only advice, and pressing it leaves the room that she mea
   before = tab.screen()
   tab.click(css(".advice"))
   expect tab.screen() == before
+}
+
+test "advice in feet is rounded up, so that typing it in is enough" {
+  tab = open_room(458, 340, 260, ["Head and shoulders", "105 mm", "1.36 m paper", "1.50 m gap"])
+  tab.click("Feet")
+  expect tab.texts(css(".advice")) == ["Ask for a room at least 15 ft 2 in long."]
+  enter(tab, "Length", "15 ft 2 in")
+  expect tab.is_visible("Ready to tape")
+}
+
+test "advice only names swaps when no room suits her choices, and nothing fits hers" {
+  tab = open_room(200, 140, 260, ["Headshot", "50 mm", "1.00 m paper", "0.50 m gap"])
+  expect_only_advice(
+    tab,
+    "Ask for a room at least 2.50 m long and 1.60 m wide. Swap Headshot for Head and shoulders.",
+  )
+
+  enter(tab, "Length", "2.50 m")
+  enter(tab, "Width", "1.60 m")
+  expect tab.count(css(".advice")) == 0
+  tab.click("Swap Headshot for Head and shoulders")
+  expect tab.is_visible("Ready to tape")
 }

@@ -37,7 +37,9 @@ view Explanation(option: Option) {
   live wished = Plan { ..job.current, choices: job.current.choices.choosing(option) }
   live nearest = search.best_setup(@wished.choices, @wished.room)
   live conflicts = search.conflicts(@wished.choices, @wished.room)
-  live ways = ways_out.ways_out(@wished, kept: Choices {}.choosing(option))
+  live kept = Choices {}.choosing(option)
+  live ways = ways_out.ways_out(@wished, @kept)
+  live advice = ways_out.advice(@wished, @kept)
   live kit = Part.all.map(part => wording.name(option_in(@nearest, part), job.shown_in))
 
   <div>
@@ -50,6 +52,9 @@ view Explanation(option: Option) {
     <p class="muted">"This is how it would look with {wording.listed(@kit)}."</p>
   </div>
   <Drawings setup={@nearest} room={@wished.room} units={job.shown_in}/>
+  if @ways.is_empty() {
+    <p>"Nothing with {wording.name(option, job.shown_in)} fits this room against either wall."</p>
+  }
   <h3>"To have {wording.name(option, job.shown_in)} anyway"</h3>
-  <Offers stuck={@wished} ways={@ways} on.accept={job.take_offer(value)}/>
+  <Offers stuck={@wished} ways={@ways} advice={@advice} on.accept={job.take_offer(value)}/>
 }

@@ -18,19 +18,29 @@ test "an unavailable option is drawn as it would be, while the sheet and its pla
 test "she can trade another choice for it" {
   tab = open_ready()
   tab.click("200 mm")
-  expect tab.texts(css(".offer"))
-    == ["Swap Head and shoulders for Headshot", "Get a room that's 1.30 m longer"]
+  expect tab.texts(css(".offer")) == ["Swap Head and shoulders for Headshot"]
+  expect tab.texts(css(".advice")) == ["Ask for a room at least 6.50 m long."]
+  expect not tab.has_text(css("dialog"), "Nothing with")
   tab.click("Swap Head and shoulders for Headshot")
   expect chosen(tab) == ["Headshot", "200 mm", "1.36 m paper", "1.50 m gap"]
   expect tab.count(css("dialog")) == 0 and tab.is_visible("Ready to tape")
 }
 
-test "an offer that changes both the room and a choice names both" {
+test "advice that changes both the room and a choice names both" {
   tab = open_with(["1.00 m paper"])
   enter(tab, "Width", "2")
   tab.click("Team of three")
-  expect tab.texts(css(".offer"))
-    == ["Get a room that's 1.32 m wider. Swap 1.00 m paper for 2.72 m paper"]
+  expect tab.texts(css(".advice"))
+    == ["Ask for a room at least 3.32 m wide. Swap 1.00 m paper for 2.72 m paper."]
+}
+
+test "when nothing with the option fits her room, it says so and has no button" {
+  tab = open_room(300, 250, 260, [])
+  tab.click("200 mm")
+  expect tab.texts(css(".reason strong")) == ["Room 1.00 m too short."]
+  expect tab.is_visible("Nothing with 200 mm fits this room against either wall.")
+  expect tab.count(css(".offer")) == 0
+  expect tab.texts(css(".advice")) == ["Ask for a room at least 4.00 m long."]
 }
 
 test "a low ceiling is put down to whichever needs more, she or the paper" {

@@ -30,6 +30,9 @@ pub fn Units.between(self, from: Int, to: Int) -> Text {
 // A shortfall is rounded up, so that it never reads as less than it is.
 pub fn Units.shortfall(self, cm: Int) -> Text { @amount(cm, inches: (cm * 100).ceil_div(254)) }
 
+// So is a size that she needs, so that typing it in is always enough.
+pub fn Units.at_least(self, cm: Int) -> Text { @shortfall(cm) }
+
 // What's left over is rounded down, so that it never reads as more than it is.
 pub fn Units.spare(self, cm: Int) -> Text { @amount(cm, inches: cm * 100 / 254) }
 

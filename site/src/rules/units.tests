@@ -1,4 +1,4 @@
-import ./room { Span, longest_span }
+import ./room { Span, longest_span, shortest_span }
 
 const metric = Units.metric
 const imperial = Units.imperial
@@ -83,5 +83,13 @@ test "no room that's typed in feet and inches is taken to be larger than it is" 
   for inches in 0..=2000 {
     cm = imperial.read("{inches / 12} ft {inches % 12} in") else panic("it wasn't read")
     expect cm * 100 <= inches * 254 < (cm + 1) * 100
+  }
+}
+
+test "every size that she can be told to ask for is enough, typed as it's written" {
+  (shown_in, typed_in) = (each(metric, imperial), each(metric, imperial))
+  for cm in shortest_span..=longest_span {
+    read = typed_in.read(shown_in.at_least(cm)) else panic("it wasn't read")
+    expect cm <= read <= if shown_in == metric { cm } else { cm + 2 }
   }
 }

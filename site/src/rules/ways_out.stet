@@ -26,13 +26,11 @@ pub fn swaps(before: Choices, after: Choices) -> List<Swap> {
     .filter_map(part => Swap { part, from: try before.get(part), to: try after.get(part) })
 }
 
-// The offers keep whatever is in `kept`. Those that leave the room alone come first, apart from
-// turning it, which costs nothing.
+// The offers keep whatever is in `kept`. Turning the room comes first, since it costs nothing.
 pub fn ways_out(plan: Plan, kept: Choices) -> List<Plan> {
   claim never panics
   claim every way in result { some_setup_fits(way.choices, way.room) }
   claim every way in result { are_open_alike(way.choices, plan.choices) }
-  claim if some_setup_fits(kept, largest_room) { not result.is_empty() }
   claim if includes(plan.choices, kept) {
     every way in result { includes(way.choices, kept) }
   }
@@ -41,7 +39,7 @@ pub fn ways_out(plan: Plan, kept: Choices) -> List<Plan> {
   spec other_wall = Room { ..plan.room, length: plan.room.width, width: plan.room.length }
   claim every way in result { way.room == plan.room or way.room == other_wall }
 
-  // She isn't made to leave a room that would do, or to give up choices that some room would suit.
+  // She isn't made to leave a room that would do.
   claim if some_setup_fits(kept, plan.room) {
     any way in result { way.room == plan.room }
   }
@@ -50,12 +48,12 @@ pub fn ways_out(plan: Plan, kept: Choices) -> List<Plan> {
     any way in result { way.room == plan.room or way.room == plan.room.turned() }
   }
 
-  claim if some_setup_fits(plan.choices, plan.room.turned()) {
-    result.first() == Plan { ..plan, room: plan.room.turned() }
+  claim if includes(plan.choices, kept) {
+    result.is_empty() == not fits_either_wall(kept, plan.room)
   }
 
-  claim if includes(plan.choices, kept) and some_setup_fits(plan.choices, largest_room) {
-    any way in result { way.choices == plan.choices }
+  claim if some_setup_fits(plan.choices, plan.room.turned()) {
+    result.first() == Plan { ..plan, room: plan.room.turned() }
   }
 
   var ways = List<Plan>()
@@ -64,21 +62,52 @@ pub fn ways_out(plan: Plan, kept: Choices) -> List<Plan> {
 
   ways.append(trades(plan, kept))
   if ways.is_empty() { ways = trades(turned, kept) }
-
-  // It isn't worth asking for another room and still compromising, unless nothing else will do.
-  if larger_room(plan, kept) is some(way) and (way.choices == plan.choices or ways.is_empty()) {
-    ways.push(way)
-  }
-
   ways
 }
 
-// Whatever the room and the choices, there's something to offer.
-pub proof fn never_stuck(plan: Plan) {
-  claim not ways_out(plan, Choices {}).is_empty()
+// The room to ask the client for, with the choices that would fit it.
+pub fn advice(plan: Plan, kept: Choices) -> Plan? {
+  claim never panics
+  claim if result is some(way) { some_setup_fits(way.choices, way.room) }
+  claim if result is some(way) { are_open_alike(way.choices, plan.choices) }
+  claim if result is some(way) { way.room.holds(plan.room) }
 
-  spec modest = Setup { framing: :half, lens: :mm85, backdrop: :cm272, gap: :cm50 }
-  prove really_fits(modest, largest_room)
+  // It isn't worth asking for another room and still compromising, unless nothing else will do.
+  spec suits_some_room = some_setup_fits(plan.choices, largest_room)
+  spec is_last_resort =
+    some_setup_fits(kept, largest_room) and not fits_either_wall(kept, plan.room)
+  claim if includes(plan.choices, kept) {
+    (result is not none) == (suits_some_room or is_last_resort)
+  }
+
+  claim if result is some(way) and includes(plan.choices, kept) {
+    includes(way.choices, kept) and (way.choices == plan.choices) == suits_some_room
+  }
+
+  // In a conflict, there's always a side to name.
+  claim if result is some(way) and includes(plan.choices, kept) {
+    way.room != plan.room or some_setup_fits(plan.choices, plan.room)
+  }
+
+  larger = try larger_room(plan, kept)
+  if larger.choices == plan.choices or ways_out(plan, kept).is_empty() { larger } else { none }
+}
+
+// Whatever the room and the choices, there's an offer or advice, even if it has to keep an option.
+pub proof fn never_stuck(plan: Plan, option: Option) {
+  claim not ways_out(plan, Choices {}).is_empty() or advice(plan, Choices {}) is not none
+
+  spec wished = Plan { ..plan, choices: plan.choices.choosing(option) }
+  spec kept = Choices {}.choosing(option)
+  claim not ways_out(wished, kept).is_empty() or advice(wished, kept) is not none
+
+  // This still fits with any one part replaced.
+  spec roomy = Setup { framing: :half, lens: :mm200, backdrop: :cm356, gap: :cm50 }
+  prove really_fits(kept.filled_from(roomy), largest_room)
+}
+
+spec fn fits_either_wall(choices: Choices, room: Room) -> Bool {
+  some_setup_fits(choices, room) or some_setup_fits(choices, room.turned())
 }
 
 spec fn includes(choices: Choices, kept: Choices) -> Bool {

@@ -5,14 +5,17 @@ fn offers(room: Room, kept: Choices = Choices {}) -> List<Plan> {
   ways_out(Plan { room, choices: wanted }, kept)
 }
 
+fn advised(room: Room) -> Plan? { advice(Plan { room, choices: wanted }, Choices {}) }
+
 test "each choice that could give way is moved as little as it can be" {
   room = Room { length: 470, width: 300, height: 250 }
   expect offers(room) == [
     Plan { room, choices: Choices { ..wanted, framing: :headshot } },
     Plan { room, choices: Choices { ..wanted, lens: :mm105 } },
     Plan { room, choices: Choices { ..wanted, gap: :cm100 } },
-    Plan { room: Room { ..room, length: 520 }, choices: wanted },
   ]
+
+  expect advised(room) == Plan { room: Room { ..room, length: 520 }, choices: wanted }
 }
 
 test "turning the room comes first, when it's enough" {
@@ -27,17 +30,21 @@ test "several choices give way together when one isn't enough" {
 }
 
 test "in a cupboard, the only way out is another room" {
-  expect offers(Room { length: 100, width: 100, height: 250 })
-    == [Plan { room: Room { length: 520, width: 196, height: 250 }, choices: wanted }]
+  cupboard = Room { length: 100, width: 100, height: 250 }
+  expect offers(cupboard).is_empty()
+  expect advised(cupboard)
+    == Plan { room: Room { length: 520, width: 196, height: 250 }, choices: wanted }
 }
 
-test "any option can be had, and the offers keep it and leave open parts open" (
+test "any option can be had, and the ways out keep it and leave open parts open" (
   room: Room,
   others: Choices,
   option: Option,
 ) {
   choices = others.choosing(option)
-  ways = ways_out(Plan { room, choices }, Choices {}.choosing(option))
+  (plan, kept) = (Plan { room, choices }, Choices {}.choosing(option))
+  var ways = ways_out(plan, kept)
+  if advice(plan, kept) is some(larger) { ways.push(larger) }
   expect not ways.is_empty()
   for way in ways {
     expect way.choices.get(option.part()) == option
