@@ -145,3 +145,12 @@ test "advice only names swaps when no room suits her choices, and nothing fits h
   tab.click("Swap Headshot for Head and shoulders")
   expect tab.is_visible("Ready to tape")
 }
+
+test "typing an advised size is enough, even if the room was already shown as that" {
+  tab = open_room(300, 159, 260, ["Head and shoulders", "50 mm", "1.00 m paper", "0.50 m gap"])
+  tab.click("Feet")
+  expect tab.texts(css(".advice")) == ["Ask for a room at least 5 ft 3 in wide."]
+  expect tab.value("Width") == "5 ft 3 in"
+  enter(tab, "Width", "5 ft 3 in")
+  expect tab.is_visible("Ready to tape")
+}
