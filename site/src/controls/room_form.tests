@@ -1,5 +1,5 @@
 import test_tabs { css }
-import ../helpers { chosen, enter, open_phone, open_ready, swipe }
+import ../helpers { chosen, enter, open_phone, open_ready, open_room, swipe }
 
 with test_tabs
 
@@ -46,6 +46,21 @@ test "feet can be shown and typed, and switching back loses nothing" {
   enter(tab, "Width", "12 6")
   tab.click("Metres")
   expect (tab.value("Length"), tab.value("Width")) == ("5.20 m", "3.81 m")
+}
+
+test "a side is read from its field just when she has typed there, however she finishes" {
+  // Each side is shown as 5 ft 3 in, which is read as 1.60 m.
+  tab = open_room(159, 159, 159, [])
+  has_typed = each(true, false)
+  tab.click("Feet")
+  for (field, key) in [("Length", "enter"), ("Width", "tab"), ("Ceiling", "")] {
+    if has_typed { tab.type(field, "5 ft 3 in") } else { tab.focus(field) }
+    if key == "" { tab.click("Metres") } else { tab.press(key) }
+  }
+
+  for side in Side.all {
+    expect tab.value(side.label) == if has_typed { "1.60 m" } else { "1.59 m" }
+  }
 }
 
 test "a scroll that begins on a slider leaves the room as it was" {
