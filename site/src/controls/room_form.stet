@@ -26,6 +26,7 @@ pub view RoomForm() {
 view SideField(side: Side) {
   live span = job.current.room.span(side)
   live written = job.shown_in.length(@span)
+  var draft: Text? = none
   var mistake: Text? = none
 
   task forget_mistake {
@@ -34,7 +35,10 @@ view SideField(side: Side) {
     @mistake = none
   }
 
-  fn enter(typed: Str) {
+  // Feet are shown rounded, so typing what's already there may change the room, though the browser
+  // reports no change.
+  fn enter() {
+    typed = @draft.take() else return
     units = job.shown_in
     length = units.read(typed) else {
       @mistake = "Still {@written}. Write a length such as {units.example}."
@@ -57,8 +61,11 @@ view SideField(side: Side) {
       <input
         autocomplete="off"
         aria-describedby="mistake-{side.name}"
-        value={@written}
-        on.change={enter(value)}
+        value={@draft else @written}
+        on.input={@draft = value}
+        on.change={enter()}
+        on.keydown.enter={enter()}
+        on.blur={enter()}
       />
     </label>
     // A slider jumps to a finger at once, before the browser knows whether she means to scroll.
