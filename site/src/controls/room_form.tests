@@ -76,3 +76,9 @@ test "a finger can tap a slider or drag it, and that's one step to undo" {
   phone.click("Undo")
   expect phone.value("Length") == "5.20 m" and phone.is_disabled("Undo")
 }
+
+test "the left arrow takes 5 cm off a long room" {
+  tab = open_room(1400, 340, 260, [])
+  tab.press_in("Length slider", "left")
+  expect tab.value("Length") == "13.95 m"
+}
