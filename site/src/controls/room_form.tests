@@ -1,5 +1,9 @@
 import test_tabs { css }
-import ../helpers { chosen, enter, open_phone, open_ready, open_room, swipe }
+import ../helpers { chosen, enter, open_phone, open_ready, open_room, open_with, show, swipe }
+import ../job { Job }
+import ../rules/choices { Choices }
+import ../rules/plan { Plan }
+import ../rules/room { Room }
 
 with test_tabs
 
@@ -81,4 +85,33 @@ test "the left arrow takes 5 cm off a long room" {
   tab = open_room(1400, 340, 260, [])
   tab.press_in("Length slider", "left")
   expect tab.value("Length") == "13.95 m"
+}
+
+test "every arrow takes each side to the next 5 cm, on the slider's scale or off it" {
+  set_time_limit(120s)
+  (cm, below, above) = each(
+    (1400, "13.95 m", "14.05 m"),
+    (458, "4.55 m", "4.60 m"),
+    (261, "2.60 m", "2.65 m"),
+    (120, "1.15 m", "1.25 m"),
+    (500, "4.95 m", "5.05 m"),
+    (100, "1.00 m", "1.05 m"),
+    (5000, "49.95 m", "50.00 m"),
+  )
+  tab = open_with([])
+  keys = [("left", below), ("down", below), ("right", above), ("up", above), ("shift+left", below)]
+  for (key, wanted) in keys {
+    room = Room { length: cm, width: cm, height: cm }
+    show(tab, Job { plan: Plan { room, choices: Choices {} } })
+    for side in Side.all { tab.press_in("{side.label} slider", key) }
+    for side in Side.all { expect tab.value(side.label) == wanted }
+  }
+}
+
+test "Page Up and Page Down take a longer step, from the side's own size" {
+  tab = open_room(1400, 120, 260, [])
+  tab.press_in("Length slider", "pagedown")
+  tab.press_in("Width slider", "pageup")
+  tab.press_in("Ceiling slider", "pageup")
+  expect Side.all.map(side => tab.value(side.label)) == ["13.15 m", "2.05 m", "2.90 m"]
 }
