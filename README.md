@@ -46,6 +46,9 @@ blames the paper if that needs more than 1.90 m.
 Lengths are kept in whole centimetres, and each side of a room is from 1 to 50 m. What you type is
 rounded down. In feet, marks are shown to the nearest inch, and shortfalls are rounded up.
 
+A slider drags from 1.50 to 10 m, or to 4.50 m for the ceiling. Its arrow keys take the side to the
+next multiple of 5 cm, anywhere from 1 to 50 m, and Page Up and Page Down take a longer step.
+
 ## The rules
 
 The proofs cover every room and all choices, and show that working out the options, a change, the
@@ -88,7 +91,9 @@ keep her choices in the other three parts, so one lens never rules out another.
   lock on its storage, so of two saves within a few milliseconds, one may still be lost. The tab
   that loses then gives that notice.
 - Only tested, by killing Chromium: the sheet outlasts a crash of the browser.
-- Only tested: a scroll that begins on a slider leaves the room as it was.
+- Proved: a step up or down takes a side to the next multiple of 5 cm, and stops at 1 and 50 m.
+- Only tested: which key takes which step, and that a scroll that begins on a slider leaves the room
+  as it was.
 
 **Shrinking the room marks the conflict, and offers a way out.** A button uses the other wall or
 swaps some choices, or does both when neither would do alone. A larger room is only advice, which

@@ -1,6 +1,6 @@
 import icons { Icon }
 import ../job
-import ../rules/room { Side, Span, longest_span, shortest_span }
+import ../rules/room { Side, Span, longest_span, shortest_span, span_step, stepped }
 
 pub view RoomForm() {
   <section aria-labelledby="room-heading">
@@ -55,6 +55,21 @@ view SideField(side: Side) {
     job.resize(side, entered)
   }
 
+  // The browser would step from the thumb, which stops short of a side that's off the scale.
+  fn step_by(press: KeyEvent) {
+    tenth_of_scale: i8 = if side == :height { 6 } else { 17 }
+    steps: i8 = match press.key {
+      "ArrowRight" | "ArrowUp" => 1
+      "ArrowLeft" | "ArrowDown" => -1
+      "PageUp" => tenth_of_scale
+      "PageDown" => -tenth_of_scale
+      else => return
+    }
+
+    press.prevent_default()
+    job.resize(side, stepped(@span, steps))
+  }
+
   <div class="side">
     <label>
       {side.label}
@@ -75,8 +90,9 @@ view SideField(side: Side) {
       aria-valuetext={@written}
       min="150"
       max={if side == :height { 450 } else { 1000 }}
-      step="5"
+      step={span_step}
       value={@span}
+      on.keydown={step_by(event)}
       on.input={job.slide(side, value)}
       on.change={job.stop_sliding()}
       on.blur={job.stop_sliding()}

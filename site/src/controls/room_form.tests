@@ -115,3 +115,21 @@ test "Page Up and Page Down take a longer step, from the side's own size" {
   tab.press_in("Ceiling slider", "pageup")
   expect Side.all.map(side => tab.value(side.label)) == ["13.15 m", "2.05 m", "2.90 m"]
 }
+
+test "the thumb follows the arrows, and each press is a step to undo" {
+  tab = open_phone()
+  for key in ["right", "right", "right", "left"] { tab.press_in("Length slider", key) }
+  expect (tab.value("Length"), tab.value("Length slider")) == ("5.30 m", "530")
+  tab.press("ctrl+z")
+  expect (tab.value("Length"), tab.value("Length slider")) == ("5.35 m", "535")
+}
+
+test "a drag covers the usual rooms, 5 cm at a time" {
+  tab = open_with([])
+  for (slider, most) in [
+    ("Length slider", "1000"), ("Width slider", "1000"), ("Ceiling slider", "450"),
+  ] {
+    expect ["min", "max", "step"].filter_map(name => tab.attribute(slider, name))
+      == ["150", most, "5"]
+  }
+}

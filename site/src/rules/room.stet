@@ -6,6 +6,19 @@ pub const longest_span = 5000
 // A side of the room, in centimetres.
 pub type Span = Int where shortest_span <= it <= longest_span
 
+pub const span_step = 5
+
+// Moves a side along the multiples of 5 cm, downward if `steps` is negative, as far as its limits.
+pub fn stepped(span: Span, steps: i8) -> Span {
+  claim never panics
+  claim result % 5 == 0
+  claim if steps == 1 { span < result <= span + 5 or result == span == 5000 }
+  claim if steps == -1 { span - 5 <= result < span or result == span == 100 }
+
+  start = if steps > 0 { span / span_step } else { span.ceil_div(span_step) }
+  ((start + steps) * span_step).clamp(shortest_span, longest_span)
+}
+
 // The length runs from the backdrop wall to the back wall, and the width along the backdrop wall.
 pub data Room { length: Span, width: Span, height: Span }
 pub Room is Json
