@@ -25,6 +25,8 @@ test "metric lengths are read" {
   expect imperial.read("4.35 m") == 435
 }
 
+test "metres can be spelled out" { expect metric.read(each("4.2 metres", "4.2 meters")) == 420 }
+
 test "feet and inches are read" {
   expect imperial.read(each("14.5", "14 6", "14 ft 6", "14'6\"", "14’ 6”", "174 in")) == 441
   expect metric.read(each("14 ft 6 in", "14.5 feet")) == 441
