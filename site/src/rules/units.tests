@@ -32,6 +32,21 @@ test "feet and inches are read" {
   expect metric.read(each("14 ft 6 in", "14.5 feet")) == 441
 }
 
+test "every unit is read by each of its names" (number: u16, units: Units, is_spaced: Bool) {
+  for (names, tenths_of_a_mm) in [
+    ("mm millimetre millimetres millimeter millimeters", 10),
+    ("cm centimetre centimetres centimeter centimeters", 100),
+    ("m metre metres meter meters Metres", 10_000),
+    ("in inch inches", 254),
+    ("ft foot feet Feet", 3048),
+  ] {
+    for name in names.words() {
+      typed = if is_spaced { "{number} {name}" } else { "{number}{name}" }
+      expect units.read(typed) == Int(number) * tenths_of_a_mm / 100
+    }
+  }
+}
+
 test "anything else isn't a length" {
   units = each(metric, imperial)
   expect units.read(each("", "m", "-4", "4.2.1", "four", "4 x 3", "1e3", "99999999999999999999"))
