@@ -46,7 +46,7 @@ fn Units.amount(self, cm: Int, inches: Int) -> Text {
 // Reads a typed length as centimetres. It rounds down, so a room is never taken to be larger than
 // it is. A unit that's written out is obeyed, and a bare number is in these units.
 pub fn Units.read(self, typed: Str) -> Int? {
-  text = typed.trim().lower_ascii().replace(",", ".")
+  text = with_metric_symbols(typed.trim().lower_ascii().replace(",", "."))
   if text.strip_suffix("mm") is some(number) { return try thousandths(number) / 10_000 }
   if text.strip_suffix("cm") is some(number) { return try thousandths(number) / 1000 }
   if text.strip_suffix("m") is some(number) { return try thousandths(number) / 10 }
@@ -55,6 +55,11 @@ pub fn Units.read(self, typed: Str) -> Int? {
   }
 
   try thousandths_of_an_inch(text) * 254 / 100_000
+}
+
+fn with_metric_symbols(text: Str) -> Text {
+  singular = text.replace("meter", "metre").replace("metres", "metre")
+  singular.replace("millimetre", "mm").replace("centimetre", "cm").replace("metre", "m")
 }
 
 fn thousandths_of_an_inch(typed: Str) -> Int? {
