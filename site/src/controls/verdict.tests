@@ -1,5 +1,5 @@
 import test_tabs { BrowserTab, css }
-import ../helpers { chosen, enter, open_ready, open_room, open_with }
+import ../helpers { chosen, enter, open_phone, open_ready, open_room, open_with }
 
 with test_tabs
 
@@ -153,4 +153,10 @@ test "typing an advised size is enough, even if the room was already shown as th
   expect tab.value("Width") == "5 ft 3 in"
   enter(tab, "Width", "5 ft 3 in")
   expect tab.is_visible("Ready to tape")
+}
+
+test "on a phone, the verdict keeps 85 mm on one line" {
+  phone = open_phone()
+  line = phone.bounding_box(css("#verdict strong"))
+  expect phone.bounding_box(css("#verdict span", showing: "85 mm")).height <= line.height
 }
