@@ -1,5 +1,6 @@
 import icons { Icon }
 import ../job
+import ../prose { Prose }
 import ../rules/plan { Plan }
 import ../wording
 
@@ -11,12 +12,12 @@ pub view Offers(stuck: Plan, ways: [Plan], advice: Plan?, on.accept: Plan) {
       <li>
         <button class="offer" on.click={on.accept(way)}>
           <Icon name={icons.corner_down_right}/>
-          {wording.offer(stuck, way, job.shown_in)}
+          <span><Prose text={wording.offer(stuck, way, job.shown_in)}/></span>
         </button>
       </li>
     }
   </ul>
   if advice is some(advised) {
-    <p class="advice">{wording.advice(stuck, advised, job.shown_in)}</p>
+    <p class="advice"><Prose text={wording.advice(stuck, advised, job.shown_in)}/></p>
   }
 }

@@ -1,5 +1,6 @@
 import icons { Icon }
 import ../job
+import ../prose { Prose }
 import ../rules/room { Side, Span, longest_span, shortest_span, span_step, stepped }
 
 pub view RoomForm() {
@@ -98,6 +99,8 @@ view SideField(side: Side) {
       on.blur={job.stop_sliding()}
       on.pointercancel={job.cancel_sliding(side)}
     />
-    <small id="mistake-{side.name}" class="danger mistake" role="alert">{@mistake else ""}</small>
+    <small id="mistake-{side.name}" class="danger mistake" role="alert">
+      <Prose text={@mistake else ""}/>
+    </small>
   </div>
 }

@@ -1,5 +1,6 @@
 // Between the plan and the sheet, this says how things stand and what to do next.
 import ../job
+import ../prose { Prose }
 import ../rules/choices { Choices, Part, option_in }
 import ../rules/search
 import ../rules/ways_out
@@ -24,7 +25,7 @@ view Draft() {
 
   <p>
     <strong>"{open_parts.size.with_noun("choice", "choices")} still to make."</strong>
-    "For now, the plan shows {wording.listed(suggestions)}."
+    <Prose text="For now, the plan shows {wording.listed(suggestions)}."/>
   </p>
   <button class="primary" on.click={job.accept_suggestions()}>"Use what's suggested"</button>
 }
@@ -35,7 +36,7 @@ view Conflict() {
   live advice = ways_out.advice(job.current, kept: Choices {})
 
   <p>
-    <strong class="danger">{wording.complaints(@conflicts, job.shown_in)}</strong>
+    <strong class="danger"><Prose text={wording.complaints(@conflicts, job.shown_in)}/></strong>
     "Your choices are as you left them. "
     if @ways.is_empty() {
       "Nothing fits this room against either wall."

@@ -3,6 +3,7 @@
 import widgets/dialog
 import ../drawings/drawings { Drawings }
 import ../job
+import ../prose { Prose }
 import ../rules/choices { Choices, Option, Part, option_in }
 import ../rules/plan { Plan }
 import ../rules/search
@@ -26,7 +27,7 @@ pub view WhyNot() {
 
   <dialog.Dialog class="why-not" aria-labelledby="why-not-heading" on.close={@asked_about = none}>
     <header>
-      <h2 id="why-not-heading">"Why not {wording.name(option, job.shown_in)}?"</h2>
+      <h2 id="why-not-heading"><Prose text="Why not {wording.name(option, job.shown_in)}?"/></h2>
       <button autofocus on.click={@asked_about = none}>"Change nothing"</button>
     </header>
     <Explanation option={option}/>
@@ -34,6 +35,7 @@ pub view WhyNot() {
 }
 
 view Explanation(option: Option) {
+  live name = wording.name(option, job.shown_in)
   live wished = Plan { ..job.current, choices: job.current.choices.choosing(option) }
   live nearest = search.best_setup(@wished.choices, @wished.room)
   live conflicts = search.conflicts(@wished.choices, @wished.room)
@@ -45,16 +47,16 @@ view Explanation(option: Option) {
   <div>
     for problem in @conflicts {
       <p class="reason">
-        <strong class="danger">"{wording.complaint(problem, job.shown_in)}. "</strong>
+        <strong class="danger"><Prose text="{wording.complaint(problem, job.shown_in)}. "/></strong>
         {wording.consequence(problem.reason, @nearest)}
       </p>
     }
-    <p class="muted">"This is how it would look with {wording.listed(@kit)}."</p>
+    <p class="muted"><Prose text="This is how it would look with {wording.listed(@kit)}."/></p>
   </div>
   <Drawings setup={@nearest} room={@wished.room} units={job.shown_in}/>
   if @ways.is_empty() {
-    <p>"Nothing with {wording.name(option, job.shown_in)} fits this room against either wall."</p>
+    <p><Prose text="Nothing with {@name} fits this room against either wall."/></p>
   }
-  <h3>"To have {wording.name(option, job.shown_in)} anyway"</h3>
+  <h3><Prose text="To have {@name} anyway"/></h3>
   <Offers stuck={@wished} ways={@ways} advice={@advice} on.accept={job.take_offer(value)}/>
 }

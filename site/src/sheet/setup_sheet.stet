@@ -1,4 +1,5 @@
 import ../job
+import ../prose { Prose }
 import ../rules/choices { Part, option_in }
 import ../rules/fit { Problem, Reason }
 import ../rules/layout { Layout }
@@ -104,14 +105,13 @@ view Clearances() {
 
 view Allowances() {
   units = job.shown_in
+  words = "For a full-frame camera. What's spare is on top of "
+    + "{units.shortfall(layout.standing_space)} to stand in, "
+    + "{units.shortfall(layout.stand_reach)} round each stand, "
+    + "a ceiling of {units.shortfall(layout.standing_height)} to stand under "
+    + "(or {units.shortfall(layout.headroom)} above the crossbar, if that's higher), "
+    + "{units.shortfall(layout.paper_margin)} of paper past each edge of the picture, and "
+    + "{units.shortfall(layout.closest_distance)} between the camera and the sitter."
 
-  <p class="allowances">
-    "For a full-frame camera. What's spare is on top of "
-    "{units.shortfall(layout.standing_space)} to stand in, "
-    "{units.shortfall(layout.stand_reach)} round each stand, "
-    "a ceiling of {units.shortfall(layout.standing_height)} to stand under "
-    "(or {units.shortfall(layout.headroom)} above the crossbar, if that's higher), "
-    "{units.shortfall(layout.paper_margin)} of paper past each edge of the picture, and "
-    "{units.shortfall(layout.closest_distance)} between the camera and the sitter."
-  </p>
+  <p class="allowances"><Prose text={words}/></p>
 }
