@@ -1,5 +1,5 @@
 import test_tabs { css }
-import ../helpers { enter, measured_mark, number, open_ready, open_with, plan_factor }
+import ../helpers { enter, measured_mark, number, open_ready, open_room, open_with, plan_factor }
 
 with test_tabs
 
@@ -71,4 +71,15 @@ test "a label that's moved aside still leads to its own mark" {
     expect number(tab, "{mark} line", "x2") == x
     expect tab.attribute(css("{mark} .leader"), "d") == "M{x} 386V407L{label_x} 420"
   }
+}
+
+test "a team doesn't stand on the sitter's tape" {
+  tab = open_room(600, 450, 280, ["Team of three", "50 mm", "3.56 m paper", "0.50 m gap"])
+  strip = tab.bounding_box(css(".mark-sitter .floor-tape"))
+  expect not tab.bounding_boxes(css(".sitter")).any(figure => figure.overlaps(strip))
+  expect measured_mark(tab, "sitter", room_length: 600) == 80
+
+  enter(tab, "Length", "4.2 metres")
+  expect tab.value("Length") == "4.20 m"
+  expect tab.texts(css("#verdict strong")) == ["Room 30 cm too short."]
 }
