@@ -1,5 +1,8 @@
 import test_tabs { css }
-import ../helpers { enter, measured_mark, number, open_ready, open_room, open_with, plan_factor }
+import ../helpers {
+  enter, measured_mark, number, open_ready, open_room, open_with, plan_factor, show, varied_sheets,
+}
+import ../rules/kit { Framing }
 
 with test_tabs
 
@@ -82,4 +85,21 @@ test "a team doesn't stand on the sitter's tape" {
   enter(tab, "Length", "4.2 metres")
   expect tab.value("Length") == "4.20 m"
   expect tab.texts(css("#verdict strong")) == ["Room 30 cm too short."]
+}
+
+test "on many sheets, nothing is drawn over a strip of tape" {
+  set_time_limit(120s)
+  tab = open_with([])
+  for sheet in Framing.all.flat_map(varied_sheets) {
+    show(tab, sheet)
+
+    // These come in the order that they're painted. Two marks may share a line.
+    shapes = tab.bounding_boxes(css(".floor-plan :is(rect, polygon, ellipse, circle, path, text)"))
+    strips = tab.bounding_boxes(css(".floor-tape"))
+    expect strips.size >= 4
+    for strip in strips {
+      later = shapes[(shapes.find(strip) else panic("a strip is a shape"))..]
+      expect later.all(shape => strips.has(shape) or not shape.overlaps(strip))
+    }
+  }
 }
