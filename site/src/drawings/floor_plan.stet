@@ -25,13 +25,6 @@ pub view FloorPlan(setup: Setup, room: Room, units: Units) {
     aria-label="Floor plan, to scale"
   >
     <Walls room={room} scale={@scale} units={units}/>
-    <TapeMeasure
-      marks={tape_marks(@layout)}
-      length={@length}
-      centre={room.centre_line()}
-      scale={@scale}
-      units={units}
-    />
     // Inside this group the unit is the centimetre, and y is measured from the centre line.
     <g
       class="floor-kit"
@@ -45,6 +38,13 @@ pub view FloorPlan(setup: Setup, room: Room, units: Units) {
       />
       <People layout={@layout} pose={setup.framing.pose} troubles={@troubles}/>
     </g>
+    <TapeMeasure
+      marks={tape_marks(@layout)}
+      length={@length}
+      outermost={room.centre_line() + symbols.outermost_place(setup.framing.pose)}
+      scale={@scale}
+      units={units}
+    />
   </svg>
 }
 

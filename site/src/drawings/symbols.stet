@@ -4,9 +4,15 @@ import ../rules/kit { Pose }
 import ../rules/layout { Layout, headroom, stand_reach }
 import ../rules/room { Room }
 
+const group_spacing = 54
+
 // How far each sitter is from the centre line. The one in the middle is last, to be drawn in front.
 pub fn places_across(pose: Pose) -> List<Int> {
-  if pose == :group { [-54, 54, 0] } else { [0] }
+  if pose == :group { [-group_spacing, group_spacing, 0] } else { [0] }
+}
+
+pub fn outermost_place(pose: Pose) -> Int {
+  if pose == :group { group_spacing } else { 0 }
 }
 
 pub fn head_top(pose: Pose) -> Int {

@@ -19,18 +19,20 @@ table ticks_per_number(units: Units) -> Int {
   :imperial => 4
 }
 
-pub view TapeMeasure(marks: [Mark], length: Int, centre: Int, scale: Scale, units: Units) {
+// The strips of tape go in a row beside the sitters, of whom the last is `outermost` centimetres
+// across the room.
+pub view TapeMeasure(marks: [Mark], length: Int, outermost: Int, scale: Scale, units: Units) {
   live label_xs = spread(marks.map(mark => scale.x(mark.at)), label_width)
 
   <Tape length={length} scale={scale} units={units}/>
   for index, mark in marks {
     (x, label_x) = (scale.x(mark.at), @label_xs[index])
     <g class="mark mark-{mark.place.name}">
-      <line x1={x} y1={scale.y(centre + 25)} x2={x} y2={tape_top}/>
+      <line x1={x} y1={scale.y(outermost + 25)} x2={x} y2={tape_top}/>
       <rect
         class="floor-tape"
         x={x - 2.5}
-        y={scale.y(centre + 36)}
+        y={scale.y(outermost + 36)}
         width="5"
         height={scale.size(24)}
       />
