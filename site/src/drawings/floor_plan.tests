@@ -1,6 +1,7 @@
 import test_tabs { css }
 import ../helpers {
-  enter, measured_mark, number, open_ready, open_room, open_with, plan_factor, show, varied_sheets,
+  enter, measured_mark, number, open_phone, open_ready, open_room, open_with, plan_factor, show,
+  varied_sheets,
 }
 import ../rules/kit { Framing }
 
@@ -102,4 +103,11 @@ test "on many sheets, nothing is drawn over a strip of tape" {
       expect later.all(shape => strips.has(shape) or not shape.overlaps(strip))
     }
   }
+}
+
+// A line of 11-pixel type, such as the sheet's small print, is this tall.
+const readable_height = 12.0
+
+test "on a phone, the marks' names can be read without zooming" {
+  expect open_phone().bounding_box(css(".mark-sitter .place")).height >= readable_height
 }
