@@ -1,4 +1,4 @@
-import test_tabs { css }
+import test_tabs { BrowserTab, css, wait }
 import ../helpers {
   enter, measured_mark, number, open_phone, open_ready, open_room, open_with, plan_factor, show,
   varied_sheets,
@@ -110,4 +110,41 @@ const readable_height = 12.0
 
 test "on a phone, the marks' names can be read without zooming" {
   expect open_phone().bounding_box(css(".mark-sitter .place")).height >= readable_height
+}
+
+fn expect_readable_labels(tab: BrowserTab, plan: Str) {
+  frame = tab.bounding_box(css(plan))
+  labels = tab.bounding_boxes(css("{plan} text"))
+  sideways = tab.bounding_box(css("{plan} text[transform]"))
+  for at, label in labels {
+    expect (if label == sideways { label.width } else { label.height }) >= readable_height
+    expect frame.x <= label.x and label.x + label.width <= frame.x + frame.width
+    expect frame.y <= label.y and label.y + label.height <= frame.y + frame.height
+    expect not labels[..at].any(other => other.overlaps(label))
+  }
+}
+
+test "on a phone, every label of many plans is large enough, whole and clear of the others" {
+  set_time_limit(120s)
+  tab = open_with([])
+  tab.resize(each(360, 430), 800)
+  for sheet in Framing.all.flat_map(varied_sheets) {
+    show(tab, sheet)
+    expect_readable_labels(tab, ".floor-plan")
+  }
+}
+
+test "on a phone, the labels can be read in the most extreme rooms, and in Why not" {
+  set_time_limit(120s)
+  (length, width) = each((5000, 100), (100, 5000), (100, 100))
+  tab = open_room(length, width, 150, ["Full length", "200 mm"])
+  tab.resize(360, 800)
+  for units in ["Metres", "Feet"] {
+    tab.click(units)
+    expect_readable_labels(tab, ".floor-plan")
+  }
+
+  tab.click("135 mm")
+  wait(1s)
+  expect_readable_labels(tab, "dialog .floor-plan")
 }
