@@ -11,3 +11,9 @@
 .field-of-view { fill: var(--view); stroke: var(--primary-text); stroke-width: 1.25; stroke-linejoin: round }
 .standing-space { fill: var(--success-soft); stroke: var(--success); stroke-dasharray: 4 3 }
 .wrong { fill: var(--wrong); stroke: var(--destructive) }
+
+/* The extra height is for the second row of labels. */
+@media screen and (width < 36rem) {
+  .floor-plan { aspect-ratio: 660 / 582 }
+  .wall-label { font-size: 28px; translate: var(--phone-shift, 0) 3px }
+}

@@ -21,6 +21,7 @@ pub view FloorPlan(setup: Setup, room: Room, units: Units) {
   <svg
     class="floor-plan"
     viewBox="0 0 {plan_width} {plan_height}"
+    preserveAspectRatio="xMidYMin"
     role="img"
     aria-label="Floor plan, to scale"
   >
@@ -52,6 +53,9 @@ view Walls(room: Room, scale: Scale, units: Units) {
   (x, y) = (scale.x(0), scale.y(0))
   (width, height) = (scale.size(room.length), scale.size(room.width))
 
+  // Over a very short room, a phone's larger label moves along to clear the backdrop wall's.
+  phone_shift = max(0.0, 60.0 - width / 2.0)
+
   <rect
     class="walls"
     x={x - wall_thickness}
@@ -60,7 +64,9 @@ view Walls(room: Room, scale: Scale, units: Units) {
     height={height + 2.0 * wall_thickness}
   />
   <rect class="floor" x={x} y={y} width={width} height={height}/>
-  <text class="wall-label" x={x + width / 2.0} y={y - 16.0}>{units.length(room.length)}</text>
+  <text class="wall-label" x={x + width / 2.0} y={y - 16.0} style.--phone-shift="{phone_shift}px">
+    {units.length(room.length)}
+  </text>
   <text class="wall-label" transform="translate({x - 16.0} {y + height / 2.0}) rotate(-90)">
     "Backdrop wall, {units.length(room.width)}"
   </text>

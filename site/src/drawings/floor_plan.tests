@@ -4,6 +4,7 @@ import ../helpers {
   varied_sheets,
 }
 import ../rules/kit { Framing }
+import ../rules/marks { Place }
 
 with test_tabs
 
@@ -147,4 +148,18 @@ test "on a phone, the labels can be read in the most extreme rooms, and in Why n
   tab.click("135 mm")
   wait(1s)
   expect_readable_labels(tab, "dialog .floor-plan")
+}
+
+test "on a phone, a line leads from each mark to its own label" {
+  tab = open_room(each(520, 3000), 340, 260, ["Full length", "50 mm", "1.00 m gap"])
+  tab.resize(390, 800)
+  for place in Place.all {
+    mark = ".mark-{place.name}"
+    (strip, label) =
+      (tab.bounding_box(css("{mark} .floor-tape")), tab.bounding_box(css("{mark} .reading")))
+    (from, to) = (strip.x + strip.width / 2.0, label.x + label.width / 2.0)
+    line = tab.bounding_box(css("{mark} path"))
+    expect (line.x - min(from, to)).abs() < 1.0 and (line.width - (to - from).abs()).abs() < 1.0
+    expect (line.y + line.height - label.y).abs() < 2.0
+  }
 }

@@ -28,12 +28,14 @@ pub fn Scale.x(self, from_backdrop_wall: Int) -> F64 { left + @size(from_backdro
 
 pub fn Scale.y(self, from_side_wall: Int) -> F64 { @side_wall + @size(from_side_wall) }
 
-// Moves labels apart, keeping them in order and on the plan. Each is given by its middle.
-pub fn spread(wanted: [F64], label_width: F64) -> List<F64> {
+// Moves labels apart, keeping them in order and on the plan. Each is given by its middle. If they
+// take turns in two rows, a line down to the lower row passes between those above it.
+pub fn spread(wanted: [F64], label_width: F64, rows: Int = 1) -> List<F64> {
+  (margin, spacing) = (label_width / 2.0, label_width / F64(rows))
   var placed = List<F64>()
   for index, x in wanted {
-    leftmost = (placed.last() else (-label_width / 2.0)) + label_width
-    rightmost = plan_width - (F64(wanted.size - index) - 0.5) * label_width
+    leftmost = if placed.last() is some(previous) { previous + spacing } else { margin }
+    rightmost = plan_width - margin - F64(wanted.size - index - 1) * spacing
     placed.push(max(leftmost, min(x, rightmost)))
   }
 
@@ -42,3 +44,4 @@ pub fn spread(wanted: [F64], label_width: F64) -> List<F64> {
 
 expect spread([100.0, 300.0], 80.0) == [100.0, 300.0]
 expect spread([10.0, 20.0, 640.0, 650.0], 80.0) == [40.0, 120.0, 540.0, 620.0]
+expect spread([10.0, 20.0, 640.0, 650.0], 80.0, rows: 2) == [40.0, 80.0, 580.0, 620.0]
