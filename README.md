@@ -18,13 +18,17 @@ only been tried in Chromium.
     stet test --thorough --scripts    # runs the tests, which need Chromium and Python
     stet release                      # writes the site to site/dist
 
-## Questions for the owner
+## Limits
 
-- **Should a room in feet be kept exactly?** It's kept in centimetres and shown to the nearest inch.
-  So a setup that needs 4.60 m fits a room that's shown as 15 ft 1 in, but is "1 in too short" if she
-  types that. The crossbar's least height can also read half an inch low, within its 5 cm margin.
-- **Does she need more than one sheet?** A browser keeps one, so planning a second room replaces the
-  first, even in another tab. Undo doesn't outlast that, a link or a reload. She can keep a link.
+- **Rooms are kept in whole centimetres, and in feet are shown to the nearest inch.** So a setup
+  that needs 4.60 m fits a room that's shown as 15 ft 1 in, but is "1 in too short" if she types
+  that. Advice is rounded up, and asks for 15 ft 2 in.
+- **The crossbar's height is shown to the nearest inch too.** It can read half an inch low, within
+  its 5 cm margin.
+- **A browser keeps one sheet,** so planning a second room replaces the first, even in another tab.
+  Undo doesn't outlast that, a link or a reload. She can keep a link.
+- **Of two tabs' saves within a few milliseconds, one may be lost,** since a browser has no lock on
+  its storage. The tab that loses says that the sheet was changed in another.
 
 ## What "fits" means
 
@@ -44,7 +48,8 @@ A ceiling's shortfall and its clearance are measured against the greater need, a
 blames the paper if that needs more than 1.90 m.
 
 Lengths are kept in whole centimetres, and each side of a room is from 1 to 50 m. What you type is
-rounded down. In feet, marks are shown to the nearest inch, and shortfalls are rounded up.
+rounded down, and counts even if the field already showed it. Its unit can be a symbol or a word. In
+feet, marks are shown to the nearest inch, and shortfalls and advised sizes are rounded up.
 
 A slider drags from 1.50 to 10 m, or to 4.50 m for the ceiling. Its arrow keys take the side to the
 next multiple of 5 cm, anywhere from 1 to 50 m, and Page Up and Page Down take a longer step.
@@ -52,8 +57,8 @@ next multiple of 5 cm, anywhere from 1 to 50 m, and Page Up and Page Down take a
 ## The rules
 
 The proofs cover every room and all choices, and show that working out the options, a change, the
-status, the offers or the marks never panics. They stop where a view begins, since no claim can say
-what's drawn. No rule is left to a check at run time.
+status, the offers, the advice or the marks never panics. They stop where a view begins, since no
+claim can say what's drawn. No rule is left to a check at run time.
 
 **An option is available exactly when some complete setup still fits with it.** That setup has to
 keep her choices in the other three parts, so one lens never rules out another.
@@ -87,9 +92,7 @@ keep her choices in the other three parts, so one lens never rules out another.
 - Only tested: that `save` and the short functions that call it pass on the right change, and that a
   control asks for it just when it's pressed. So are Undo's history, saving, and the notice when a
   saved sheet can't be read.
-- Only tested: tabs share one sheet, and each says when another has changed it. A browser has no
-  lock on its storage, so of two saves within a few milliseconds, one may still be lost. The tab
-  that loses then gives that notice.
+- Only tested: tabs share one sheet, and each says when another has changed it.
 - Only tested, by killing Chromium: the sheet outlasts a crash of the browser.
 - Proved: a step up or down takes a side to the next multiple of 5 cm, and stops at 1 and 50 m.
 - Only tested: which key takes which step, and that a scroll that begins on a slider leaves the room
@@ -123,6 +126,8 @@ The whole plan is printed, however she has zoomed.
   to the centimetre, rounded up.
 - Only tested: all that's drawn and printed. For every framing with every lens, page tests measure
   the plan against its own walls, as a ruler would, and compare that with the sheet.
+- Only tested: that nothing hides a strip of tape, that the plan's labels can be read on a phone, and
+  that a sentence keeps each number on the same line as its unit.
 - Only tested: the reading of lengths, and the writing of each one up to 50 m, in both units.
 
 ## The code
