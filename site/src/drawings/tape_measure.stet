@@ -84,7 +84,10 @@ view Tape(length: Int, scale: Scale, units: Units) {
     is_numbered = tick % (divisions * stride) == 0
     <path class="tick" d="M{x} {tape_top}v{if is_numbered { 15 } else { 4 }}"/>
     if is_numbered {
-      <text class="tape-number" class.crowded={tick % (divisions * phone_stride) != 0} x={x} dx="-2" y={tape_bottom - 3.0}>"{tick / divisions}"</text>
+      is_crowded = tick % (divisions * phone_stride) != 0
+      <text class="tape-number" class.crowded={is_crowded} x={x} dx="-2" y={tape_bottom - 3.0}>
+        "{tick / divisions}"
+      </text>
     }
   }
 }
