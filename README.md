@@ -30,9 +30,37 @@ only been tried in Chromium.
 - **Of two tabs' saves within a few milliseconds, one may be lost,** since a browser has no lock on
   its storage. The tab that loses says that the sheet was changed in another.
 
+## My kit
+
+The page plans only with the kit that she owns, which starts as a sample. The kit is part of the
+sheet, so it's saved, shared between tabs and carried by links, and each change is a step of Undo.
+"Clear choices" leaves it alone. A sheet or a link that has no kit opens with the sample.
+
+- **The camera** is Full frame (36 by 24 mm), APS-C (23.5 by 15.6), Micro Four Thirds (17.3 by 13.0)
+  or Medium format (43.8 by 32.9). A framing takes in the same height on each.
+- **Lenses:** one to eight primes or zooms, no two the same, in whole millimetres from 12 to 300. A
+  zoom gives an option at each end, and at 24, 35, 50, 70, 85, 105, 135 and 200 mm between them. If
+  no prime gives a focal length, the sheet names the first-entered zoom that does.
+- **Rolls:** one to eight, from 0.50 to 5.00 m wide, no two within 2 cm of each other. They're typed
+  and rounded as a room's side is.
+- **A choice that leaves the kit** stays chosen, visible and drawn, but nothing with it fits. That
+  reason comes first, and every way out swaps it.
+- **If nothing in the kit would fit any room,** the verdict says so, and has a button that opens My
+  kit in place of swaps and advice. So does "Why not", if nothing with its option would.
+- **A link** that would replace a kit that she has changed says so when it asks.
+
+The ticket left these open:
+
+- A full-frame equivalent goes by the sensor's diagonal. A lens is described as the sample lens
+  that's nearest to its equivalent, and a roll as the narrowest sample roll that's at least as wide.
+- Suggestions start from the focal length whose equivalent is nearest to 85 mm, and the roll that's
+  nearest to 1.80 m. Of two that are as near, they take the longer or wider.
+- Swaps count places along the options as they're shown. Of two that are as near, they take the
+  earlier, as they always have.
+
 ## What "fits" means
 
-The camera is full frame and level, and its lens is treated as a pinhole. A real lens frames a
+The camera is level, and its lens is treated as a pinhole. A real lens frames a
 little differently, most of all up close. The room is an empty box, with the kit on its centre line.
 Lights aren't allowed for, and the shadow in the camera view is only an impression.
 
