@@ -17,8 +17,8 @@ pub view Viewfinder(setup: Setup, room: Room) {
   framing = setup.framing
   marks = Layout.of(setup)
   magnification = F64(marks.shooting_distance()) / F64(setup.lens.focal_length)
-  width = F64(framing.sensor_width()) * magnification
-  height = F64(framing.sensor_height()) * magnification
+  width = F64(setup.sensor_width()) / 10.0 * magnification
+  height = F64(setup.sensor_height()) / 10.0 * magnification
 
   <svg
     class="viewfinder"

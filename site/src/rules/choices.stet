@@ -73,7 +73,7 @@ pub proof fn parts_are_the_fields(choices: Choices, setup: Setup) {
   }
 
   claim every part: Part { Choices.of(setup).get(part) == option_in(setup, part) }
-  claim every other: Setup { Choices.of(setup).allow(other) == (other == setup) }
+  claim every other: Setup { Choices.of(setup).allow(other) == (other == Setup { ..setup, camera: other.camera }) }
 }
 
 pub fn Choices.choosing(self, option: Option) -> Choices {
@@ -107,9 +107,10 @@ pub fn Choices.allow(self, setup: Setup) -> Bool {
   @filled_from(setup) == setup
 }
 
-// Takes the open parts from `fallback`.
+// Takes the camera and the open parts from `fallback`.
 pub fn Choices.filled_from(self, fallback: Setup) -> Setup {
   Setup {
+    camera: fallback.camera,
     framing: @framing else fallback.framing,
     lens: @lens else fallback.lens,
     backdrop: @backdrop else fallback.backdrop,

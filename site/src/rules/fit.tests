@@ -1,5 +1,12 @@
 // This needs a room that's 420 long, 196 wide and 190 high.
-const classic = Setup { framing: :shoulders, lens: :mm85, backdrop: :cm136, gap: :cm150 }
+const classic = Setup {
+  camera: :full_frame,
+  framing: :shoulders,
+  lens: :mm85,
+  backdrop: :cm136,
+  gap: :cm150,
+}
+
 const hall = Room { length: 2000, width: 1000, height: 500 }
 
 test "a setup fits a room with nothing to spare" {

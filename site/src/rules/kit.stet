@@ -1,6 +1,13 @@
-// The sample kit. Lengths are whole centimetres, apart from focal lengths and the sensor's sides,
-// which are millimetres.
+// The sample kit. Lengths are whole centimetres, apart from focal lengths, which are millimetres,
+// and the sensor's sides, which are tenths of a millimetre.
 import json { Json }
+
+pub table Camera    | label: Str          | long_side: Int | short_side: Int {
+  full_frame        | "Full frame"        | 360            | 240
+  aps_c             | "APS-C"             | 235            | 156
+  micro_four_thirds | "Micro Four Thirds" | 173            | 130
+  medium_format     | "Medium format"     | 438            | 329
+}
 
 pub type Pose = seated | standing | group
 
@@ -50,15 +57,18 @@ pub Backdrop is Json
 pub Gap is Json
 
 // A complete setup has one of each.
-pub data Setup { framing: Framing, lens: Lens, backdrop: Backdrop, gap: Gap }
+pub data Setup { camera: Camera, framing: Framing, lens: Lens, backdrop: Backdrop, gap: Gap }
 
-// The camera is full frame, and is held upright for everything but a group.
+// The camera is held upright for everything but a group.
 pub fn Framing.is_upright(self) -> Bool { @pose != :group }
 
-pub fn Framing.sensor_width(self) -> Int {
-  if @is_upright() { 24 } else { 36 }
+pub fn Setup.sensor_width(self) -> Int {
+  if @framing.is_upright() { @camera.short_side } else { @camera.long_side }
 }
 
-pub fn Framing.sensor_height(self) -> Int {
-  if @is_upright() { 36 } else { 24 }
+pub fn Setup.sensor_height(self) -> Int {
+  if @framing.is_upright() { @camera.long_side } else { @camera.short_side }
 }
+
+// The focal length in the same unit as the sensor's sides.
+pub fn Setup.focal_tenths(self) -> Int { 10 * @lens.focal_length }

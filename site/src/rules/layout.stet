@@ -57,12 +57,12 @@ pub fn Layout.of(setup: Setup) -> Layout {
   // No bare floor is in the picture.
   claim not sees_floor(setup, result.camera - (result.paper_edge else result.backdrop))
 
-  (framing, focal_length) = (setup.framing, setup.lens.focal_length)
+  (framing, focal_length) = (setup.framing, setup.focal_tenths())
   sitter = stand_reach + setup.gap.depth
-  camera = sitter + (framing.height * focal_length).ceil_div(framing.sensor_height())
+  camera = sitter + (framing.height * focal_length).ceil_div(setup.sensor_height())
   throw = camera - stand_reach
-  view_top = framing.lens_height + (throw * framing.sensor_height()).ceil_div(2 * focal_length)
-  floor_seen_to = camera - 2 * framing.lens_height * focal_length / framing.sensor_height()
+  view_top = framing.lens_height + (throw * setup.sensor_height()).ceil_div(2 * focal_length)
+  floor_seen_to = camera - 2 * framing.lens_height * focal_length / setup.sensor_height()
 
   Layout {
     backdrop: stand_reach,
@@ -70,7 +70,7 @@ pub fn Layout.of(setup: Setup) -> Layout {
     sitter,
     camera,
     standing_limit: camera + standing_space,
-    view_width: (throw * framing.sensor_width()).ceil_div(focal_length),
+    view_width: (throw * setup.sensor_width()).ceil_div(focal_length),
     crossbar_height: view_top + paper_margin,
   }
 }

@@ -1,7 +1,16 @@
+import ./kit { Camera }
+
 test "head and shoulders at 85 mm" {
   // The camera is 72 × 85 / 36 = 170 from the sitter, and so 320 from the paper. There it sees
   // 320 × 24 / 85 = 90.4 across, and 320 × 18 / 85 = 67.8 above the lens.
-  layout = Layout.of(Setup { framing: :shoulders, lens: :mm85, backdrop: :cm136, gap: :cm150 })
+  layout = Layout.of(Setup {
+    camera: :full_frame,
+    framing: :shoulders,
+    lens: :mm85,
+    backdrop: :cm136,
+    gap: :cm150,
+  })
+
   expect layout == Layout {
     backdrop: 30,
     paper_edge: none,
@@ -15,7 +24,14 @@ test "head and shoulders at 85 mm" {
 
 test "a full-length picture has paper under the sitter's feet" {
   // The picture's bottom edge meets the floor 96 × 50 / 18 = 266.7 in front of the camera.
-  layout = Layout.of(Setup { framing: :full, lens: :mm50, backdrop: :cm272, gap: :cm100 })
+  layout = Layout.of(Setup {
+    camera: :full_frame,
+    framing: :full,
+    lens: :mm50,
+    backdrop: :cm272,
+    gap: :cm100,
+  })
+
   expect layout == Layout {
     backdrop: 30,
     paper_edge: 169,
@@ -28,12 +44,39 @@ test "a full-length picture has paper under the sitter's feet" {
 }
 
 test "the camera is turned on its side for a team" {
-  layout = Layout.of(Setup { framing: :team, lens: :mm50, backdrop: :cm272, gap: :cm50 })
+  layout = Layout.of(Setup {
+    camera: :full_frame,
+    framing: :team,
+    lens: :mm50,
+    backdrop: :cm272,
+    gap: :cm50,
+  })
+
   expect (layout.shooting_distance(), layout.view_width, layout.crossbar_height) == (300, 252, 209)
 }
 
 test "a distance between two centimetres is rounded away from the sitter" {
   // 45 × 85 / 36 = 106.25
-  layout = Layout.of(Setup { framing: :headshot, lens: :mm85, backdrop: :cm100, gap: :cm50 })
+  layout = Layout.of(Setup {
+    camera: :full_frame,
+    framing: :headshot,
+    lens: :mm85,
+    backdrop: :cm100,
+    gap: :cm50,
+  })
+
   expect layout.shooting_distance() == 107
+}
+
+test "every distance follows the sensor" {
+  // On APS-C the camera is 72 × 85 / 23.5 = 260.4 from the sitter, and sees 361 × 15.6 / 85 = 66.3.
+  (camera, wanted) = each(
+    (Camera.full_frame, (300, 370, 168, 77)),
+    (Camera.aps_c, (391, 461, 160, 67)),
+    (Camera.micro_four_thirds, (484, 554, 157, 70)),
+    (Camera.medium_format, (270, 340, 172, 93)),
+  )
+  marks =
+    Layout.of(Setup { camera, framing: :shoulders, lens: :mm85, backdrop: :cm180, gap: :cm100 })
+  expect (marks.camera, marks.standing_limit, marks.crossbar_height, marks.view_width) == wanted
 }

@@ -1,4 +1,10 @@
-const full_length = Layout.of(Setup { framing: :full, lens: :mm50, backdrop: :cm272, gap: :cm100 })
+const full_length = Layout.of(Setup {
+  camera: :full_frame,
+  framing: :full,
+  lens: :mm50,
+  backdrop: :cm272,
+  gap: :cm100,
+})
 
 test "each mark is measured from the one before it on the floor" {
   expect tape_marks(full_length) == [

@@ -2,46 +2,60 @@
 // the kit's lists with the code. The sensor's sides and the clearances are written out again on
 // purpose, and the picture's edges are compared by similar triangles, with no rounding.
 import ./fit { Reason }
-import ./kit { Setup }
+import ./kit { Camera, Setup }
 import ./room { Room }
 
-// The sensor is 24 by 36 mm, and is only on its side for a group.
+// The sensor's sides and the focal length are in tenths of a millimetre.
+spec fn sensor_sides(camera: Camera) -> (Int, Int) {
+  match camera {
+    :full_frame => (360, 240)
+    :aps_c => (235, 156)
+    :micro_four_thirds => (173, 130)
+    :medium_format => (438, 329)
+  }
+}
+
+spec fn focal_length(setup: Setup) -> Int { setup.lens.focal_length * 10 }
+
+// The sensor is only on its side for a group.
 spec fn sensor_across(setup: Setup) -> Int {
-  if setup.framing.pose == :group { 36 } else { 24 }
+  (long, short) = sensor_sides(setup.camera)
+  if setup.framing.pose == :group { long } else { short }
 }
 
 spec fn sensor_upward(setup: Setup) -> Int {
-  if setup.framing.pose == :group { 24 } else { 36 }
+  (long, short) = sensor_sides(setup.camera)
+  if setup.framing.pose == :group { short } else { long }
 }
 
 // Whether the picture takes in all of the framing, from this far in front of the sitter.
 pub spec fn takes_in_framing(setup: Setup, distance: Int) -> Bool {
-  distance * sensor_upward(setup) >= setup.framing.height * setup.lens.focal_length
+  distance * sensor_upward(setup) >= setup.framing.height * focal_length(setup)
 }
 
 // The camera is on the nearest whole centimetre that takes in the framing.
 pub spec fn camera_to_sitter(setup: Setup) -> Int {
   claim takes_in_framing(setup, result) and not takes_in_framing(setup, result - 1)
 
-  (setup.framing.height * setup.lens.focal_length - 1) / sensor_upward(setup) + 1
+  (setup.framing.height * focal_length(setup) - 1) / sensor_upward(setup) + 1
 }
 
 spec fn camera_to_paper(setup: Setup) -> Int { camera_to_sitter(setup) + setup.gap.depth }
 
 // Whether this width of the hanging paper fills the picture from side to side.
 pub spec fn covers_sides(setup: Setup, width: Int) -> Bool {
-  camera_to_paper(setup) * sensor_across(setup) <= width * setup.lens.focal_length
+  camera_to_paper(setup) * sensor_across(setup) <= width * focal_length(setup)
 }
 
 // Whether paper that hangs from this height reaches the top of the picture.
 pub spec fn covers_top(setup: Setup, height: Int) -> Bool {
   above_lens = height - setup.framing.lens_height
-  camera_to_paper(setup) * sensor_upward(setup) <= 2 * above_lens * setup.lens.focal_length
+  camera_to_paper(setup) * sensor_upward(setup) <= 2 * above_lens * focal_length(setup)
 }
 
 // Whether the floor is in the picture, this far in front of the camera.
 pub spec fn sees_floor(setup: Setup, distance: Int) -> Bool {
-  distance * sensor_upward(setup) > 2 * setup.framing.lens_height * setup.lens.focal_length
+  distance * sensor_upward(setup) > 2 * setup.framing.lens_height * focal_length(setup)
 }
 
 // Whether a reason wouldn't count against the setup, given `extra` more centimetres of what it's

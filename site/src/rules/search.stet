@@ -6,7 +6,13 @@ import ./needs { really_fits }
 import ./room { Room, largest_room }
 
 // A part that's still open is filled in with whatever is nearest to this.
-const usual = Setup { framing: :shoulders, lens: :mm85, backdrop: :cm180, gap: :cm150 }
+const usual = Setup {
+  camera: :full_frame,
+  framing: :shoulders,
+  lens: :mm85,
+  backdrop: :cm180,
+  gap: :cm150,
+}
 
 const setup_count = 6 * 6 * 6 * 6
 
@@ -14,6 +20,7 @@ const setup_count = 6 * 6 * 6 * 6
 // the claim on `completions` fails.
 fn numbered_setup(number: Int) -> Setup {
   Setup {
+    camera: :full_frame,
     framing: Framing.all[number / 216],
     lens: Lens.all[number / 36 % 6],
     backdrop: Backdrop.all[number / 6 % 6],

@@ -102,7 +102,14 @@ pub proof fn never_stuck(plan: Plan, option: Option) {
   claim not ways_out(wished, kept).is_empty() or advice(wished, kept) is not none
 
   // This still fits with any one part replaced.
-  spec roomy = Setup { framing: :half, lens: :mm200, backdrop: :cm356, gap: :cm50 }
+  spec roomy = Setup {
+    camera: :full_frame,
+    framing: :half,
+    lens: :mm200,
+    backdrop: :cm356,
+    gap: :cm50,
+  }
+
   prove really_fits(kept.filled_from(roomy), largest_room)
 }
 
