@@ -37,6 +37,11 @@ pub fn open_room(length: Span, width: Span, height: Span, names: [Text]) -> Brow
 }
 
 pub fn option_named(name: Str, units: Units) -> Option {
+  if name.strip_suffix(" mm")?.to_int() is some(mm) { return :lens(Lens(mm)) }
+  if units.read(name.strip_suffix(" paper") else "") is some(cm) and units == :metric {
+    return :backdrop(Backdrop(cm))
+  }
+
   options = Part.all.flat_map(part => part.options())
   options.first_where(it => wording.name(it, units) == name) else panic("there's no {name}")
 }
@@ -63,7 +68,7 @@ pub fn show(tab: BrowserTab, sheet: Job) { tab.store(:unsent, "job", json.encode
 pub fn varied_sheets(framing: Framing) -> List<Job> {
   var dice = random.new(Int(framing))
   var sheets = List<Job>()
-  for lens in Lens.all {
+  for lens in kit.sample_lenses {
     room = Room {
       length: 300 + dice.below(800),
       width: 220 + dice.below(300),
@@ -73,7 +78,7 @@ pub fn varied_sheets(framing: Framing) -> List<Job> {
     choices = Choices {
       framing,
       lens,
-      backdrop: Backdrop.all.get(dice.below(8)),
+      backdrop: kit.sample_rolls.get(dice.below(8)),
       gap: Gap.all.get(dice.below(8)),
     }
 

@@ -11,7 +11,9 @@ import ./warnings
 const sample = Plan { room: Room { length: 520, width: 340, height: 260 }, choices: Choices {} }
 
 pub data Job { plan: Plan, units: Units = :metric, title: Text = "" }
-pub Job is Json
+
+// A link is kept too, so it has to say which version wrote it.
+pub Job is Json { is_saved = true }
 
 const blank = Job { plan: sample }
 

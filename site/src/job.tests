@@ -51,7 +51,7 @@ test "she's told if her saved choices can't be read" {
   tab = open_ready()
   tab.reload()
   expect not tab.is_visible(notice)
-  tab.store(:unsent, "job", tab.stored(:unsent, "job")?.replace("mm105", "mm70"), is_heard: false)
+  tab.store(:unsent, "job", tab.stored(:unsent, "job")?.replace("105", "7"), is_heard: false)
   tab.reload()
   expect chosen(tab).is_empty() and tab.is_visible(notice)
   wait(1h)
@@ -78,6 +78,22 @@ test "a sheet that an earlier version saved is carried on with" {
   tab.store(:unsent, "job", "damaged", is_heard: false)
   tab.reload()
   expect chosen(tab).is_empty()
+}
+
+test "each lens and roll of a sheet or a link from before My kit is read as it was" {
+  (lens, roll) = each((35, 100), (50, 136), (85, 180), (105, 218), (135, 272), (200, 356))
+  sheet = json.fill(
+    `{"plan":{"room":{"length":900,"width":500,"height":300},"choices":{"lens":?,"backdrop":?}}}`,
+    "mm{lens}",
+    "cm{roll}",
+  )
+  laptop = open_tab("/")
+  laptop.store(:unsent, "job", sheet, is_heard: false)
+  laptop.reload()
+  phone = open_tab("/#job={codec.base64_url(sheet)}", browser: "phone")
+  for tab in [laptop, phone] {
+    expect chosen(tab) == ["{lens} mm", "{Units.metric.length(roll)} paper"]
+  }
 }
 
 test "a sheet that an earlier version saved is never dropped without a word" {

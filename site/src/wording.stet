@@ -24,10 +24,29 @@ pub fn hint(option: Option) -> Str {
       :standing => "Standing"
       :group => "Standing, landscape"
     }
-    :lens(lens) => lens.character
-    :backdrop(backdrop) => backdrop.transport
+    :lens(lens) => character(lens.focal_length)
+    :backdrop(backdrop) => transport(backdrop.width)
     :gap(gap) => gap.shadow
   }
+}
+
+// The rows part halfway between 35, 50, 85, 105, 135 and 200 mm.
+table character(focal_length: Int) -> Str {
+  0..=42    => "Wide, stretches faces"
+  43..=67   => "Normal, feels close"
+  68..=94   => "Classic portrait"
+  95..=119  => "Gently flattering"
+  120..=167 => "Flattens features"
+  else      => "Very compressed"
+}
+
+table transport(width: Int) -> Str {
+  0..=100   => "Goes on the train"
+  101..=136 => "Goes in a taxi"
+  137..=180 => "Goes in a hatchback"
+  181..=218 => "Goes in an estate car"
+  219..=272 => "Needs a van"
+  else      => "Needs a van and a friend"
 }
 
 pub fn complaint(problem: Problem, units: Units) -> Text {

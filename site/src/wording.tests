@@ -13,9 +13,9 @@ fn carry_out(words: Str, stuck: Plan, units: Units) -> Plan {
       }
     } else {
       (from, to) = (sentence.strip_prefix("Swap ") else panic("no such offer")).cut_text(" for ")
-      given_up = option_named(from, units)
-      expect stuck.choices.get(given_up.part()) == given_up
-      plan.choices = plan.choices.choosing(option_named(to else "", units))
+      taken = option_named(to else "", units)
+      expect stuck.choices.get(taken.part()).map(given_up => name(given_up, units)) == from
+      plan.choices = plan.choices.choosing(taken)
     }
   }
 

@@ -1,5 +1,6 @@
 // What the photographer has chosen so far.
 import json { Json }
+import ./choices_v1 { ChoicesV1 }
 import ./kit { Backdrop, Framing, Gap, Lens, Setup }
 
 pub table Part | label: Str {
@@ -19,7 +20,18 @@ pub data Choices {
   gap: Gap? = none,
 }
 
-pub Choices is Json
+pub Choices is Json {
+  version = 2
+
+  fn upgrade(take old: ChoicesV1) -> Choices {
+    Choices {
+      framing: old.framing,
+      lens: old.lens.map(lens => Lens(lens.focal_length)),
+      backdrop: old.backdrop.map(backdrop => Backdrop(backdrop.width)),
+      gap: old.gap,
+    }
+  }
+}
 
 pub fn Part.options(self) -> List<Option> {
   // Nothing is left off a list, so an unavailable option stays in sight.
@@ -27,8 +39,8 @@ pub fn Part.options(self) -> List<Option> {
 
   match self {
     :framing => Framing.all.map(framing => Option.framing(framing))
-    :lens => Lens.all.map(lens => Option.lens(lens))
-    :backdrop => Backdrop.all.map(backdrop => Option.backdrop(backdrop))
+    :lens => kit.sample_lenses.map(lens => Option.lens(lens))
+    :backdrop => kit.sample_rolls.map(backdrop => Option.backdrop(backdrop))
     :gap => Gap.all.map(gap => Option.gap(gap))
   }
 }

@@ -1,9 +1,11 @@
+import ./kit { Backdrop, Lens }
+
 // This needs a room that's 420 long, 196 wide and 190 high.
 const classic = Setup {
   camera: :full_frame,
   framing: :shoulders,
-  lens: :mm85,
-  backdrop: :cm136,
+  lens: Lens(85),
+  backdrop: Backdrop(136),
   gap: :cm150,
 }
 
@@ -28,7 +30,7 @@ test "there has to be space to stand, and not just for the camera" {
 
 test "a short lens sees past the paper and crowds the sitter, in any room" {
   // The camera is 70 from the sitter, and sees 220 × 24 / 35 = 150.9 of the paper.
-  expect problems(Setup { ..classic, lens: :mm35 }, hall) == [
+  expect problems(Setup { ..classic, lens: Lens(35) }, hall) == [
     Problem { reason: :narrow_backdrop, shortfall: 25 },
     Problem { reason: :too_close, shortfall: 10 },
   ]

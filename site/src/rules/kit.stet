@@ -22,24 +22,35 @@ pub table Framing | label: Str           | height: Int | lens_height: Int | pose
   team            | "Team of three"      | 144         | 120              | :group
 }
 
-pub table Lens | focal_length: Int | character: Str {
-  mm35         | 35                | "Wide, stretches faces"
-  mm50         | 50                | "Normal, feels close"
-  mm85         | 85                | "Classic portrait"
-  mm105        | 105               | "Gently flattering"
-  mm135        | 135               | "Flattens features"
-  mm200        | 200               | "Very compressed"
+pub const shortest_focal_length = 12
+pub const longest_focal_length = 300
+pub type FocalLength = Int where shortest_focal_length <= it <= longest_focal_length
+
+// A focal length to shoot at, whichever of her lenses gives it.
+pub data Lens { focal_length: FocalLength }
+
+pub fn Lens.new(focal_length: FocalLength) -> Lens { Lens { focal_length } }
+
+pub fn every_lens() -> List<Lens> {
+  claim every lens: Lens { result.has(lens) }
+
+  List.filled_by(longest_focal_length - shortest_focal_length + 1, at => Lens(shortest_focal_length + at))
 }
 
+pub const narrowest_roll = 50
+pub const widest_roll = 500
+pub type RollWidth = Int where narrowest_roll <= it <= widest_roll
+
 // Each backdrop is a roll of paper that hangs from a crossbar between two stands.
-pub table Backdrop | width: Int | transport: Str {
-  cm100            | 100        | "Goes on the train"
-  cm136            | 136        | "Goes in a taxi"
-  cm180            | 180        | "Goes in a hatchback"
-  cm218            | 218        | "Goes in an estate car"
-  cm272            | 272        | "Needs a van"
-  cm356            | 356        | "Needs a van and a friend"
-}
+pub data Backdrop { width: RollWidth }
+
+pub fn Backdrop.new(width: RollWidth) -> Backdrop { Backdrop { width } }
+
+pub const sample_lenses = [Lens(35), Lens(50), Lens(85), Lens(105), Lens(135), Lens(200)]
+
+pub const sample_rolls = [
+  Backdrop(100), Backdrop(136), Backdrop(180), Backdrop(218), Backdrop(272), Backdrop(356),
+]
 
 // The gap is the distance from the paper to the sitter.
 pub table Gap | depth: Int | shadow: Str {
@@ -51,6 +62,7 @@ pub table Gap | depth: Int | shadow: Str {
   cm250       | 250        | "No shadow, darker paper"
 }
 
+pub Camera is Json
 pub Framing is Json
 pub Lens is Json
 pub Backdrop is Json

@@ -1,4 +1,4 @@
-import ./kit { Camera }
+import ./kit { Backdrop, Camera, Lens }
 
 test "head and shoulders at 85 mm" {
   // The camera is 72 × 85 / 36 = 170 from the sitter, and so 320 from the paper. There it sees
@@ -6,8 +6,8 @@ test "head and shoulders at 85 mm" {
   layout = Layout.of(Setup {
     camera: :full_frame,
     framing: :shoulders,
-    lens: :mm85,
-    backdrop: :cm136,
+    lens: Lens(85),
+    backdrop: Backdrop(136),
     gap: :cm150,
   })
 
@@ -27,8 +27,8 @@ test "a full-length picture has paper under the sitter's feet" {
   layout = Layout.of(Setup {
     camera: :full_frame,
     framing: :full,
-    lens: :mm50,
-    backdrop: :cm272,
+    lens: Lens(50),
+    backdrop: Backdrop(272),
     gap: :cm100,
   })
 
@@ -47,8 +47,8 @@ test "the camera is turned on its side for a team" {
   layout = Layout.of(Setup {
     camera: :full_frame,
     framing: :team,
-    lens: :mm50,
-    backdrop: :cm272,
+    lens: Lens(50),
+    backdrop: Backdrop(272),
     gap: :cm50,
   })
 
@@ -60,8 +60,8 @@ test "a distance between two centimetres is rounded away from the sitter" {
   layout = Layout.of(Setup {
     camera: :full_frame,
     framing: :headshot,
-    lens: :mm85,
-    backdrop: :cm100,
+    lens: Lens(85),
+    backdrop: Backdrop(100),
     gap: :cm50,
   })
 
@@ -76,7 +76,13 @@ test "every distance follows the sensor" {
     (Camera.micro_four_thirds, (484, 554, 157, 70)),
     (Camera.medium_format, (270, 340, 172, 93)),
   )
-  marks =
-    Layout.of(Setup { camera, framing: :shoulders, lens: :mm85, backdrop: :cm180, gap: :cm100 })
+  marks = Layout.of(Setup {
+    camera,
+    framing: :shoulders,
+    lens: Lens(85),
+    backdrop: Backdrop(180),
+    gap: :cm100,
+  })
+
   expect (marks.camera, marks.standing_limit, marks.crossbar_height, marks.view_width) == wanted
 }

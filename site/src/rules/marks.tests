@@ -1,8 +1,10 @@
+import ./kit { Backdrop, Lens }
+
 const full_length = Layout.of(Setup {
   camera: :full_frame,
   framing: :full,
-  lens: :mm50,
-  backdrop: :cm272,
+  lens: Lens(50),
+  backdrop: Backdrop(272),
   gap: :cm100,
 })
 

@@ -1,12 +1,14 @@
+import ./kit { Backdrop, Lens }
+
 const blank = Plan { room: Room { length: 480, width: 320, height: 250 }, choices: Choices {} }
 
 test "a draft is made ready, and shrinking the room puts it in conflict" {
   var plan = blank
-  plan.apply(:choose(:lens(:mm105)))
+  plan.apply(:choose(:lens(Lens(105))))
   expect plan.status() == :draft
 
   plan.apply(:accept_suggestions)
-  accepted = Choices { framing: :shoulders, lens: :mm105, backdrop: :cm180, gap: :cm150 }
+  accepted = Choices { framing: :shoulders, lens: Lens(105), backdrop: Backdrop(180), gap: :cm150 }
   expect (plan.status(), plan.choices) == (:ready, accepted)
 
   plan.apply(:resize(:length, 459))
@@ -24,7 +26,7 @@ test "choosing options in any order never leads to a dead end" (options: List<Op
 }
 
 test "changing the room leaves open parts open, and the other sides as they were" {
-  choices = Choices { lens: :mm85 }
+  choices = Choices { lens: Lens(85) }
   var plan = Plan { ..blank, choices }
   plan.apply(:turn)
   expect plan == Plan { room: Room { length: 320, width: 480, height: 250 }, choices }
@@ -40,7 +42,7 @@ test "suggestions that don't fit can't be accepted" {
 }
 
 test "four choices that fit are ready, from the tightest room to the largest" {
-  choices = Choices { framing: :shoulders, lens: :mm85, backdrop: :cm136, gap: :cm150 }
+  choices = Choices { framing: :shoulders, lens: Lens(85), backdrop: Backdrop(136), gap: :cm150 }
   tightest = Room { length: 420, width: 196, height: 190 }
   expect Plan { room: each(tightest, room.largest_room), choices }.status() == :ready
 }

@@ -9,41 +9,37 @@ import ./room { Room, largest_room }
 const usual = Setup {
   camera: :full_frame,
   framing: :shoulders,
-  lens: :mm85,
-  backdrop: :cm180,
+  lens: Lens(85),
+  backdrop: Backdrop(180),
   gap: :cm150,
-}
-
-const setup_count = 6 * 6 * 6 * 6
-
-// A setup's number has a digit in base 6 for each of its parts. If the kit grows and this doesn't,
-// the claim on `completions` fails.
-fn numbered_setup(number: Int) -> Setup {
-  Setup {
-    camera: :full_frame,
-    framing: Framing.all[number / 216],
-    lens: Lens.all[number / 36 % 6],
-    backdrop: Backdrop.all[number / 6 % 6],
-    gap: Gap.all[number % 6],
-  }
-}
-
-spec fn number_of(setup: Setup) -> Int {
-  Int(setup.framing) * 216 + Int(setup.lens) * 36 + Int(setup.backdrop) * 6 + Int(setup.gap)
 }
 
 pub fn completions(choices: Choices) -> List<Setup> {
   claim every setup: Setup { result.has(setup) == choices.allow(setup) }
 
-  setups = List.filled_by(setup_count, number => numbered_setup(number))
-  prove every setup: Setup { setups[number_of(setup)] == setup and setups.has(setup) }
-  setups.filter(setup => choices.allow(setup))
+  framings = chosen_or(choices.framing, Framing.all)
+  lenses = chosen_or(choices.lens, kit.sample_lenses)
+  backdrops = chosen_or(choices.backdrop, kit.sample_rolls)
+  gaps = chosen_or(choices.gap, Gap.all)
+  framings.flat_map(framing => lenses.flat_map(lens => backdrops.flat_map(backdrop => gaps.map(gap => Setup { camera: :full_frame, framing, lens, backdrop, gap }))))
+}
+
+fn chosen_or<T: Copy>(chosen: T?, all: [T]) -> List<T> {
+  if chosen is some(one) { [one] } else { all }
+}
+
+fn lens_place(setup: Setup) -> Int {
+  kit.sample_lenses.count(it => it.focal_length < setup.lens.focal_length)
+}
+
+fn roll_place(setup: Setup) -> Int {
+  kit.sample_rolls.count(it => it.width < setup.backdrop.width)
 }
 
 // How unlike two setups are, counted in places along the kit's lists.
 pub fn steps_between(a: Setup, b: Setup) -> Int {
-  shot = (Int(a.framing) - Int(b.framing)).abs() + (Int(a.lens) - Int(b.lens)).abs()
-  background = (Int(a.backdrop) - Int(b.backdrop)).abs() + (Int(a.gap) - Int(b.gap)).abs()
+  shot = (Int(a.framing) - Int(b.framing)).abs() + (lens_place(a) - lens_place(b)).abs()
+  background = (roll_place(a) - roll_place(b)).abs() + (Int(a.gap) - Int(b.gap)).abs()
   shot + background
 }
 

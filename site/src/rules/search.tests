@@ -3,7 +3,7 @@ import ./choices { Part }
 const office = Room { length: 480, width: 320, height: 250 }
 
 fn available_lenses(choices: Choices) -> List<Int> {
-  Lens.all
+  kit.sample_lenses
     .filter(lens => objections(:lens(lens), choices, office).is_empty())
     .map(lens => lens.focal_length)
 }
@@ -19,17 +19,17 @@ test "each choice narrows the lenses" {
   expect available_lenses(choices) == [50, 85, 105, 135]
   choices.gap = :cm150
   expect available_lenses(choices) == [50, 85, 105]
-  choices.backdrop = :cm100
+  choices.backdrop = Backdrop(100)
   expect available_lenses(choices) == [105]
 }
 
 test "the chosen lens doesn't count against the other lenses" {
-  expect available_lenses(Choices { lens: :mm200 }) == [35, 50, 85, 105, 135, 200]
+  expect available_lenses(Choices { lens: Lens(200) }) == [35, 50, 85, 105, 135, 200]
 }
 
 test "the shortfall is the least that the open parts allow" {
   // With the smallest gap, this takes 30 + 50 + 400 + 70.
-  expect objections(:lens(:mm200), Choices { framing: :shoulders }, office)
+  expect objections(:lens(Lens(200)), Choices { framing: :shoulders }, office)
     == [Problem { reason: :short_room, shortfall: 70 }]
 }
 

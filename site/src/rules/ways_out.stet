@@ -1,7 +1,7 @@
 // What can be offered when the choices don't fit the room. Nothing here takes an offer.
 import ./choices { Choices, Option, Part }
 import ./fit { fits, shortfall, total_shortfall }
-import ./kit { Setup }
+import ./kit { Backdrop, Lens, Setup }
 import ./needs { really_fits }
 import ./plan { Plan }
 import ./room { Room, largest_room }
@@ -105,8 +105,8 @@ pub proof fn never_stuck(plan: Plan, option: Option) {
   spec roomy = Setup {
     camera: :full_frame,
     framing: :half,
-    lens: :mm200,
-    backdrop: :cm356,
+    lens: Lens(200),
+    backdrop: Backdrop(356),
     gap: :cm50,
   }
 

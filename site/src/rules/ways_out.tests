@@ -1,5 +1,10 @@
 // This needs a room that's 520 long and 196 wide.
-const wanted = Choices { framing: :shoulders, lens: :mm135, backdrop: :cm136, gap: :cm150 }
+const wanted = Choices {
+  framing: :shoulders,
+  lens: Lens(135),
+  backdrop: Backdrop(136),
+  gap: :cm150,
+}
 
 fn offers(room: Room, kept: Choices = Choices {}) -> List<Plan> {
   ways_out(Plan { room, choices: wanted }, kept)
@@ -11,7 +16,7 @@ test "each choice that could give way is moved as little as it can be" {
   room = Room { length: 470, width: 300, height: 250 }
   expect offers(room) == [
     Plan { room, choices: Choices { ..wanted, framing: :headshot } },
-    Plan { room, choices: Choices { ..wanted, lens: :mm105 } },
+    Plan { room, choices: Choices { ..wanted, lens: Lens(105) } },
     Plan { room, choices: Choices { ..wanted, gap: :cm100 } },
   ]
 
@@ -26,7 +31,7 @@ test "turning the room comes first, when it's enough" {
 test "several choices give way together when one isn't enough" {
   room = Room { length: 257, width: 200, height: 250 }
   expect offers(room).first()
-    == Plan { room, choices: Choices { ..wanted, lens: :mm50, gap: :cm50 } }
+    == Plan { room, choices: Choices { ..wanted, lens: Lens(50), gap: :cm50 } }
 }
 
 test "in a cupboard, the only way out is another room" {
@@ -36,11 +41,13 @@ test "in a cupboard, the only way out is another room" {
     == Plan { room: Room { length: 520, width: 196, height: 250 }, choices: wanted }
 }
 
-test "any option can be had, and the ways out keep it and leave open parts open" (
+test "any of the sample's options can be had, and the ways out keep it and leave open parts open" (
   room: Room,
   others: Choices,
-  option: Option,
+  asked: Part,
+  pick: u8,
 ) {
+  option = asked.options()[pick % 6]
   choices = others.choosing(option)
   (plan, kept) = (Plan { room, choices }, Choices {}.choosing(option))
   var ways = ways_out(plan, kept)
