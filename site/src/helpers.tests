@@ -5,6 +5,7 @@ import test_tabs { BrowserTab, css, open_blank_tab, open_tab }
 import ./job { Job }
 import ./rules/choices { Choices, Option, Part }
 import ./rules/kit { Backdrop, Framing, Gap, Lens }
+import ./rules/my_kit { Kit, sample_kit }
 import ./rules/plan { Plan, Status }
 import ./rules/room { Room, Span }
 import ./rules/units { Units }
@@ -29,20 +30,24 @@ pub fn open_ready() -> BrowserTab {
 }
 
 // Opens a link to this room, in centimetres, and these options, which needn't fit it.
-pub fn open_room(length: Span, width: Span, height: Span, names: [Text]) -> BrowserTab {
+pub fn open_room(
+  length: Span,
+  width: Span,
+  height: Span,
+  names: [Text],
+  hers: Kit = sample_kit,
+) -> BrowserTab {
   var choices = Choices {}
-  for name in names { choices = choices.choosing(option_named(name, :metric)) }
-  sheet = Job { plan: Plan { room: Room { length, width, height }, choices } }
+  for name in names {
+    choices = choices.choosing(option_named(name, :metric, hers))
+  }
+
+  sheet = Job { plan: Plan { room: Room { length, width, height }, choices, kit: hers } }
   open_tab("/#job={codec.base64_url(json.encode(sheet))}")
 }
 
-pub fn option_named(name: Str, units: Units) -> Option {
-  if name.strip_suffix(" mm")?.to_int() is some(mm) { return :lens(Lens(mm)) }
-  if units.read(name.strip_suffix(" paper") else "") is some(cm) and units == :metric {
-    return :backdrop(Backdrop(cm))
-  }
-
-  options = Part.all.flat_map(part => part.options())
+pub fn option_named(name: Str, units: Units, hers: Kit) -> Option {
+  options = Part.all.flat_map(part => part.options(Choices {}, hers))
   options.first_where(it => wording.name(it, units) == name) else panic("there's no {name}")
 }
 
@@ -68,7 +73,7 @@ pub fn show(tab: BrowserTab, sheet: Job) { tab.store(:unsent, "job", json.encode
 pub fn varied_sheets(framing: Framing) -> List<Job> {
   var dice = random.new(Int(framing))
   var sheets = List<Job>()
-  for lens in kit.sample_lenses {
+  for lens in sample_kit.focal_lengths() {
     room = Room {
       length: 300 + dice.below(800),
       width: 220 + dice.below(300),
@@ -78,7 +83,7 @@ pub fn varied_sheets(framing: Framing) -> List<Job> {
     choices = Choices {
       framing,
       lens,
-      backdrop: kit.sample_rolls.get(dice.below(8)),
+      backdrop: sample_kit.rolls.get(dice.below(8)),
       gap: Gap.all.get(dice.below(8)),
     }
 

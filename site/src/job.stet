@@ -155,7 +155,7 @@ pub fn open_if_blank(other: Job) {
   if @current != before { forget_history() }
 }
 
-// The sample stands in for a sheet that can't be read, as when one of its options has left the kit.
+// The sample stands in for a sheet that can't be read.
 task report_unreadable {
   run while @saved.is_unreadable or (@earlier_text is not none and @earlier_sheet is none)
 

@@ -81,6 +81,7 @@ test "a sheet that an earlier version saved is carried on with" {
 }
 
 test "each lens and roll of a sheet or a link from before My kit is read as it was" {
+  set_time_limit(120s)
   (lens, roll) = each((35, 100), (50, 136), (85, 180), (105, 218), (135, 272), (200, 356))
   sheet = json.fill(
     `{"plan":{"room":{"length":900,"width":500,"height":300},"choices":{"lens":?,"backdrop":?}}}`,

@@ -1,10 +1,11 @@
 // The words for options and problems, so that each is put the same way all over the page.
 import ./rules/choices { Option }
 import ./rules/fit { Problem, Reason }
-import ./rules/kit { Setup }
+import ./rules/kit { Camera, Setup }
 import ./rules/layout { Layout, stand_reach, standing_height }
 import ./rules/plan { Plan }
 import ./rules/room { Room, Side }
+import ./rules/search { Objections }
 import ./rules/units { Units }
 import ./rules/ways_out { swaps }
 
@@ -17,21 +18,21 @@ pub fn name(option: Option, units: Units) -> Text {
   }
 }
 
-pub fn hint(option: Option) -> Str {
+pub fn hint(option: Option, camera: Camera) -> Str {
   match option {
     :framing(framing) => match framing.pose {
       :seated => "Seated"
       :standing => "Standing"
       :group => "Standing, landscape"
     }
-    :lens(lens) => character(lens.focal_length)
+    :lens(lens) => character(lens.equivalent(camera))
     :backdrop(backdrop) => transport(backdrop.width)
     :gap(gap) => gap.shadow
   }
 }
 
 // The rows part halfway between 35, 50, 85, 105, 135 and 200 mm.
-table character(focal_length: Int) -> Str {
+table character(equivalent: Int) -> Str {
   0..=42    => "Wide, stretches faces"
   43..=67   => "Normal, feels close"
   68..=94   => "Classic portrait"
@@ -74,8 +75,15 @@ pub fn consequence(reason: Reason, setup: Setup) -> Str {
   }
 }
 
-pub fn complaints(problems: [Problem], units: Units) -> Text {
-  problems.map(problem => "{complaint(problem, units)}.").join(" ")
+pub fn absence(option: Option, units: Units) -> Text { "{name(option, units)} isn't in your kit" }
+
+pub fn reasons(objections: Objections, units: Units) -> List<Text> {
+  objections.missing.map(option => absence(option, units))
+    + objections.problems.map(problem => complaint(problem, units))
+}
+
+pub fn complaints(objections: Objections, units: Units) -> Text {
+  reasons(objections, units).map(reason => "{reason}.").join(" ")
 }
 
 // Names all that an offer changes.

@@ -1,5 +1,7 @@
 import ./helpers { option_named }
-import ./rules/choices { Choices }
+import ./rules/choices { Choices, Part }
+import ./rules/my_kit { sample_kit }
+import ./rules/test_kits { Story, picked }
 
 // Does what a button or the advice says, knowing only its words.
 fn carry_out(words: Str, stuck: Plan, units: Units) -> Plan {
@@ -13,7 +15,7 @@ fn carry_out(words: Str, stuck: Plan, units: Units) -> Plan {
       }
     } else {
       (from, to) = (sentence.strip_prefix("Swap ") else panic("no such offer")).cut_text(" for ")
-      taken = option_named(to else "", units)
+      taken = option_named(to else "", units, stuck.kit)
       expect stuck.choices.get(taken.part()).map(given_up => name(given_up, units)) == from
       plan.choices = plan.choices.choosing(taken)
     }
@@ -39,8 +41,16 @@ fn grow(edit room: Room, size: Str, units: Units) {
 // Nothing fits in this unless it's turned.
 const shallow_room = Room { length: 240, width: 420, height: 260 }
 
-test "an offer's words are enough to carry it out" (room: Room, others: Choices, option: Option) {
-  stuck = Plan { room: each(room, shallow_room), choices: others.choosing(option) }
+test "an offer's words are enough to carry it out" (
+  room: Room,
+  story: Story,
+  asked: Part,
+  pick: u8,
+) {
+  hers = each(sample_kit, story.kit())
+  others = story.choices(hers)
+  option = picked(asked, pick, others, hers)
+  stuck = Plan { room: each(room, shallow_room), choices: others.choosing(option), kit: hers }
   if stuck.status() != :conflict { return }
   for kept in [Choices {}, Choices {}.choosing(option)] {
     ways = ways_out.ways_out(stuck, kept)
@@ -59,10 +69,14 @@ test "doing as the advice says makes her choices fit, and a centimetre less woul
   length: SmallSpan,
   width: SmallSpan,
   height: SmallSpan,
-  others: Choices,
-  option: Option,
+  story: Story,
+  asked: Part,
+  pick: u8,
 ) {
-  stuck = Plan { room: Room { length, width, height }, choices: others.choosing(option) }
+  hers = each(sample_kit, story.kit())
+  others = story.choices(hers)
+  option = picked(asked, pick, others, hers)
+  stuck = Plan { room: Room { length, width, height }, choices: others.choosing(option), kit: hers }
   if stuck.status() != :conflict { return }
   for kept in [Choices {}, Choices {}.choosing(option)] {
     advised = ways_out.advice(stuck, kept) else continue

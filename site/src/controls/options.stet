@@ -20,7 +20,8 @@ pub view OptionGroup(part: Part) {
       }
     </header>
     <div class="options">
-      for option in part.options() key wording.name(option, :metric) {
+      for option in part.options(job.current.choices, job.current.kit)
+          key wording.name(option, :metric) {
         <OptionTile option={option}/>
       }
     </div>
@@ -28,12 +29,14 @@ pub view OptionGroup(part: Part) {
 }
 
 view OptionTile(option: Option) {
-  live objections = search.objections(option, job.current.choices, job.current.room)
+  live objections =
+    search.objections(option, job.current.choices, job.current.room, job.current.kit)
   live is_available = @objections.is_empty()
   live chosen = job.current.choices.get(option.part())
   live is_chosen = @chosen == option
   live is_suggested =
     @chosen is none and @is_available and option_in(job.setup, option.part()) == option
+  live hint = wording.hint(option, job.current.kit.camera)
   live name = wording.name(option, job.shown_in)
 
   <button
@@ -43,7 +46,7 @@ view OptionTile(option: Option) {
     aria-label={@name}
     aria-description={
       if @is_available {
-        wording.hint(option)
+        @hint
       } else {
         "Unavailable. {wording.complaints(@objections, job.shown_in)}"
       }
@@ -58,10 +61,10 @@ view OptionTile(option: Option) {
         <Icon name={if @is_available { icons.check } else { icons.triangle_alert }}/>
       }
     </strong>
-    if @is_available { <span>{wording.hint(option)}</span> }
+    if @is_available { <span>{@hint}</span> }
     if @is_suggested { <em>"Suggested"</em> }
-    for problem in @objections {
-      <span class="complaint">{wording.complaint(problem, job.shown_in)}</span>
+    for reason in wording.reasons(@objections, job.shown_in) {
+      <span class="complaint">{reason}</span>
     }
   </button>
 }

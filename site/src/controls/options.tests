@@ -66,16 +66,18 @@ test "the whole kit is listed" {
 
 fn expect_options_to_follow_rules(tab: BrowserTab, plan: Plan, units: Units) {
   (choices, room) = (plan.choices, plan.room)
-  options = Part.all.flat_map(part => part.options())
-  ruled_out = options.filter(option => not search.objections(option, choices, room).is_empty())
-  problems = ruled_out.flat_map(option => search.objections(option, choices, room))
+  options = Part.all.flat_map(part => part.options(choices, plan.kit))
+  ruled_out =
+    options.filter(option => not search.objections(option, choices, room, plan.kit).is_empty())
+  objections = ruled_out.map(option => search.objections(option, choices, room, plan.kit))
 
   expect tab.texts(css(".option strong")) == options.map(option => wording.name(option, units))
   expect tab.texts(css(".unavailable strong"))
     == ruled_out.map(option => wording.name(option, units))
-  expect tab.texts(css(".complaint")) == problems.map(problem => wording.complaint(problem, units))
+  expect tab.texts(css(".complaint")) == objections.flat_map(it => wording.reasons(it, units))
   expect chosen(tab) == Part.all.filter_map(part => wording.name(try choices.get(part), units))
-  expect (tab.count(css(".offer, .advice")) == 0) == search.conflicts(choices, room).is_empty()
+  expect (tab.count(css(".offer, .advice")) == 0)
+    == search.conflicts(choices, room, plan.kit).is_empty()
 }
 
 test "on many sheets, each option shows what the rules say of it" {

@@ -31,7 +31,7 @@ view Draft() {
 }
 
 view Conflict() {
-  live conflicts = search.conflicts(job.current.choices, job.current.room)
+  live conflicts = search.conflicts(job.current.choices, job.current.room, job.current.kit)
   live ways = ways_out.ways_out(job.current, kept: Choices {})
   live advice = ways_out.advice(job.current, kept: Choices {})
 

@@ -37,15 +37,20 @@ pub view WhyNot() {
 view Explanation(option: Option) {
   live name = wording.name(option, job.shown_in)
   live wished = Plan { ..job.current, choices: job.current.choices.choosing(option) }
-  live nearest = search.best_setup(@wished.choices, @wished.room)
-  live conflicts = search.conflicts(@wished.choices, @wished.room)
+  live nearest = search.best_setup(@wished.choices, @wished.room, @wished.kit)
+  live conflicts = search.conflicts(@wished.choices, @wished.room, @wished.kit)
   live kept = Choices {}.choosing(option)
   live ways = ways_out.ways_out(@wished, @kept)
   live advice = ways_out.advice(@wished, @kept)
   live kit = Part.all.map(part => wording.name(option_in(@nearest, part), job.shown_in))
 
   <div>
-    for problem in @conflicts {
+    for absent in @conflicts.missing key absent.part() {
+      <p class="reason">
+        <strong class="danger"><Prose text="{wording.absence(absent, job.shown_in)}."/></strong>
+      </p>
+    }
+    for problem in @conflicts.problems {
       <p class="reason">
         <strong class="danger"><Prose text="{wording.complaint(problem, job.shown_in)}. "/></strong>
         {wording.consequence(problem.reason, @nearest)}

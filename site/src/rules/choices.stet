@@ -1,7 +1,8 @@
 // What the photographer has chosen so far.
 import json { Json }
 import ./choices_v1 { ChoicesV1 }
-import ./kit { Backdrop, Framing, Gap, Lens, Setup }
+import ./kit { Backdrop, Framing, Gap, Lens, Setup, every_backdrop, every_lens }
+import ./my_kit { Kit }
 
 pub table Part | label: Str {
   framing      | "Framing"
@@ -33,15 +34,29 @@ pub Choices is Json {
   }
 }
 
-pub fn Part.options(self) -> List<Option> {
-  // Nothing is left off a list, so an unavailable option stays in sight.
-  claim every option: Option { result.has(option) == (option.part() == self) }
+pub fn Part.options(self, choices: Choices, kit: Kit) -> List<Option> {
+  // Nothing is left off a list, so an unavailable option stays in sight. So does a choice that has
+  // left the kit.
+  claim every option: Option {
+    result.has(option)
+      == (option.part() == self and (option.is_in(kit) or choices.get(self) == option))
+  }
 
-  match self {
+  possible = match self {
     :framing => Framing.all.map(framing => Option.framing(framing))
-    :lens => kit.sample_lenses.map(lens => Option.lens(lens))
-    :backdrop => kit.sample_rolls.map(backdrop => Option.backdrop(backdrop))
+    :lens => every_lens().map(lens => Option.lens(lens))
+    :backdrop => every_backdrop().map(backdrop => Option.backdrop(backdrop))
     :gap => Gap.all.map(gap => Option.gap(gap))
+  }
+
+  possible.filter(option => option.is_in(kit) or choices.get(self) == option)
+}
+
+pub fn Option.is_in(self, kit: Kit) -> Bool {
+  match self {
+    :lens(lens) => kit.gives(lens)
+    :backdrop(backdrop) => kit.rolls.has(backdrop)
+    :framing(_) | :gap(_) => true
   }
 }
 
@@ -85,7 +100,9 @@ pub proof fn parts_are_the_fields(choices: Choices, setup: Setup) {
   }
 
   claim every part: Part { Choices.of(setup).get(part) == option_in(setup, part) }
-  claim every other: Setup { Choices.of(setup).allow(other) == (other == Setup { ..setup, camera: other.camera }) }
+  claim every other: Setup {
+    Choices.of(setup).allow(other) == (other == Setup { ..setup, camera: other.camera })
+  }
 }
 
 pub fn Choices.choosing(self, option: Option) -> Choices {

@@ -3,21 +3,21 @@ import json { Json }
 import ./kit { FocalLength, Framing, Gap, RollWidth }
 
 pub table LensV1 | focal_length: FocalLength {
-  mm35 | 35
-  mm50 | 50
-  mm85 | 85
-  mm105 | 105
-  mm135 | 135
-  mm200 | 200
+  mm35           | 35
+  mm50           | 50
+  mm85           | 85
+  mm105          | 105
+  mm135          | 135
+  mm200          | 200
 }
 
 pub table BackdropV1 | width: RollWidth {
-  cm100 | 100
-  cm136 | 136
-  cm180 | 180
-  cm218 | 218
-  cm272 | 272
-  cm356 | 356
+  cm100              | 100
+  cm136              | 136
+  cm180              | 180
+  cm218              | 218
+  cm272              | 272
+  cm356              | 356
 }
 
 pub data ChoicesV1 {

@@ -1,12 +1,13 @@
-// The sample kit. Lengths are whole centimetres, apart from focal lengths, which are millimetres,
-// and the sensor's sides, which are tenths of a millimetre.
+// What a setup is made of. Lengths are whole centimetres, apart from focal lengths, which are
+// millimetres, and the sensor's sides, which are tenths of a millimetre.
 import json { Json }
 
-pub table Camera    | label: Str          | long_side: Int | short_side: Int {
-  full_frame        | "Full frame"        | 360            | 240
-  aps_c             | "APS-C"             | 235            | 156
-  micro_four_thirds | "Micro Four Thirds" | 173            | 130
-  medium_format     | "Medium format"     | 438            | 329
+// `crop` is a full-frame sensor's diagonal, as a percentage of this one's.
+pub table Camera    | label: Str          | long_side: Int | short_side: Int | crop: Int {
+  full_frame        | "Full frame"        | 360            | 240             | 100
+  aps_c             | "APS-C"             | 235            | 156             | 153
+  micro_four_thirds | "Micro Four Thirds" | 173            | 130             | 200
+  medium_format     | "Medium format"     | 438            | 329             | 79
 }
 
 pub type Pose = seated | standing | group
@@ -31,10 +32,16 @@ pub data Lens { focal_length: FocalLength }
 
 pub fn Lens.new(focal_length: FocalLength) -> Lens { Lens { focal_length } }
 
+// The focal length that gives the same view on a full-frame camera, to the nearest millimetre.
+pub fn Lens.equivalent(self, camera: Camera) -> Int { (@focal_length * camera.crop + 50) / 100 }
+
 pub fn every_lens() -> List<Lens> {
   claim every lens: Lens { result.has(lens) }
 
-  List.filled_by(longest_focal_length - shortest_focal_length + 1, at => Lens(shortest_focal_length + at))
+  List.filled_by(
+    longest_focal_length - shortest_focal_length + 1,
+    at => Lens(shortest_focal_length + at),
+  )
 }
 
 pub const narrowest_roll = 50
@@ -46,11 +53,11 @@ pub data Backdrop { width: RollWidth }
 
 pub fn Backdrop.new(width: RollWidth) -> Backdrop { Backdrop { width } }
 
-pub const sample_lenses = [Lens(35), Lens(50), Lens(85), Lens(105), Lens(135), Lens(200)]
+pub fn every_backdrop() -> List<Backdrop> {
+  claim every backdrop: Backdrop { result.has(backdrop) }
 
-pub const sample_rolls = [
-  Backdrop(100), Backdrop(136), Backdrop(180), Backdrop(218), Backdrop(272), Backdrop(356),
-]
+  List.filled_by(widest_roll - narrowest_roll + 1, at => Backdrop(narrowest_roll + at))
+}
 
 // The gap is the distance from the paper to the sitter.
 pub table Gap | depth: Int | shadow: Str {

@@ -1,6 +1,7 @@
 // The camera, lenses and rolls that she owns, and every way in which they can be changed.
 import json { Json }
 import ./kit { Backdrop, Camera, FocalLength, Lens }
+import ./needs { has_focal_length }
 
 pub const most_items = 8
 
@@ -46,13 +47,24 @@ pub const sample_kit = Kit {
   rolls: [Backdrop(100), Backdrop(136), Backdrop(180), Backdrop(218), Backdrop(272), Backdrop(356)],
 }
 
-pub fn Kit.gives(self, lens: Lens) -> Bool { @lenses.any(owned => owned.gives(lens)) }
+pub fn Kit.gives(self, lens: Lens) -> Bool {
+  claim result == has_focal_length(self, lens.focal_length)
+
+  @lenses.any(owned => owned.gives(lens))
+}
 
 // Each focal length comes once, in rising order, however many lenses give it.
 pub fn Kit.focal_lengths(self) -> List<Lens> {
   claim every lens: Lens { result.has(lens) == @gives(lens) }
 
   kit.every_lens().filter(lens => @gives(lens))
+}
+
+// These are in rising order too.
+pub fn Kit.backdrops(self) -> List<Backdrop> {
+  claim every backdrop: Backdrop { result.has(backdrop) == @rolls.has(backdrop) }
+
+  kit.every_backdrop().filter(backdrop => @rolls.has(backdrop))
 }
 
 // The zoom to put on the camera, which is none if a prime would do.

@@ -1,8 +1,9 @@
 // What a setup needs, as README.md gives it. The claims judge the code by this, so it shares only
-// the kit's lists with the code. The sensor's sides and the clearances are written out again on
-// purpose, and the picture's edges are compared by similar triangles, with no rounding.
+// the framings and gaps with the code. The sensor's sides and the clearances are written out again
+// on purpose, and the picture's edges are compared by similar triangles, with no rounding.
 import ./fit { Reason }
 import ./kit { Camera, Setup }
+import ./my_kit { Kit }
 import ./room { Room }
 
 // The sensor's sides and the focal length are in tenths of a millimetre.
@@ -76,4 +77,19 @@ pub spec fn really_fits(setup: Setup, room: Room) -> Bool {
     and has_enough(setup, room, :low_ceiling, 0)
     and has_enough(setup, room, :narrow_backdrop, 0)
     and has_enough(setup, room, :too_close, 0)
+}
+
+// Whether one of her lenses ends at this focal length, or has it as a usual stop between its ends.
+pub spec fn has_focal_length(kit: Kit, mm: Int) -> Bool {
+  is_stop = mm is 24 | 35 | 50 | 70 | 85 | 105 | 135 | 200
+  any lens in kit.lenses {
+    lens.shortest <= mm <= lens.longest and (is_stop or mm == lens.shortest or mm == lens.longest)
+  }
+}
+
+// Whether she has everything that the setup needs.
+pub spec fn is_owned(setup: Setup, kit: Kit) -> Bool {
+  setup.camera == kit.camera
+    and has_focal_length(kit, setup.lens.focal_length)
+    and kit.rolls.has(setup.backdrop)
 }

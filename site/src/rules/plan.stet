@@ -2,11 +2,12 @@
 import json { Json }
 import ./choices { Choices, Option, Part, option_in }
 import ./kit { Setup }
-import ./needs { really_fits }
+import ./my_kit { Kit, KitChange, sample_kit }
+import ./needs { is_owned, really_fits }
 import ./room { Room, Side, Span }
 import ./search { best_setup, conflicts, objections, some_setup_fits }
 
-pub data Plan { room: Room, choices: Choices }
+pub data Plan { room: Room, choices: Choices, kit: Kit = sample_kit }
 pub Plan is Json
 
 pub type Change =
@@ -16,21 +17,24 @@ pub type Change =
   | reopen(Part)
   | accept_suggestions
   | clear_choices
+  | edit_kit(KitChange)
   | adopt(Plan)
 
 // The drawings and the sheet all show this setup, which has the page's suggestion for each part
 // that's still open.
 pub fn Plan.shown_setup(self) -> Setup {
   claim @choices.allow(result)
-  claim really_fits(result, @room) == some_setup_fits(@choices, @room)
+  claim result.camera == @kit.camera
+  claim (is_owned(result, @kit) and really_fits(result, @room))
+    == some_setup_fits(@choices, @room, @kit)
 
-  best_setup(@choices, @room)
+  best_setup(@choices, @room, @kit)
 }
 
 // Whether the photographer, in making this change, has asked for that part to be different.
 spec fn asks_to_change(change: Change, part: Part) -> Bool {
   match change {
-    :resize(_, _) | :turn | :accept_suggestions => false
+    :resize(_, _) | :turn | :accept_suggestions | :edit_kit(_) => false
     :choose(option) => option.part() == part
     :reopen(opened) => opened == part
     :clear_choices | :adopt(_) => true
@@ -61,19 +65,26 @@ pub fn Plan.apply(edit self, change: Change) {
     :resize(:height, height) => Room { ..old @room, height }
     :turn => Room { ..old @room, length: old @room.width, width: old @room.length }
     :adopt(other) => other.room
-    :choose(_) | :reopen(_) | :accept_suggestions | :clear_choices => old @room
+    :choose(_) | :reopen(_) | :accept_suggestions | :clear_choices | :edit_kit(_) => old @room
+  }
+
+  // So does the kit.
+  claim @kit == match change {
+    :edit_kit(wanted) => edited(old @kit, wanted)
+    :adopt(other) => other.kit
+    else => old @kit
   }
 
   // An option can be chosen exactly when it's available, and otherwise nothing happens.
   claim if change is :choose(option) {
     wanted = Plan { ..old self, choices: (old @choices).choosing(option) }
-    self == if some_setup_fits(wanted.choices, wanted.room) { wanted } else { old self }
+    self == if some_setup_fits(wanted.choices, wanted.room, @kit) { wanted } else { old self }
   }
 
   // Accepting the suggestions takes the setup that was shown, unless that doesn't fit.
   claim if change is :accept_suggestions {
     shown = (old self).shown_setup()
-    if really_fits(shown, @room) {
+    if is_owned(shown, @kit) and really_fits(shown, @room) {
       every part: Part { @choices.get(part) == option_in(shown, part) }
     } else {
       self == old self
@@ -90,16 +101,23 @@ pub fn Plan.apply(edit self, change: Change) {
   match change {
     :resize(side, span) => @room = @room.resized(side, span)
     :turn => @room = @room.turned()
-    :choose(option) => if objections(option, @choices, @room).is_empty() {
+    :choose(option) => if objections(option, @choices, @room, @kit).is_empty() {
       @choices = @choices.choosing(option)
     }
     :reopen(part) => @choices = @choices.without(part)
-    :accept_suggestions => if conflicts(@choices, @room).is_empty() {
+    :accept_suggestions => if conflicts(@choices, @room, @kit).is_empty() {
       @choices = Choices.of(@shown_setup())
     }
     :clear_choices => @choices = Choices {}
+    :edit_kit(wanted) => @kit.apply(wanted)
     :adopt(other) => self = other
   }
+}
+
+// A claim can't call a function that edits, so it calls this.
+fn edited(take kit: Kit, change: KitChange) -> Kit {
+  kit.apply(change)
+  kit
 }
 
 pub type Status = draft | ready | conflict
@@ -107,7 +125,7 @@ pub type Status = draft | ready | conflict
 pub fn Plan.status(self) -> Status {
   claim never panics
 
-  spec can_fit = some_setup_fits(@choices, @room)
+  spec can_fit = some_setup_fits(@choices, @room, @kit)
   spec is_complete = every part: Part { @choices.get(part) is not none }
   claim (result == :conflict) == not can_fit
   claim (result == :ready) == (can_fit and is_complete)
@@ -117,9 +135,12 @@ pub fn Plan.status(self) -> Status {
     really_fits(@shown_setup(), @room) and Choices.of(@shown_setup()) == @choices
   }
 
+  // A sheet that needs anything outside her kit is always marked as a conflict.
+  claim result == :conflict or is_owned(@shown_setup(), @kit)
+
   // Whatever the kit, she can stand up in a room that isn't marked as a conflict.
   claim result == :conflict or @room.height >= 190
 
-  if not conflicts(@choices, @room).is_empty() { return :conflict }
+  if not conflicts(@choices, @room, @kit).is_empty() { return :conflict }
   if Part.all.any(part => @choices.get(part) is none) { :draft } else { :ready }
 }

@@ -1,60 +1,107 @@
-// Which options are still available. The kit is small, so every complete setup is tried.
+// Which options are still available. A kit is small, so every complete setup is tried.
 import ./choices { Choices, Option, Part }
 import ./fit { Problem, Reason, are_problems_of, fits, shortfall, total_shortfall }
 import ./kit { Backdrop, Framing, Gap, Lens, Setup }
-import ./needs { really_fits }
+import ./my_kit { Kit }
+import ./needs { has_focal_length, is_owned, really_fits }
 import ./room { Room, largest_room }
 
 // A part that's still open is filled in with whatever is nearest to this.
-const usual = Setup {
-  camera: :full_frame,
-  framing: :shoulders,
-  lens: Lens(85),
-  backdrop: Backdrop(180),
-  gap: :cm150,
+fn usual_setup(kit: Kit) -> Setup {
+  claim is_owned(result, kit)
+
+  lens =
+    kit.focal_lengths().min_by(it => ((it.equivalent(kit.camera) - 85).abs(), -it.focal_length))
+  backdrop = kit.rolls.min_by(it => ((it.width - 180).abs(), -it.width))
+  Setup {
+    camera: kit.camera,
+    framing: :shoulders,
+    lens: lens else panic("a kit has a lens"),
+    backdrop: backdrop else panic("a kit has a roll"),
+    gap: :cm150,
+  }
 }
 
-pub fn completions(choices: Choices) -> List<Setup> {
-  claim every setup: Setup { result.has(setup) == choices.allow(setup) }
+// Whether the setup keeps her choices, and takes all the rest from her kit.
+spec fn completes(setup: Setup, choices: Choices, kit: Kit) -> Bool {
+  choices.allow(setup)
+    and setup.camera == kit.camera
+    and (choices.lens is not none or has_focal_length(kit, setup.lens.focal_length))
+    and (choices.backdrop is not none or kit.rolls.has(setup.backdrop))
+}
 
-  framings = chosen_or(choices.framing, Framing.all)
-  lenses = chosen_or(choices.lens, kit.sample_lenses)
-  backdrops = chosen_or(choices.backdrop, kit.sample_rolls)
+fn completions(choices: Choices, kit: Kit) -> List<Setup> {
+  claim every setup: Setup { result.has(setup) == completes(setup, choices, kit) }
+
+  lenses = chosen_or(choices.lens, kit.focal_lengths())
+  backdrops = chosen_or(choices.backdrop, kit.backdrops())
   gaps = chosen_or(choices.gap, Gap.all)
-  framings.flat_map(framing => lenses.flat_map(lens => backdrops.flat_map(backdrop => gaps.map(gap => Setup { camera: :full_frame, framing, lens, backdrop, gap }))))
+  chosen_or(choices.framing, Framing.all)
+    .flat_map(
+      framing => lenses.flat_map(lens => backdrops.flat_map(backdrop => gaps.map(gap => Setup {
+        camera: kit.camera,
+        framing,
+        lens,
+        backdrop,
+        gap,
+      })))
+    )
 }
 
 fn chosen_or<T: Copy>(chosen: T?, all: [T]) -> List<T> {
   if chosen is some(one) { [one] } else { all }
 }
 
-fn lens_place(setup: Setup) -> Int {
-  kit.sample_lenses.count(it => it.focal_length < setup.lens.focal_length)
+// The choices that have left the kit.
+pub fn missing(choices: Choices, kit: Kit) -> List<Option> {
+  claim every option: Option {
+    result.has(option) == (choices.get(option.part()) == option and not option.is_in(kit))
+  }
+
+  Part.all.filter_map(part => choices.get(part)).filter(option => not option.is_in(kit))
 }
 
-fn roll_place(setup: Setup) -> Int {
-  kit.sample_rolls.count(it => it.width < setup.backdrop.width)
+// Every setup with these choices that she could put up.
+pub fn owned_setups(choices: Choices, kit: Kit) -> List<Setup> {
+  claim every setup: Setup {
+    result.has(setup) == (choices.allow(setup) and is_owned(setup, kit))
+  }
+
+  if missing(choices, kit).is_empty() { completions(choices, kit) } else { [] }
 }
 
-// How unlike two setups are, counted in places along the kit's lists.
-pub fn steps_between(a: Setup, b: Setup) -> Int {
-  shot = (Int(a.framing) - Int(b.framing)).abs() + (lens_place(a) - lens_place(b)).abs()
-  background = (roll_place(a) - roll_place(b)).abs() + (Int(a.gap) - Int(b.gap)).abs()
-  shot + background
+// The kit's lists, which are worked out once for a whole search.
+pub type Lists { lenses: List<Lens>, backdrops: List<Backdrop> }
+
+pub fn Lists.of(kit: Kit) -> Lists { Lists { lenses: kit.focal_lengths(), backdrops: kit.rolls } }
+
+// How unlike two setups are, counted in places along the lists. If `from` has something that has
+// left the kit, that's one place from each of its neighbours.
+pub fn Lists.steps(self, from: Setup, to: Setup) -> Int {
+  framing = (Int(from.framing) - Int(to.framing)).abs()
+  lens = @lenses.count(
+    it => is_on_the_way(it.focal_length, from.lens.focal_length, to.lens.focal_length)
+  )
+  backdrop = @backdrops.count(it => is_on_the_way(it.width, from.backdrop.width, to.backdrop.width))
+  framing + lens + backdrop + (Int(from.gap) - Int(to.gap)).abs()
 }
+
+fn is_on_the_way(size: Int, from: Int, to: Int) -> Bool { from < size <= to or to <= size < from }
 
 // Completes the choices with a setup that fits. If none does, it gives the one that misses by
 // least, and prefers one that only lacks space. A small room is then blamed for being small, and
 // not for a lens that nobody chose.
-pub fn best_setup(choices: Choices, room: Room) -> Setup {
-  claim choices.allow(result)
-  claim really_fits(result, room) == some_setup_fits(choices, room)
+pub fn best_setup(choices: Choices, room: Room, kit: Kit) -> Setup {
+  claim completes(result, choices, kit)
+  claim (is_owned(result, kit) and really_fits(result, room)) == some_setup_fits(choices, room, kit)
   claim every other: Setup {
-    if choices.allow(other) { badness(result, room) <= badness(other, room) }
+    if completes(other, choices, kit) { badness(result, room) <= badness(other, room) }
   }
 
-  prove completions(choices).has(choices.filled_from(usual))
-  best = completions(choices).min_by(setup => (badness(setup, room), steps_between(setup, usual)))
+  (usual, lists) = (usual_setup(kit), Lists.of(kit))
+  prove completions(choices, kit).has(choices.filled_from(usual))
+  best =
+    completions(choices, kit).min_by(setup => (badness(setup, room), lists.steps(usual, setup)))
   best else panic("any choices can be completed")
 }
 
@@ -66,33 +113,53 @@ fn badness(setup: Setup, room: Room) -> (Bool, Int) {
   (not fits(setup, largest_room), total_shortfall(setup, room))
 }
 
-pub spec fn some_setup_fits(choices: Choices, room: Room) -> Bool {
-  any setup: Setup { choices.allow(setup) and really_fits(setup, room) }
+pub spec fn some_setup_fits(choices: Choices, room: Room, kit: Kit) -> Bool {
+  any setup: Setup {
+    choices.allow(setup) and is_owned(setup, kit) and really_fits(setup, room)
+  }
 }
 
-// What stops the choices from fitting, however the open parts are filled in.
-pub fn conflicts(choices: Choices, room: Room) -> List<Problem> {
-  claim result.is_empty() == some_setup_fits(choices, room)
-  claim are_problems_of(result, best_setup(choices, room), room)
+pub data Objections { missing: List<Option> = [], problems: List<Problem> = [] }
 
-  fit.problems(best_setup(choices, room), room)
+pub fn Objections.is_empty(self) -> Bool { @missing.is_empty() and @problems.is_empty() }
+
+// What stops the choices from fitting, however the open parts are filled in.
+pub fn conflicts(choices: Choices, room: Room, kit: Kit) -> Objections {
+  claim result.is_empty() == some_setup_fits(choices, room, kit)
+  claim result.missing == missing(choices, kit)
+  claim are_problems_of(result.problems, best_setup(choices, room, kit), room)
+
+  Objections {
+    missing: missing(choices, kit),
+    problems: fit.problems(best_setup(choices, room, kit), room),
+  }
 }
 
 // Why an option is unavailable, which is nothing if it's available. It would replace the choice in
 // its own part, so only the other three count against it.
-pub fn objections(option: Option, choices: Choices, room: Room) -> List<Problem> {
+pub fn objections(option: Option, choices: Choices, room: Room, kit: Kit) -> Objections {
   claim never panics
-  claim result.is_empty() == some_setup_fits(choices.choosing(option), room)
-  claim every problem in result { problem.shortfall > 0 }
-  claim are_problems_of(result, best_setup(choices.choosing(option), room), room)
+  claim result.is_empty() == some_setup_fits(choices.choosing(option), room, kit)
+  claim result.missing == missing(choices.choosing(option), kit)
+  claim every problem in result.problems { problem.shortfall > 0 }
+  claim are_problems_of(result.problems, best_setup(choices.choosing(option), room, kit), room)
 
-  conflicts(choices.choosing(option), room)
+  // She's never offered what she hasn't got.
+  claim if result.is_empty() { option.is_in(kit) }
+
+  conflicts(choices.choosing(option), room, kit)
 }
 
 // She never loses an option by being given more space, or by leaving a part open.
-pub proof fn more_freedom_never_hurts(choices: Choices, opened: Part, room: Room, larger: Room) {
-  require some_setup_fits(choices, room)
+pub proof fn more_freedom_never_hurts(
+  choices: Choices,
+  opened: Part,
+  room: Room,
+  larger: Room,
+  kit: Kit,
+) {
+  require some_setup_fits(choices, room, kit)
   require larger.holds(room)
-  claim some_setup_fits(choices, larger)
-  claim some_setup_fits(choices.without(opened), room)
+  claim some_setup_fits(choices, larger, kit)
+  claim some_setup_fits(choices.without(opened), room, kit)
 }

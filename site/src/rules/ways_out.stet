@@ -2,10 +2,11 @@
 import ./choices { Choices, Option, Part }
 import ./fit { fits, shortfall, total_shortfall }
 import ./kit { Backdrop, Lens, Setup }
-import ./needs { really_fits }
+import ./my_kit { Kit, sample_kit }
+import ./needs { is_owned, really_fits }
 import ./plan { Plan }
 import ./room { Room, largest_room }
-import ./search { completions, conflicts, some_setup_fits, steps_between }
+import ./search { Lists, conflicts, owned_setups, some_setup_fits }
 
 pub data Swap { key part: Part, from: Option, to: Option }
 
@@ -29,7 +30,8 @@ pub fn swaps(before: Choices, after: Choices) -> List<Swap> {
 // The offers keep whatever is in `kept`. Turning the room comes first, since it costs nothing.
 pub fn ways_out(plan: Plan, kept: Choices) -> List<Plan> {
   claim never panics
-  claim every way in result { some_setup_fits(way.choices, way.room) }
+  claim every way in result { way.kit == plan.kit }
+  claim every way in result { some_setup_fits(way.choices, way.room, plan.kit) }
   claim every way in result { are_open_alike(way.choices, plan.choices) }
   claim if includes(plan.choices, kept) {
     every way in result { includes(way.choices, kept) }
@@ -40,25 +42,25 @@ pub fn ways_out(plan: Plan, kept: Choices) -> List<Plan> {
   claim every way in result { way.room == plan.room or way.room == other_wall }
 
   // She isn't made to leave a room that would do.
-  claim if some_setup_fits(kept, plan.room) {
+  claim if some_setup_fits(kept, plan.room, plan.kit) {
     any way in result { way.room == plan.room }
   }
 
-  claim if some_setup_fits(kept, plan.room.turned()) {
+  claim if some_setup_fits(kept, plan.room.turned(), plan.kit) {
     any way in result { way.room == plan.room or way.room == plan.room.turned() }
   }
 
   claim if includes(plan.choices, kept) {
-    result.is_empty() == not fits_either_wall(kept, plan.room)
+    result.is_empty() == not fits_either_wall(kept, plan.room, plan.kit)
   }
 
-  claim if some_setup_fits(plan.choices, plan.room.turned()) {
+  claim if some_setup_fits(plan.choices, plan.room.turned(), plan.kit) {
     result.first() == Plan { ..plan, room: plan.room.turned() }
   }
 
   var ways = List<Plan>()
   turned = Plan { ..plan, room: plan.room.turned() }
-  if conflicts(turned.choices, turned.room).is_empty() { ways.push(turned) }
+  if conflicts(turned.choices, turned.room, plan.kit).is_empty() { ways.push(turned) }
 
   ways.append(trades(plan, kept))
   if ways.is_empty() { ways = trades(turned, kept) }
@@ -68,14 +70,15 @@ pub fn ways_out(plan: Plan, kept: Choices) -> List<Plan> {
 // The room to ask the client for, with the choices that would fit it.
 pub fn advice(plan: Plan, kept: Choices) -> Plan? {
   claim never panics
-  claim if result is some(way) { some_setup_fits(way.choices, way.room) }
+  claim if result is some(way) { way.kit == plan.kit }
+  claim if result is some(way) { some_setup_fits(way.choices, way.room, plan.kit) }
   claim if result is some(way) { are_open_alike(way.choices, plan.choices) }
   claim if result is some(way) { way.room.holds(plan.room) }
 
   // It isn't worth asking for another room and still compromising, unless nothing else will do.
-  spec suits_some_room = some_setup_fits(plan.choices, largest_room)
-  spec is_last_resort =
-    some_setup_fits(kept, largest_room) and not fits_either_wall(kept, plan.room)
+  spec suits_some_room = some_setup_fits(plan.choices, largest_room, plan.kit)
+  spec is_last_resort = some_setup_fits(kept, largest_room, plan.kit)
+    and not fits_either_wall(kept, plan.room, plan.kit)
   claim if includes(plan.choices, kept) {
     (result is not none) == (suits_some_room or is_last_resort)
   }
@@ -86,20 +89,35 @@ pub fn advice(plan: Plan, kept: Choices) -> Plan? {
 
   // In a conflict, there's always a side to name.
   claim if result is some(way) and includes(plan.choices, kept) {
-    way.room != plan.room or some_setup_fits(plan.choices, plan.room)
+    way.room != plan.room or some_setup_fits(plan.choices, plan.room, plan.kit)
   }
 
   larger = try larger_room(plan, kept)
   if larger.choices == plan.choices or ways_out(plan, kept).is_empty() { larger } else { none }
 }
 
-// Whatever the room and the choices, there's an offer or advice, even if it has to keep an option.
-pub proof fn never_stuck(plan: Plan, option: Option) {
-  claim not ways_out(plan, Choices {}).is_empty() or advice(plan, Choices {}) is not none
+// Whether nothing in the kit that keeps these choices would fit any room.
+pub fn is_hopeless(kit: Kit, kept: Choices) -> Bool {
+  claim never panics
+  claim result == not some_setup_fits(kept, largest_room, kit)
+  claim every room: Room { not (result and some_setup_fits(kept, room, kit)) }
 
-  spec wished = Plan { ..plan, choices: plan.choices.choosing(option) }
+  not owned_setups(kept, kit).any(setup => fits(setup, largest_room))
+}
+
+// Whatever the room and the choices, there's an offer or advice just when her kit isn't to blame.
+pub proof fn never_stuck(plan: Plan, kept: Choices) {
+  require includes(plan.choices, kept)
+  claim is_hopeless(plan.kit, kept)
+    == (ways_out(plan, kept).is_empty() and advice(plan, kept) is none)
+}
+
+// The sample kit never is, even if one of its options has to be kept.
+pub proof fn the_sample_always_does(option: Option) {
+  require option.is_in(sample_kit)
+
   spec kept = Choices {}.choosing(option)
-  claim not ways_out(wished, kept).is_empty() or advice(wished, kept) is not none
+  claim not is_hopeless(sample_kit, Choices {}) and not is_hopeless(sample_kit, kept)
 
   // This still fits with any one part replaced.
   spec roomy = Setup {
@@ -113,8 +131,8 @@ pub proof fn never_stuck(plan: Plan, option: Option) {
   prove really_fits(kept.filled_from(roomy), largest_room)
 }
 
-spec fn fits_either_wall(choices: Choices, room: Room) -> Bool {
-  some_setup_fits(choices, room) or some_setup_fits(choices, room.turned())
+spec fn fits_either_wall(choices: Choices, room: Room, kit: Kit) -> Bool {
+  some_setup_fits(choices, room, kit) or some_setup_fits(choices, room.turned(), kit)
 }
 
 spec fn includes(choices: Choices, kept: Choices) -> Bool {
@@ -141,10 +159,10 @@ fn moved_to(choices: Choices, setup: Setup) -> Choices {
 }
 
 // How many choices a setup would change, and then how far.
-fn upheaval(choices: Choices, setup: Setup) -> (Int, Int) {
+fn upheaval(choices: Choices, setup: Setup, lists: Lists) -> (Int, Int) {
   claim result.0 >= 0 and (result.0 == 0) == choices.allow(setup)
 
-  (changed_parts(choices, setup).size, steps_between(choices.filled_from(setup), setup))
+  (changed_parts(choices, setup).size, lists.steps(choices.filled_from(setup), setup))
 }
 
 fn changed_parts(choices: Choices, setup: Setup) -> List<Part> {
@@ -159,12 +177,16 @@ fn trades(plan: Plan, kept: Choices) -> List<Plan> {
 
 // The setups that fit the room, starting with the nearest to the choices.
 fn compromises(plan: Plan, kept: Choices) -> List<Setup> {
-  claim every setup in result { kept.allow(setup) and really_fits(setup, plan.room) }
-  claim result.is_empty() == not some_setup_fits(kept, plan.room)
+  claim every setup in result {
+    kept.allow(setup) and is_owned(setup, plan.kit) and really_fits(setup, plan.room)
+  }
 
-  completions(kept)
+  claim result.is_empty() == not some_setup_fits(kept, plan.room, plan.kit)
+
+  lists = Lists.of(plan.kit)
+  owned_setups(kept, plan.kit)
     .filter(setup => fits(setup, plan.room))
-    .sorted_by(setup => upheaval(plan.choices, setup))
+    .sorted_by(setup => upheaval(plan.choices, setup, lists))
 }
 
 // Leaves out a setup if it changes all the parts that an earlier one does.
@@ -185,20 +207,22 @@ fn distinct_compromises(choices: Choices, setups: [Setup]) -> List<Setup> {
 
 // Grows the room as little as it can. A choice only changes if no room at all would suit it.
 fn larger_room(plan: Plan, kept: Choices) -> Plan? {
-  claim (result is not none) == some_setup_fits(kept, largest_room)
-  claim if result is some(way) { some_setup_fits(way.choices, way.room) }
+  claim (result is not none) == some_setup_fits(kept, largest_room, plan.kit)
+  claim if result is some(way) { way.kit == plan.kit }
+  claim if result is some(way) { some_setup_fits(way.choices, way.room, plan.kit) }
   claim if result is some(way) { are_open_alike(way.choices, plan.choices) }
   claim if result is some(way) { way.room.holds(plan.room) }
   claim if result is some(way) and includes(plan.choices, kept) {
     includes(way.choices, kept)
-      and (way.choices == plan.choices or not some_setup_fits(plan.choices, largest_room))
+      and (way.choices == plan.choices or not some_setup_fits(plan.choices, largest_room, plan.kit))
   }
 
-  setup = try completions(kept)
+  lists = Lists.of(plan.kit)
+  setup = try owned_setups(kept, plan.kit)
     .filter(other => fits(other, largest_room))
-    .min_by(other => (upheaval(plan.choices, other), total_shortfall(other, plan.room)))
+    .min_by(other => (upheaval(plan.choices, other, lists), total_shortfall(other, plan.room)))
 
-  Plan { room: grown_for(setup, plan.room), choices: moved_to(plan.choices, setup) }
+  Plan { ..plan, room: grown_for(setup, plan.room), choices: moved_to(plan.choices, setup) }
 }
 
 fn grown_for(setup: Setup, room: Room) -> Room {

@@ -1,3 +1,6 @@
+import ./my_kit { prime }
+import ./test_kits { Story, kit_of }
+
 // This needs a room that's 520 long and 196 wide.
 const wanted = Choices {
   framing: :shoulders,
@@ -47,7 +50,7 @@ test "any of the sample's options can be had, and the ways out keep it and leave
   asked: Part,
   pick: u8,
 ) {
-  option = asked.options()[pick % 6]
+  option = asked.options(Choices {}, sample_kit)[pick % 6]
   choices = others.choosing(option)
   (plan, kept) = (Plan { room, choices }, Choices {}.choosing(option))
   var ways = ways_out(plan, kept)
@@ -71,16 +74,30 @@ test "the swaps on offer give up just the smallest sets of choices that would do
   width: OfficeSpan,
   setup: Setup,
   opened: Part?,
+  story: Story,
+  pick: u16,
 ) {
   room = Room { length, width, height: 250 }
-  choices = if opened is some(part) { Choices.of(setup).without(part) } else { Choices.of(setup) }
-  offered = ways_out(Plan { room, choices }, Choices {})
+  hers = each(sample_kit, story.kit())
+  owned = owned_setups(Choices {}, hers)
+  whole = Choices.of(each(setup, owned[Int(pick) % owned.size]))
+  choices = if opened is some(part) { whole.without(part) } else { whole }
+  offered = ways_out(Plan { room, choices, kit: hers }, Choices {})
     .filter(way => way.room == room)
     .map(way => parts_given_up(choices, way.choices))
 
-  for other in completions(Choices {}).filter(other => fits(other, room)) {
+  for other in owned.filter(other => fits(other, room)) {
     would_do = parts_given_up(choices, Choices.of(other))
     expect offered.any(parts => parts.all(part => would_do.has(part)))
     expect offered.all(parts => parts == would_do or not would_do.all(part => parts.has(part)))
   }
+}
+
+test "a lens that has left the kit is swapped for the nearest in order, and not in millimetres" {
+  choices = Choices { ..wanted, lens: Lens(100), backdrop: Backdrop(180) }
+  (lenses, nearest) = each(([50, 105, 135], 50), ([135, 105, 200], 105), ([50, 85, 105], 85))
+  plan = Plan { room: largest_room, choices, kit: kit_of(lenses.map(mm => prime(mm)), [180]) }
+  expect ways_out(plan, Choices {})
+    == [Plan { ..plan, choices: Choices { ..choices, lens: Lens(nearest) } }]
+  expect advice(plan, Choices {}) is none
 }

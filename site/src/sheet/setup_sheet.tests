@@ -2,8 +2,10 @@ import test_tabs { BrowserTab, css }
 import ../helpers {
   chosen, enter, measured_mark, number, open_ready, open_with, plan_factor, show, varied_sheets,
 }
+import ../rules/choices { Choices }
 import ../rules/kit { Framing }
 import ../rules/marks { Place, tape_marks }
+import ../rules/my_kit { sample_kit }
 import ../rules/plan { Plan }
 import ../rules/units { Units }
 
@@ -119,7 +121,7 @@ test "a ruler on the plan agrees with the sheet, after each option and in a room
   )
   tab = open_with([])
   enter(tab, "Ceiling", "5")
-  for option in part.options() {
+  for option in part.options(Choices {}, sample_kit) {
     for side in ["Length", "Width"] { enter(tab, side, "20") }
     tab.click(wording.name(option, :metric))
     enter(tab, "Length", "{length} cm")
