@@ -2,6 +2,7 @@ import widgets/dialog
 import widgets/shortcuts
 import widgets/toasts
 import widgets/tooltips
+import ./controls/kit_form { KitForm }
 import ./controls/options { OptionGroup }
 import ./controls/room_form { RoomForm }
 import ./controls/toolbar { Toolbar }
@@ -35,6 +36,7 @@ claim never uses job.apply except [
   job.accept_suggestions,
   job.clear_choices,
   job.take_offer,
+  job.edit_kit,
 ]
 
 // Each change can only come from the control that's for it.
@@ -46,6 +48,7 @@ claim never uses job.reopen except [OptionGroup]
 claim never uses job.accept_suggestions except [verdict.Draft]
 claim never uses job.clear_choices except [Toolbar]
 claim never uses job.take_offer except [verdict.Conflict, why_not.Explanation]
+claim never uses job.edit_kit except [KitForm]
 claim never uses job.travel except [Toolbar, follow_shortcut]
 claim never uses job.open except [links.open_link]
 claim never uses job.open_if_blank except [links.open_link]
@@ -84,6 +87,7 @@ view Page() {
     <main>
       <div class="controls">
         <RoomForm/>
+        <KitForm/>
         for part in Part.all { <OptionGroup part={part}/> }
         <a class="button primary to-plan" href="#drawings">"See the plan and the tape marks"</a>
       </div>

@@ -115,3 +115,12 @@ pub fn measured_mark(tab: BrowserTab, place: Str, room_length: Int) -> Int {
   from_wall = number(tab, ".mark-{place} line", "x1") - number(tab, ".floor", "x")
   (from_wall / plan_factor(tab, room_length)).round().to_int() else panic("the plan has no size")
 }
+
+// These three need My kit to be open.
+pub fn add_lens(tab: BrowserTab, typed: Str) { enter(tab, "New lens", typed) }
+
+pub fn add_roll(tab: BrowserTab, typed: Str) { enter(tab, "New roll", typed) }
+
+pub fn kit_items(tab: BrowserTab) -> List<Text> { tab.texts(css("#kit :is([aria-pressed=true], li)")) }
+
+pub fn options_for(tab: BrowserTab, part: Part) -> List<Text> { tab.texts(css("#options-{part.name} strong")) }

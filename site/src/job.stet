@@ -3,6 +3,7 @@ import json { Json }
 import storage
 import extra/undo
 import ./rules/choices { Choices, Option, Part }
+import ./rules/my_kit { KitChange, Refusal }
 import ./rules/plan { Change, Plan }
 import ./rules/room { Room, Side, Span }
 import ./rules/units { Units }
@@ -96,10 +97,12 @@ fn forget_history() {
 // functions below.
 fn save(update: Update) -> ignorable Plan { @saved.change(it => it.update(update)) }
 
-fn apply(change: Change) {
+// Returns the plan as it was before.
+fn apply(change: Change) -> ignorable Plan {
   stop_sliding()
   before = save(:change(change, seen: @current))
   if @current != before { @history.record(before) }
+  before
 }
 
 // Each kind of change has its own function, so that a claim can keep it to its own control.
@@ -110,6 +113,9 @@ pub fn reopen(part: Part) { apply(:reopen(part)) }
 pub fn accept_suggestions() { apply(:accept_suggestions) }
 pub fn clear_choices() { apply(:clear_choices) }
 pub fn take_offer(way: Plan) { apply(:adopt(way)) }
+
+// A refusal goes by the kit that's saved, which may be newer than the one that this tab shows.
+pub fn edit_kit(change: KitChange) -> Refusal? { apply(:edit_kit(change)).kit.refusal(change) }
 
 // A whole drag of a slider is one step to undo, which is recorded when it ends.
 pub fn slide(side: Side, span: Span) {

@@ -1,8 +1,10 @@
 // The words for options and problems, so that each is put the same way all over the page.
 import ./rules/choices { Option }
 import ./rules/fit { Problem, Reason }
-import ./rules/kit { Camera, Setup }
+import ./rules/kit { Camera, Setup, longest_focal_length, shortest_focal_length }
 import ./rules/layout { Layout, stand_reach, standing_height }
+import ./rules/lens_entry { LensMistake }
+import ./rules/my_kit { OwnedLens, Refusal, most_items, roll_tolerance }
 import ./rules/plan { Plan }
 import ./rules/room { Room, Side }
 import ./rules/search { Objections }
@@ -16,6 +18,10 @@ pub fn name(option: Option, units: Units) -> Text {
     :backdrop(backdrop) => "{units.length(backdrop.width)} paper"
     :gap(gap) => "{units.between(stand_reach, stand_reach + gap.depth)} gap"
   }
+}
+
+pub fn lens_name(lens: OwnedLens) -> Text {
+  if lens.is_zoom() { "{lens.shortest}–{lens.longest} mm zoom" } else { "{lens.shortest} mm prime" }
 }
 
 pub fn hint(option: Option, camera: Camera) -> Str {
@@ -115,6 +121,25 @@ table adjective(side: Side) -> Str {
   :length => "long"
   :width  => "wide"
   :height => "high"
+}
+
+pub fn lens_mistake(mistake: LensMistake) -> Text {
+  match mistake {
+    :unreadable => "Write whole millimetres, such as 85 mm or 70–200 mm."
+    :out_of_range => "Enter from {shortest_focal_length} mm to {longest_focal_length} mm."
+    :ends_out_of_order => "A zoom has two different ends, with the shorter first."
+  }
+}
+
+pub fn refusal(reason: Refusal, units: Units) -> Text {
+  match reason {
+    :same_lens(lens) => "You already have the {lens_name(lens)}."
+    :too_many_lenses => "Your kit holds up to {most_items} lenses. Remove one first."
+    :last_lens => "Your kit needs at least one lens. Add another first."
+    :similar_roll(roll) => "You already have a roll within {roll_tolerance} cm of that, which is {units.length(roll.width)} wide."
+    :too_many_rolls => "Your kit holds up to {most_items} rolls. Remove one first."
+    :last_roll => "Your kit needs at least one roll. Add another first."
+  }
 }
 
 pub fn listed(items: [Text]) -> Text {

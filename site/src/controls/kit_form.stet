@@ -1,0 +1,151 @@
+// My kit, which stays folded away until she opens it.
+import icons { Icon }
+import ../job
+import ../prose { Prose }
+import ../rules/kit { Backdrop, Camera, RollWidth, narrowest_roll, widest_roll }
+import ../rules/lens_entry { read_lens }
+import ../rules/my_kit { Kit, KitChange }
+import ../wording
+
+var is_open = false
+
+pub view KitForm() {
+  live hers = job.current.kit
+
+  <section id="kit" aria-labelledby="kit-heading">
+    <header>
+      <h2 id="kit-heading">
+        <button
+          id="kit-toggle"
+          class="plain toggle"
+          aria-expanded={@is_open}
+          on.click={@is_open = not @is_open}
+        >
+          "My kit"<Icon name={if @is_open { icons.chevron_up } else { icons.chevron_down }}/>
+        </button>
+      </h2>
+      <small class="muted">
+        "{@hers.camera.label}, {@hers.lenses.size.with_noun("lens", "lenses")}, "
+        {@hers.rolls.size.with_noun("roll", "rolls")}
+      </small>
+    </header>
+    if @is_open {
+      <div class="shelves"><Cameras/><Lenses/><Rolls/></div>
+    }
+  </section>
+}
+
+view Cameras() {
+  <fieldset class="cameras">
+    <legend>"Camera"</legend>
+    for camera in Camera.all {
+      <button
+        aria-pressed={job.current.kit.camera == camera}
+        on.click={_ = job.edit_kit(:pick(camera))}
+      >
+        {camera.label}
+      </button>
+    }
+  </fieldset>
+}
+
+// The reason is in words for her to read.
+data Refused { reason: Text }
+
+data Item { key id: Text, name: Text, removal: KitChange }
+
+view Lenses() {
+  live items = job.current.kit.lenses.map(lens => {
+    name = wording.lens_name(lens)
+    Item { id: name, name, removal: :remove_lens(lens) }
+  })
+
+  <Shelf kind={:lens} items={@items} example="85 or 70-200"/>
+}
+
+view Rolls() {
+  live items = job.current.kit.backdrops().map(roll => Item {
+    id: "{roll.width}",
+    name: "{job.shown_in.length(roll.width)} roll",
+    removal: :remove_roll(roll),
+  })
+
+  <Shelf kind={:roll} items={@items} example="1.35 m or 53 in"/>
+}
+
+table Kind | legend: Str {
+  lens     | "Lenses"
+  roll     | "Rolls"
+}
+
+fn addition(kind: Kind, typed: Str) -> KitChange {
+  if kind == :lens {
+    return :add_lens(read_lens(typed) catch mistake {
+      fail Refused { reason: wording.lens_mistake(mistake) }
+    })
+  }
+
+  units = job.shown_in
+  cm = units.read(typed) else fail Refused { reason: "Write a width such as 1.35 m or 53 in." }
+  (least, most) = (units.at_least(narrowest_roll), units.spare(widest_roll))
+  :add_roll(Backdrop(RollWidth.of(cm)
+    else fail Refused { reason: "Enter from {least} to {most}." }))
+}
+
+view Shelf(kind: Kind, items: [Item], example: Str) {
+  var draft = ""
+  var mistake: Text? = none
+  var last_tried_on: Kit? = none
+
+  // Another tab's kit can arrive along with the refusal that it caused, which has to stay.
+  task forget_mistake {
+    restart on job.current.kit
+
+    if @last_tried_on.take() != job.current.kit { @mistake = none }
+  }
+
+  fn make(change: KitChange) {
+    @mistake = job.edit_kit(change).map(refusal => wording.refusal(refusal, job.shown_in))
+    @last_tried_on = job.current.kit
+  }
+
+  fn add() {
+    make(addition(kind, @draft) catch refused {
+      @mistake = refused.reason
+      return
+    })
+
+    if @mistake is none { @draft = "" }
+  }
+
+  <fieldset id="kit-{kind.name}">
+    <legend>{kind.legend}</legend>
+    <ul tabindex="-1">
+      for item in items {
+        <li>
+          {item.name}
+          <button
+            class="ghost icon small"
+            aria-label="Remove {item.name}"
+            on.click={make(item.removal)}
+          >
+            <Icon name={icons.x}/>
+          </button>
+        </li>
+      }
+    </ul>
+    <form on.submit={add()}>
+      <input
+        autocomplete="off"
+        aria-label="New {kind.name}"
+        aria-describedby="mistake-{kind.name}"
+        placeholder={example}
+        value={edit @draft}
+      />
+      <button>"Add {kind.name}"</button>
+    </form>
+    <small id="mistake-{kind.name}" class="danger mistake" role="alert">
+      <Prose text={@mistake else ""}/>
+    </small>
+  </fieldset>
+}
