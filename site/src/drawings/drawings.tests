@@ -45,3 +45,19 @@ test "the side view marks her space, and not the picture, when only she lacks he
   enter(tab, "Ceiling", "1.9")
   expect tab.count(css(".cramped")) == 0
 }
+
+test "the camera view has the sensor's shape, upright or on its side" {
+  (framing, is_upright) = each(("Headshot", true), ("Team of three", false))
+  tab = open_with([framing])
+  tab.click("My kit")
+  for (camera, long, short) in [
+    ("APS-C", 23.5, 15.6), ("Micro Four Thirds", 17.3, 13.0), ("Medium format", 43.8, 32.9),
+  ] {
+    tab.click(camera)
+    box = (tab.attribute(css(".viewfinder"), "viewBox") else "").words()
+      .list()
+      .filter_map(word => word.to_float())
+    shape = if is_upright { short / long } else { long / short }
+    expect (box[2] / box[3] - shape).abs() < 1e-9
+  }
+}

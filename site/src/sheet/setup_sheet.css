@@ -56,6 +56,7 @@ dt { color: #555; font-size: 0.6875rem; font-weight: 400 }
 dd { margin: 0; font-weight: 600 }
 dd small { display: block; color: #555; font-size: 0.6875rem; font-style: italic; font-weight: 400 }
 
+.absent { margin: 0.375rem 0 0; font-weight: 600 }
 .allowances { margin: 0.625rem 0 0; color: #555; font-size: 0.6875rem }
 
 @container (width < 34rem) {

@@ -5,6 +5,7 @@ import ../rules/fit { Problem, Reason }
 import ../rules/layout { Layout }
 import ../rules/plan { Status }
 import ../rules/room { Side }
+import ../rules/search
 import ../wording
 import ./mark_table { MarkTable }
 
@@ -58,6 +59,7 @@ view RoomAndKit() {
     for side in Side.all {
       <Entry label="Room {side.name}">{job.shown_in.length(job.current.room.span(side))}</Entry>
     }
+    <Entry label="Camera">{job.setup.camera.label}</Entry>
     <Entry label="Camera held">
       if job.setup.framing.is_upright() { "Upright" } else { "Landscape" }
     </Entry>
@@ -66,10 +68,18 @@ view RoomAndKit() {
     for part in Part.all {
       <Entry label={part.label}>
         {wording.name(option_in(job.setup, part), job.shown_in)}
+        if part == :lens and job.current.kit.zoom_for(job.setup.lens) is some(zoom) {
+          <Prose text=", on the {wording.lens_name(zoom)}"/>
+        }
         if job.current.choices.get(part) is none { <small>" (not yet chosen)"</small> }
       </Entry>
     }
   </dl>
+
+  // A printout has no verdict, and its clearances may all be fine.
+  for absent in search.missing(job.current.choices, job.current.kit) key absent.part() {
+    <p class="danger absent"><Prose text="{wording.absence(absent, job.shown_in)}."/></p>
+  }
 }
 
 view LineAndHeights() {
@@ -105,7 +115,7 @@ view Clearances() {
 
 view Allowances() {
   units = job.shown_in
-  words = "For a full-frame camera. What's spare is on top of "
+  words = "What's spare is on top of "
     + "{units.shortfall(layout.standing_space)} to stand in, "
     + "{units.shortfall(layout.stand_reach)} round each stand, "
     + "a ceiling of {units.shortfall(layout.standing_height)} to stand under "

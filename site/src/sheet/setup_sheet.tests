@@ -1,12 +1,14 @@
 import test_tabs { BrowserTab, css }
 import ../helpers {
-  chosen, enter, measured_mark, number, open_ready, open_with, plan_factor, show, varied_sheets,
+  add_lens, add_roll, chosen, enter, open_room, options_for, measured_mark, number, open_ready,
+  open_with, plan_factor, show, varied_sheets,
 }
 import ../rules/choices { Choices }
 import ../rules/kit { Framing }
 import ../rules/marks { Place, tape_marks }
-import ../rules/my_kit { sample_kit }
+import ../rules/my_kit { prime, sample_kit }
 import ../rules/plan { Plan }
+import ../rules/test_kits { kit_of }
 import ../rules/units { Units }
 
 with test_tabs
@@ -14,7 +16,8 @@ with test_tabs
 test "every figure on a finished sheet" {
   tab = open_ready()
   expect tab.texts(css(".stamp")) == ["Ready to tape"]
-  expect tab.texts(css("#room-entries dd")) == ["5.20 m", "3.40 m", "2.60 m", "Upright"]
+  expect tab.texts(css("#room-entries dd"))
+    == ["5.20 m", "3.40 m", "2.60 m", "Full frame", "Upright"]
   expect tab.texts(css("#kit-entries dd"))
     == ["Head and shoulders", "105 mm", "1.36 m paper", "1.50 m gap"]
   expect tab.texts(css("td.from-wall")) == ["0.30 m", "1.80 m", "3.90 m", "4.60 m"]
@@ -37,7 +40,7 @@ test "each figure is under the right heading, with the right instruction" {
   ]
 
   expect tab.texts(css("#room-entries dt"))
-    == ["Room length", "Room width", "Room height", "Camera held"]
+    == ["Room length", "Room width", "Room height", "Camera", "Camera held"]
   expect tab.texts(css("#height-entries dt"))
     == ["Centre line, from a side wall", "Lens height, held level", "Crossbar height, at least"]
   expect tab.texts(css("#clearances dt"))
@@ -218,4 +221,54 @@ test "no words on the sheet run out of their box, whatever its status and units"
       expect not tab.overflows_horizontally(css(".sheet :is(h2, h3, p, .stamp, dt, dd, td)"))
     }
   }
+}
+
+test "the sheet names the camera, and its figures follow the sensor" {
+  tab = open_room(520, 340, 260, ["Head and shoulders", "85 mm", "1.80 m paper", "1.00 m gap"])
+  tab.click("My kit")
+  for (camera, mark, keep_clear, crossbar, across) in [
+    ("Full frame", "3.00 m", "3.70 m", "1.68 m", "93 cm spare"),
+    ("APS-C", "3.91 m", "4.61 m", "1.60 m", "1.03 m spare"),
+    ("Medium format", "2.70 m", "3.40 m", "1.72 m", "77 cm spare"),
+    ("Micro Four Thirds", "4.84 m", "5.54 m", "1.57 m", "1.00 m spare"),
+  ] {
+    tab.click(camera)
+    expect tab.texts(css("#room-entries dd"))[3] == camera
+    expect tab.texts(css("td.from-wall"))[2..] == [mark, keep_clear]
+    expect tab.texts(css("#height-entries dd"))[1..] == ["1.05 m", crossbar]
+    expect tab.texts(css("#clearances dd"))[3] == across
+    expect_plan_to_match_sheet(tab, 520)
+  }
+
+  expect tab.texts(css("#verdict strong")) == ["Room 34 cm too short."]
+}
+
+test "the sheet names the zoom when no prime gives the focal length" {
+  tab = open_room(520, 340, 260, [], hers: kit_of([prime(85)], [272]))
+  tab.click("My kit")
+  add_lens(tab, "70-200")
+  add_roll(tab, "53 in")
+  tab.click("Remove 2.72 m roll")
+  expect options_for(tab, :lens) == ["70 mm", "85 mm", "105 mm", "135 mm", "200 mm"]
+  expect options_for(tab, :backdrop) == ["1.34 m paper"]
+
+  for option in ["Head and shoulders", "70 mm", "1.34 m paper", "1.00 m gap"] { tab.click(option) }
+  expect tab.texts(css("td.from-wall"))[2] == "2.70 m"
+  expect tab.texts(css("#kit-entries dd"))[1] == "70 mm, on the 70–200 mm zoom"
+  expect tab.attribute("200 mm", "aria-description") == "Unavailable. Room 80 cm too short."
+
+  tab.click("85 mm")
+  expect tab.texts(css("#kit-entries dd"))[1] == "85 mm"
+  tab.click("Remove 85 mm prime")
+  expect tab.texts(css("#kit-entries dd"))[1] == "85 mm, on the 70–200 mm zoom"
+  expect tab.texts(css(".stamp")) == ["Ready to tape"]
+}
+
+test "a printout says what has left her kit" {
+  tab = open_ready()
+  for label in ["My kit", "Remove 1.36 m roll", "Remove 105 mm prime"] { tab.click(label) }
+  tab.set_printing(true)
+  expect tab.texts(css(".stamp")) == ["Does not fit. Do not tape"]
+  expect tab.texts(css(".absent"))
+    == ["105 mm isn't in your kit.", "1.36 m paper isn't in your kit."]
 }
