@@ -9,7 +9,9 @@ import ./rules/plan { Plan }
 import ./rules/room { Room, Side }
 import ./rules/search { Objections }
 import ./rules/units { Units }
-import ./rules/ways_out { swaps }
+import ./rules/ways_out { Swap, swaps }
+
+pub const hopeless = "Nothing in your kit would do, in any room."
 
 pub fn name(option: Option, units: Units) -> Text {
   match option {
@@ -114,7 +116,13 @@ pub fn advice(stuck: Plan, advised: Plan, units: Units) -> Text {
 
 fn swap_sentences(stuck: Plan, way: Plan, units: Units) -> List<Text> {
   swaps(stuck.choices, way.choices)
-    .map(swap => "Swap {name(swap.from, units)} for {name(swap.to, units)}")
+    .map(swap => swap_sentence(swap, units))
+}
+
+// A roll that has left the kit can be the same to the nearest inch as one that's in it.
+fn swap_sentence(swap: Swap, units: Units) -> Text {
+  telling = if name(swap.from, units) == name(swap.to, units) { Units.metric } else { units }
+  "Swap {name(swap.from, telling)} for {name(swap.to, telling)}"
 }
 
 table adjective(side: Side) -> Str {

@@ -9,6 +9,16 @@ import ../wording
 
 var is_open = false
 
+// A dialog that's closing has to go before the focus can leave it.
+pub action open() {
+  restart if running
+
+  @is_open = true
+  await next_draw()
+  Window.focus("kit-toggle")
+  Window.scroll_to("kit")
+}
+
 pub view KitForm() {
   live hers = job.current.kit
 

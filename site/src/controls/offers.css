@@ -25,3 +25,4 @@ li { display: grid; margin: 0 }
 .offer:hover { background: var(--tape); color: var(--on-tape) }
 
 .advice { width: 100%; margin: 0 }
+.open-kit { width: fit-content }

@@ -21,3 +21,8 @@ pub view Offers(stuck: Plan, ways: [Plan], advice: Plan?, on.accept: Plan) {
     <p class="advice"><Prose text={wording.advice(stuck, advised, job.shown_in)}/></p>
   }
 }
+
+// This takes the place of offers and advice when her kit suits no room.
+pub view OpenKit(on.press) {
+  <button class="primary open-kit" on.click={on.press()}>"Open My kit"</button>
+}

@@ -5,7 +5,8 @@ import ../rules/choices { Choices, Part, option_in }
 import ../rules/search
 import ../rules/ways_out
 import ../wording
-import ./offers { Offers }
+import ./kit_form
+import ./offers { Offers, OpenKit }
 
 pub view Verdict() {
   <section id="verdict" class="verdict-{job.status.name}" aria-label="Next step" tabindex="-1">
@@ -32,17 +33,23 @@ view Draft() {
 
 view Conflict() {
   live conflicts = search.conflicts(job.current.choices, job.current.room, job.current.kit)
+  live is_hopeless = ways_out.is_hopeless(job.current.kit, kept: Choices {})
   live ways = ways_out.ways_out(job.current, kept: Choices {})
   live advice = ways_out.advice(job.current, kept: Choices {})
 
   <p>
     <strong class="danger"><Prose text={wording.complaints(@conflicts, job.shown_in)}/></strong>
-    "Your choices are as you left them. "
-    if @ways.is_empty() {
-      "Nothing fits this room against either wall."
+    if @is_hopeless {
+      {wording.hopeless}
+    } else if @ways.is_empty() {
+      "Your choices are as you left them. Nothing fits this room against either wall."
     } else {
-      "Any one of these would make it fit:"
+      "Your choices are as you left them. Any one of these would make it fit:"
     }
   </p>
-  <Offers stuck={job.current} ways={@ways} advice={@advice} on.accept={job.take_offer(value)}/>
+  if @is_hopeless {
+    <OpenKit on.press={kit_form.open()}/>
+  } else {
+    <Offers stuck={job.current} ways={@ways} advice={@advice} on.accept={job.take_offer(value)}/>
+  }
 }

@@ -1,5 +1,9 @@
-import test_tabs { BrowserTab, css }
-import ../helpers { chosen, enter, open_phone, open_ready, open_room, open_with }
+import test_tabs { BrowserTab, becomes_true, css }
+import ../helpers {
+  chosen, enter, open_phone, open_ready, open_room, open_with, options_for, measured_mark,
+}
+import ../rules/my_kit { prime }
+import ../rules/test_kits { kit_of }
 
 with test_tabs
 
@@ -159,4 +163,74 @@ test "on a phone, the verdict keeps 85 mm on one line" {
   phone = open_phone()
   line = phone.bounding_box(css("#verdict strong"))
   expect phone.bounding_box(css("#verdict span", showing: "85 mm")).height <= line.height
+}
+
+test "a camera that makes her setup too long is an ordinary conflict" {
+  choices: List<Text> = ["Head and shoulders", "85 mm", "1.80 m paper", "1.00 m gap"]
+  tab = open_room(430, 340, 260, choices)
+  for label in ["My kit", "APS-C"] { tab.click(label) }
+  expect chosen(tab) == choices and tab.texts(css("#verdict strong")) == ["Room 31 cm too short."]
+  expect tab.texts(css("#verdict :is(button, .advice)")) == [
+    "Swap Head and shoulders for Headshot",
+    "Swap 85 mm for 50 mm",
+    "Swap 1.00 m gap for 0.50 m gap",
+    "Ask for a room at least 4.61 m long.",
+  ]
+
+  tab.click("Undo")
+  expect tab.attribute(css("#kit .cameras button", text: "Full frame"), "aria-pressed") == "true"
+  expect tab.is_visible("Ready to tape")
+}
+
+test "a lens that leaves the kit stays chosen and drawn, until she swaps it" {
+  choices: List<Text> = ["Head and shoulders", "85 mm", "1.36 m paper", "1.00 m gap"]
+  tab = open_room(520, 340, 260, choices, hers: kit_of([prime(50), prime(85), prime(200)], [136]))
+  for label in ["My kit", "Remove 85 mm prime"] { tab.click(label) }
+  expect chosen(tab) == choices and options_for(tab, :lens) == ["50 mm", "85 mm", "200 mm"]
+  expect measured_mark(tab, "camera", room_length: 520) == 300
+  expect tab.texts(css("#verdict strong")) == ["85 mm isn't in your kit."]
+  expect tab.texts(css(".stamp")) == ["Does not fit. Do not tape"]
+  first_reasons = tab.texts(css(":is(#options-framing, #options-gap) strong + .complaint"))
+  expect first_reasons.count(reason => reason == "85 mm isn't in your kit") == 12
+  expect tab.attribute("Full length", "aria-description")
+    == "Unavailable. 85 mm isn't in your kit. Room 1.90 m too short. Paper 47 cm too narrow."
+  expect tab.texts(css("#verdict :is(button, .advice)")) == ["Swap 85 mm for 50 mm"]
+
+  tab.click("Swap 85 mm for 50 mm")
+  expect tab.texts(css("td.from-wall"))[2] == "2.30 m"
+  expect options_for(tab, :lens) == ["50 mm", "200 mm"]
+  for _ in 0..2 { tab.click("Undo") }
+  expect chosen(tab) == choices and tab.is_visible("Ready to tape")
+}
+
+test "a roll that has left the kit is good again once she adds it back" {
+  tab = open_ready()
+  for label in ["My kit", "Remove 1.36 m roll"] { tab.click(label) }
+  expect tab.texts(css("#verdict strong")) == ["1.36 m paper isn't in your kit."]
+  enter(tab, "New roll", "1.36")
+  expect tab.is_visible("Ready to tape")
+}
+
+test "a swap between rolls that look the same in feet tells them apart" {
+  tab = open_ready()
+  for label in ["My kit", "Remove 1.36 m roll", "Remove 1.00 m roll", "Feet"] { tab.click(label) }
+  enter(tab, "New roll", "4 ft 6 in")
+  expect tab.texts(css(".offer")) == ["Swap 1.36 m paper for 1.37 m paper"]
+}
+
+test "advice goes by her kit, though the sample would fit" {
+  tab = open_room(300, 300, 260, [], hers: kit_of([prime(135)], [272]))
+  expect_only_advice(tab, "Ask for a room at least 3.19 m long and 3.32 m wide.")
+}
+
+test "when her kit suits no room, the verdict says so, and its one button opens My kit" {
+  tab = open_room(800, 500, 300, [], hers: kit_of([prime(24)], [100]))
+  tab.resize(each(360, 1280), 640)
+  expect tab.count(css(".option")) == 14 and tab.count(css(".unavailable")) == 14
+  expect tab.texts(css("#verdict strong")) == ["Paper 8 cm too narrow. Camera 32 cm too close."]
+  expect tab.has_text(css("#verdict"), "Nothing in your kit would do, in any room.")
+  expect tab.texts(css("#verdict :is(button, .advice)")) == ["Open My kit"]
+  tab.click("Open My kit")
+  expect tab.is_focused(css("#kit-toggle"))
+  expect becomes_true(2s, () => 0.0 <= tab.bounding_box("New roll").y < 560.0)
 }

@@ -9,11 +9,17 @@ import ../rules/plan { Plan }
 import ../rules/search
 import ../rules/ways_out
 import ../wording
-import ./offers { Offers }
+import ./kit_form
+import ./offers { Offers, OpenKit }
 
 var asked_about: Option? = none
 
 pub fn explain(option: Option) { @asked_about = option }
+
+fn leave_for_kit() {
+  @asked_about = none
+  kit_form.open()
+}
 
 // Any change ends the question, whether it's an offer that she took or comes from elsewhere.
 task close_after_change {
@@ -40,6 +46,7 @@ view Explanation(option: Option) {
   live nearest = search.best_setup(@wished.choices, @wished.room, @wished.kit)
   live conflicts = search.conflicts(@wished.choices, @wished.room, @wished.kit)
   live kept = Choices {}.choosing(option)
+  live is_hopeless = ways_out.is_hopeless(@wished.kit, @kept)
   live ways = ways_out.ways_out(@wished, @kept)
   live advice = ways_out.advice(@wished, @kept)
   live kit = Part.all.map(part => wording.name(option_in(@nearest, part), job.shown_in))
@@ -59,9 +66,14 @@ view Explanation(option: Option) {
     <p class="muted"><Prose text="This is how it would look with {wording.listed(@kit)}."/></p>
   </div>
   <Drawings setup={@nearest} room={@wished.room} units={job.shown_in}/>
-  if @ways.is_empty() {
-    <p><Prose text="Nothing with {@name} fits this room against either wall."/></p>
+  if @is_hopeless {
+    <p>{wording.hopeless}</p>
+    <OpenKit on.press={leave_for_kit()}/>
+  } else {
+    if @ways.is_empty() {
+      <p><Prose text="Nothing with {@name} fits this room against either wall."/></p>
+    }
+    <h3><Prose text="To have {@name} anyway"/></h3>
+    <Offers stuck={@wished} ways={@ways} advice={@advice} on.accept={job.take_offer(value)}/>
   }
-  <h3><Prose text="To have {@name} anyway"/></h3>
-  <Offers stuck={@wished} ways={@ways} advice={@advice} on.accept={job.take_offer(value)}/>
 }

@@ -1,5 +1,7 @@
 import test_tabs { css }
-import ../helpers { chosen, enter, open_ready, open_room, open_with }
+import ../helpers { add_roll, chosen, enter, open_ready, open_room, open_with }
+import ../rules/my_kit { prime }
+import ../rules/test_kits { kit_of }
 
 with test_tabs
 
@@ -52,4 +54,32 @@ test "a low ceiling is put down to whichever needs more, she or the paper" {
   )
   tab.click(framing)
   expect tab.texts(css(".reason")) == [reason]
+}
+
+test "when nothing in her kit would do with the option, it leads to My kit" {
+  tab = open_room(800, 500, 300, [], hers: kit_of([prime(85)], [136]))
+  tab.resize(360, 640)
+  tab.click("Team of three")
+  expect tab.texts(css(".reason strong")) == ["Paper 1.12 m too narrow."]
+  expect tab.is_visible("Nothing in your kit would do, in any room.")
+  expect tab.count(css(".offer, .advice, dialog h3")) == 0
+
+  tab.click("Open My kit")
+  expect tab.count(css("dialog")) == 0 and tab.is_focused(css("#kit-toggle"))
+  expect 0.0 <= tab.bounding_box("New roll").y < 560.0
+  add_roll(tab, "2.72 m")
+  expect tab.attribute("Team of three", "aria-description") == "Standing, landscape"
+  expect chosen(tab).is_empty()
+}
+
+test "a choice that has left the kit is the first reason, and every offer swaps it" {
+  tab = open_ready()
+  for label in ["My kit", "Remove 1.36 m roll", "200 mm"] { tab.click(label) }
+  expect tab.texts(css(".reason strong"))
+    == ["1.36 m paper isn't in your kit.", "Room 1.30 m too short."]
+  expect tab.texts(css("dialog :is(.offer, .advice)"))
+    == ["Swap Head and shoulders for Headshot. Swap 1.36 m paper for 1.00 m paper"]
+
+  for label in ["Change nothing", "1.36 m paper"] { tab.click(label) }
+  expect tab.has_text(css("dialog"), "Nothing in your kit would do, in any room.")
 }
