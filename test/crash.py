@@ -92,8 +92,15 @@ def outlasts_crash(change):
             return becomes_true(lambda: browser.sheet() == hers)
 
 
+def pick_camera(browser):
+    browser.evaluate('document.querySelector("#kit-toggle").click()')
+    assert becomes_true(lambda: browser.evaluate('!!document.querySelector(".cameras")'))
+    browser.press("APS-C")
+
+
 CHANGES = {
     "her lens": lambda browser: browser.press("135 mm"),
+    "her kit": pick_camera,
     "her units": lambda browser: browser.press("Feet"),
     "her room": lambda browser: browser.enter(".side input", "4.37"),
     "the job's name": lambda browser: browser.enter(".sheet input", "Acme"),

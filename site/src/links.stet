@@ -6,6 +6,7 @@ import router
 import widgets/dialog
 import widgets/toasts
 import ./job { Job }
+import ./rules/my_kit { sample_kit }
 import ./warnings
 
 const prefix = "job="
@@ -35,7 +36,7 @@ task open_link {
   text = fragment.strip_prefix(prefix) else return
   if decode(text) is some(linked) {
     job.open_if_blank(linked)
-    if job.whole != linked and await agrees_to_replace() { job.open(linked) }
+    if job.whole != linked and await agrees_to_replace(linked) { job.open(linked) }
   } else {
     warnings.show("That link is damaged, so nothing was changed.")
   }
@@ -44,13 +45,18 @@ task open_link {
   router.replace("#")
 }
 
-fn agrees_to_replace() -> Bool {
+fn agrees_to_replace(linked: Job) -> Bool {
   // A link that's pasted into an open tab is announced as Back is, which would decline the
   // question.
   _ = await Window.next_frame()
+  var detail = "It replaces the whole sheet that's saved in this browser, including the job's name."
+  if job.current.kit != sample_kit and job.current.kit != linked.plan.kit {
+    detail.add(" Your kit would be replaced too.")
+  }
+
   await dialog.confirm(
     "Open the linked sheet?",
-    detail: "It replaces the whole sheet that's saved in this browser, including the job's name.",
+    detail: detail,
     accept: "Open it",
     decline: "Keep mine",
   )

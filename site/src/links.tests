@@ -1,5 +1,7 @@
 import test_tabs { css, open_tab, wait }
-import ./helpers { chosen, enter, open_with }
+import ./helpers { chosen, enter, kit_items, open_room, open_with }
+import ./rules/my_kit { OwnedLens }
+import ./rules/test_kits { kit_of }
 
 with test_tabs
 
@@ -80,4 +82,60 @@ test "the question warns her that the job's name goes too" {
   tab.type("Job", "Acme, room 4")
   tab.visit(link)
   expect tab.has_text(css("dialog"), "whole sheet") and tab.has_text(css("dialog"), "job's name")
+  expect not tab.has_text(css("dialog"), "Your kit")
+}
+
+fn link_with_a_zoom() -> Text {
+  hers = kit_of([OwnedLens { shortest: 70, longest: 200 }], [134])
+  tab = open_room(
+    520,
+    340,
+    260,
+    ["Head and shoulders", "70 mm", "1.34 m paper", "1.00 m gap"],
+    hers,
+  )
+  tab.click("Copy link")
+  "/#{(tab.copied() else "").cut('#').1 else ""}"
+}
+
+test "a link carries her kit, which outlasts Clear choices and a reload" {
+  phone = open_tab(link_with_a_zoom(), browser: "phone")
+  expect phone.count(css("dialog")) == 0 and phone.is_visible("Ready to tape")
+  expect phone.texts(css("#kit-entries dd"))[1] == "70 mm, on the 70–200 mm zoom"
+  phone.click("Clear choices")
+  phone.reload()
+  phone.click("My kit")
+  expect kit_items(phone) == ["Full frame", "70–200 mm zoom", "1.34 m roll"]
+}
+
+test "a link asks before it replaces a kit that she has changed, and says so" {
+  link = each(link_with_a_zoom(), earlier_link)
+  phone = open_tab("/", browser: "phone")
+  for label in ["My kit", "APS-C"] { phone.click(label) }
+  phone.visit(link)
+  expect phone.has_text(css("dialog"), "Your kit would be replaced too.")
+  (answer, camera) = each(("Keep mine", "APS-C"), ("Open it", "Full frame"))
+  phone.click(answer)
+  expect phone.texts(css("#room-entries dd"))[3] == camera
+}
+
+test "a link that has her own kit doesn't say that it would be replaced" {
+  link = link_with_a_zoom()
+  tab = open_tab("/")
+  tab.click("85 mm")
+  tab.visit(link)
+  expect tab.is_visible("Open the linked sheet?") and not tab.has_text(css("dialog"), "Your kit")
+}
+
+// The page copied this before it had My kit.
+const earlier_link: Text =
+  "/#job=eyJwbGFuIjp7InJvb20iOnsibGVuZ3RoIjo1MjAsIndpZHRoIjozNDAsImhlaWdodC"
+    + "I6MjYwfSwiY2hvaWNlcyI6eyJmcmFtaW5nIjoic2hvdWxkZXJzIiwibGVucyI6Im1tODUiLC"
+    + "JiYWNrZHJvcCI6ImNtMTgwIiwiZ2FwIjoiY20xMDAifX0sInVuaXRzIjoibWV0cmljIiwidG"
+    + "l0bGUiOiIifQ"
+
+test "a link from before My kit opens with the sample kit and the same marks" {
+  tab = open_tab(earlier_link)
+  expect tab.is_visible("Full frame, 6 lenses, 6 rolls") and tab.is_visible("Ready to tape")
+  expect tab.texts(css("td.from-wall")) == ["0.30 m", "1.30 m", "3.00 m", "3.70 m"]
 }
