@@ -121,6 +121,10 @@ pub fn add_lens(tab: BrowserTab, typed: Str) { enter(tab, "New lens", typed) }
 
 pub fn add_roll(tab: BrowserTab, typed: Str) { enter(tab, "New roll", typed) }
 
-pub fn kit_items(tab: BrowserTab) -> List<Text> { tab.texts(css("#kit :is([aria-pressed=true], li)")) }
+pub fn kit_items(tab: BrowserTab) -> List<Text> {
+  tab.texts(css("#kit :is([aria-pressed=true], li)"))
+}
 
-pub fn options_for(tab: BrowserTab, part: Part) -> List<Text> { tab.texts(css("#options-{part.name} strong")) }
+pub fn options_for(tab: BrowserTab, part: Part) -> List<Text> {
+  tab.texts(css("#options-{part.name} strong"))
+}

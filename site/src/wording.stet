@@ -115,8 +115,7 @@ pub fn advice(stuck: Plan, advised: Plan, units: Units) -> Text {
 }
 
 fn swap_sentences(stuck: Plan, way: Plan, units: Units) -> List<Text> {
-  swaps(stuck.choices, way.choices)
-    .map(swap => swap_sentence(swap, units))
+  swaps(stuck.choices, way.choices).map(swap => swap_sentence(swap, units))
 }
 
 // A roll that has left the kit can be the same to the nearest inch as one that's in it.

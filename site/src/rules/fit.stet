@@ -13,7 +13,10 @@ pub fn spare(setup: Setup, room: Room, reason: Reason) -> Int {
   claim has_enough(setup, room, reason, -result)
   claim not has_enough(setup, room, reason, -result - 1)
 
-  marks = Layout.of(setup)
+  spare_with(Layout.of(setup), setup, room, reason)
+}
+
+fn spare_with(marks: Layout, setup: Setup, room: Room, reason: Reason) -> Int {
   match reason {
     :short_room => room.length - marks.standing_limit
     :narrow_room => room.width - (setup.backdrop.width + 2 * stand_reach)
@@ -35,8 +38,17 @@ pub fn shortfall(setup: Setup, room: Room, reason: Reason) -> Int {
 pub fn total_shortfall(setup: Setup, room: Room) -> Int {
   claim result >= 0
   claim (result == 0) == really_fits(setup, room)
+  claim result == Reason.all.sum(reason => shortfall(setup, room, reason))
 
-  Reason.all.sum(reason => shortfall(setup, room, reason))
+  // A search spends its time here, so the layout is only worked out once.
+  marks = Layout.of(setup)
+  var total = 0
+  for reason in Reason.all {
+    left = spare_with(marks, setup, room, reason)
+    if left < 0 { total -= left }
+  }
+
+  total
 }
 
 pub fn fits(setup: Setup, room: Room) -> Bool {

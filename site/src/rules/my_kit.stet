@@ -8,6 +8,11 @@ pub const most_items = 8
 // Rolls that are this near in width count as the same.
 pub const roll_tolerance = 2
 
+// A zoom gives those of these that are between its ends.
+const zoom_stops = [
+  Lens(24), Lens(35), Lens(50), Lens(70), Lens(85), Lens(105), Lens(135), Lens(200),
+]
+
 // A prime's two ends are the same.
 pub data OwnedLens { shortest: FocalLength, longest: FocalLength } where shortest <= longest
 
@@ -19,8 +24,7 @@ pub fn OwnedLens.is_zoom(self) -> Bool { @shortest < @longest }
 
 fn OwnedLens.gives(self, lens: Lens) -> Bool {
   mm = lens.focal_length
-  is_marked = mm is 24 | 35 | 50 | 70 | 85 | 105 | 135 | 200
-  mm == @shortest or mm == @longest or (is_marked and @shortest < mm < @longest)
+  mm == @shortest or mm == @longest or (@shortest < mm < @longest and zoom_stops.has(lens))
 }
 
 fn are_alike(a: Backdrop, b: Backdrop) -> Bool { (a.width - b.width).abs() <= roll_tolerance }
@@ -57,14 +61,21 @@ pub fn Kit.gives(self, lens: Lens) -> Bool {
 pub fn Kit.focal_lengths(self) -> List<Lens> {
   claim every lens: Lens { result.has(lens) == @gives(lens) }
 
-  kit.every_lens().filter(lens => @gives(lens))
+  var found = zoom_stops.filter(lens => @gives(lens))
+  for owned in @lenses {
+    for end in [Lens(owned.shortest), Lens(owned.longest)] {
+      if not found.has(end) { found.push(end) }
+    }
+  }
+
+  found.sorted_by(lens => lens.focal_length)
 }
 
 // These are in rising order too.
 pub fn Kit.backdrops(self) -> List<Backdrop> {
   claim every backdrop: Backdrop { result.has(backdrop) == @rolls.has(backdrop) }
 
-  kit.every_backdrop().filter(backdrop => @rolls.has(backdrop))
+  @rolls.sorted_by(roll => roll.width)
 }
 
 // The zoom to put on the camera, which is none if a prime would do.

@@ -32,6 +32,7 @@ spec fn completes(setup: Setup, choices: Choices, kit: Kit) -> Bool {
 
 fn completions(choices: Choices, kit: Kit) -> List<Setup> {
   claim every setup: Setup { result.has(setup) == completes(setup, choices, kit) }
+  claim not result.is_empty()
 
   lenses = chosen_or(choices.lens, kit.focal_lengths())
   backdrops = chosen_or(choices.backdrop, kit.backdrops())
@@ -98,11 +99,26 @@ pub fn best_setup(choices: Choices, room: Room, kit: Kit) -> Setup {
     if completes(other, choices, kit) { badness(result, room) <= badness(other, room) }
   }
 
+  least_bad(completions(choices, kit), room, kit)
+}
+
+// Of setups that are equally bad, it takes the first that's nearest to the usual one.
+fn least_bad(setups: [Setup], room: Room, kit: Kit) -> Setup {
+  require not setups.is_empty()
+  claim setups.has(result)
+  claim every other in setups { badness(result, room) <= badness(other, room) }
+
   (usual, lists) = (usual_setup(kit), Lists.of(kit))
-  prove completions(choices, kit).has(choices.filled_from(usual))
-  best =
-    completions(choices, kit).min_by(setup => (badness(setup, room), lists.steps(usual, setup)))
-  best else panic("any choices can be completed")
+  var best = setups[0]
+  var least = (badness(best, room), lists.steps(usual, best))
+  for setup in setups {
+    miss = badness(setup, room)
+    if miss > least.0 { continue }
+    rank = (miss, lists.steps(usual, setup))
+    if rank < least { (best, least) = (setup, rank) }
+  }
+
+  best
 }
 
 fn badness(setup: Setup, room: Room) -> (Bool, Int) {
@@ -129,9 +145,12 @@ pub fn conflicts(choices: Choices, room: Room, kit: Kit) -> Objections {
   claim result.missing == missing(choices, kit)
   claim are_problems_of(result.problems, best_setup(choices, room, kit), room)
 
+  // Finding one setup that fits is far quicker than finding the best.
+  setups = completions(choices, kit)
+  has_space = setups.any(setup => fits(setup, room))
   Objections {
     missing: missing(choices, kit),
-    problems: fit.problems(best_setup(choices, room, kit), room),
+    problems: if has_space { [] } else { fit.problems(least_bad(setups, room, kit), room) },
   }
 }
 

@@ -166,7 +166,13 @@ fn upheaval(choices: Choices, setup: Setup, lists: Lists) -> (Int, Int) {
 }
 
 fn changed_parts(choices: Choices, setup: Setup) -> List<Part> {
-  swaps(choices, moved_to(choices, setup)).map(swap => swap.part)
+  hers = choices.filled_from(setup)
+  Part.all.filter(part => match part {
+    :framing => hers.framing != setup.framing
+    :lens => hers.lens != setup.lens
+    :backdrop => hers.backdrop != setup.backdrop
+    :gap => hers.gap != setup.gap
+  })
 }
 
 // The ways to stay in the plan's room by giving up some choices.
@@ -186,7 +192,9 @@ fn compromises(plan: Plan, kept: Choices) -> List<Setup> {
   lists = Lists.of(plan.kit)
   owned_setups(kept, plan.kit)
     .filter(setup => fits(setup, plan.room))
-    .sorted_by(setup => upheaval(plan.choices, setup, lists))
+    .map(setup => (upheaval(plan.choices, setup, lists), setup))
+    .sorted_by(ranked => ranked.0)
+    .map(ranked => ranked.1)
 }
 
 // Leaves out a setup if it changes all the parts that an earlier one does.
