@@ -4,10 +4,11 @@ import random
 import test_tabs { BrowserTab, css, open_blank_tab, open_tab }
 import ./job { Job }
 import ./rules/choices { Choices, Option, Part }
-import ./rules/kit { Backdrop, Framing, Gap, Lens }
-import ./rules/my_kit { Kit, sample_kit }
+import ./rules/kit { Camera, Framing, Gap, Lens }
+import ./rules/my_kit { Kit, OwnedLens, sample_kit }
 import ./rules/plan { Plan, Status }
 import ./rules/room { Room, Span }
+import ./rules/test_kits { kit_of }
 import ./rules/units { Units }
 import ./wording
 
@@ -69,11 +70,15 @@ pub fn swipe(phone: BrowserTab, target: Str, across: F64, down: F64) {
 // The tab takes the sheet as it would from another tab, without reloading.
 pub fn show(tab: BrowserTab, sheet: Job) { tab.store(:unsent, "job", json.encode(sheet)) }
 
-// A sheet for each lens with this framing, in rooms where some setups fit and others don't.
+// A sheet for each of the sample's lenses with this framing, in rooms where some setups fit and
+// others don't. The other cameras have one each, which include the widest view and the narrowest.
 pub fn varied_sheets(framing: Framing) -> List<Job> {
   var dice = random.new(Int(framing))
   var sheets = List<Job>()
-  for lens in sample_kit.focal_lengths() {
+  zoom = OwnedLens { shortest: 12, longest: 300 }
+  others = [(Camera.aps_c, Lens(70)), (Camera.micro_four_thirds, Lens(300)), (Camera.medium_format, Lens(12))]
+    .map(((camera, lens)) => (kit_of([zoom], [51, 135, 271, 500], camera), lens))
+  for (hers, lens) in sample_kit.focal_lengths().map(it => (sample_kit, it)) + others {
     room = Room {
       length: 300 + dice.below(800),
       width: 220 + dice.below(300),
@@ -83,11 +88,11 @@ pub fn varied_sheets(framing: Framing) -> List<Job> {
     choices = Choices {
       framing,
       lens,
-      backdrop: sample_kit.rolls.get(dice.below(8)),
+      backdrop: hers.rolls.get(dice.below(8)),
       gap: Gap.all.get(dice.below(8)),
     }
 
-    sheets.push(Job { plan: Plan { room, choices }, units: Units.all[dice.below(2)] })
+    sheets.push(Job { plan: Plan { room, choices, kit: hers }, units: Units.all[dice.below(2)] })
   }
 
   sheets

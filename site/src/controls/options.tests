@@ -88,3 +88,19 @@ test "on many sheets, each option shows what the rules say of it" {
     expect_options_to_follow_rules(tab, sheet.plan, sheet.units)
   }
 }
+
+test "a lens is described and suggested by its full-frame equivalent" {
+  tab = open_with([])
+  for label in ["My kit", "APS-C"] { tab.click(label) }
+
+  // These are like 54, 77, 130, 161 and 207 mm.
+  expect tab.texts(css("#options-lens strong + span"))[..5] == [
+    "Normal, feels close",
+    "Classic portrait",
+    "Flattens features",
+    "Flattens features",
+    "Very compressed",
+  ]
+
+  expect tab.texts(css("#options-lens .suggested strong")) == ["50 mm"]
+}

@@ -1,7 +1,7 @@
 import ./choices { Part }
 import ./kit { Camera }
 import ./my_kit { OwnedLens, prime, sample_kit }
-import ./test_kits { kit_of }
+import ./test_kits { Story, kit_of, largest_kit }
 
 const office = Room { length: 480, width: 320, height: 250 }
 
@@ -78,5 +78,27 @@ test "choices that have left the kit count against a setup, beside its other tro
   expect conflicts(choices, office, kit_of([prime(85)], [136])) == Objections {
     missing: [:lens(Lens(200)), :backdrop(Backdrop(180))],
     problems: [Problem { reason: :short_room, shortfall: 70 }],
+  }
+}
+
+expect completions(Choices {}, largest_kit()).size == 6 * 24 * 8 * 6
+
+test "any kit's options rise strictly, and the search has them in the same order" (story: Story) {
+  hers = story.kit()
+  for (part, searched) in [
+    (Part.lens, hers.focal_lengths().map(it => Option.lens(it))),
+    (Part.backdrop, hers.backdrops().map(it => Option.backdrop(it))),
+  ] {
+    options = part.options(story.choices(hers), hers)
+    expect options.filter(option => option.is_in(hers)) == searched
+    for at in 1..options.size { expect size_of(options[at - 1]) < size_of(options[at]) }
+  }
+}
+
+fn size_of(option: Option) -> Int {
+  match option {
+    :lens(lens) => lens.focal_length
+    :backdrop(backdrop) => backdrop.width
+    else => panic("only lenses and rolls have a size")
   }
 }
