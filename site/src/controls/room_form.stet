@@ -33,7 +33,20 @@ view SideField(side: Side) {
   task forget_mistake {
     restart on @written
 
+    complain.stop()
     @mistake = none
+  }
+
+  // A mistake moves all that's below it. If she left the field by pressing something, that has to
+  // stay where it is until she lets go.
+  action complain(text: Text) {
+    restart if running
+
+    if not Window.find(":active", "id").is_empty() {
+      await Window.wait_for(["mouseup", "pointercancel", "keyup"])
+    }
+
+    @mistake = text
   }
 
   // Feet are shown rounded, so typing what's already there may change the room, though the browser
@@ -42,13 +55,13 @@ view SideField(side: Side) {
     typed = @draft.take() else return
     units = job.shown_in
     length = units.read(typed) else {
-      @mistake = "Still {@written}. Write a length such as {units.example}."
+      complain("Still {@written}. Write a length such as {units.example}.")
       return
     }
 
     entered = Span.of(length) else {
       (least, most) = (units.shortfall(shortest_span), units.spare(longest_span))
-      @mistake = "Still {@written}. Enter from {least} to {most}."
+      complain("Still {@written}. Enter from {least} to {most}.")
       return
     }
 

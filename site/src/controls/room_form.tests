@@ -1,4 +1,4 @@
-import test_tabs { css }
+import test_tabs { css, role }
 import ../helpers { chosen, enter, open_phone, open_ready, open_room, open_with, show, swipe }
 import ../job { Job }
 import ../rules/choices { Choices }
@@ -132,4 +132,14 @@ test "a drag covers the usual rooms, 5 cm at a time" {
     expect ["min", "max", "step"].filter_map(name => tab.attribute(slider, name))
       == ["150", most, "5"]
   }
+}
+
+test "a press lands, though leaving a side's field brings up its mistake" {
+  tab = open_phone()
+  tab.click("My kit")
+  tab.type("Ceiling", "-1")
+  button = each("Micro Four Thirds", "Headshot")
+  if each(true, false) { tab.click(button) } else { tab.tap(button) }
+  expect tab.attribute(role(:button, button), "aria-pressed") == "true"
+  expect tab.texts(css("#mistake-height")) == ["Still 2.60 m. Write a length such as 4.8 m."]
 }
