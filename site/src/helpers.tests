@@ -76,8 +76,11 @@ pub fn varied_sheets(framing: Framing) -> List<Job> {
   var dice = random.new(Int(framing))
   var sheets = List<Job>()
   zoom = OwnedLens { shortest: 12, longest: 300 }
-  others = [(Camera.aps_c, Lens(70)), (Camera.micro_four_thirds, Lens(300)), (Camera.medium_format, Lens(12))]
-    .map(((camera, lens)) => (kit_of([zoom], [51, 135, 271, 500], camera), lens))
+  others = [
+    (Camera.aps_c, Lens(70)),
+    (Camera.micro_four_thirds, Lens(300)),
+    (Camera.medium_format, Lens(12)),
+  ].map(((camera, lens)) => (kit_of([zoom], [51, 135, 271, 500], camera), lens))
   for (hers, lens) in sample_kit.focal_lengths().map(it => (sample_kit, it)) + others {
     room = Room {
       length: 300 + dice.below(800),

@@ -38,10 +38,15 @@ pub fn Lens.equivalent(self, camera: Camera) -> Int { (@focal_length * camera.cr
 pub fn every_lens() -> List<Lens> {
   claim every lens: Lens { result.has(lens) }
 
-  List.filled_by(
+  lenses = List.filled_by(
     longest_focal_length - shortest_focal_length + 1,
     at => Lens(shortest_focal_length + at),
   )
+  prove every lens: Lens {
+    lenses[lens.focal_length - shortest_focal_length] == lens and lenses.has(lens)
+  }
+
+  lenses
 }
 
 pub const narrowest_roll = 50
@@ -56,7 +61,12 @@ pub fn Backdrop.new(width: RollWidth) -> Backdrop { Backdrop { width } }
 pub fn every_backdrop() -> List<Backdrop> {
   claim every backdrop: Backdrop { result.has(backdrop) }
 
-  List.filled_by(widest_roll - narrowest_roll + 1, at => Backdrop(narrowest_roll + at))
+  backdrops = List.filled_by(widest_roll - narrowest_roll + 1, at => Backdrop(narrowest_roll + at))
+  prove every roll: Backdrop {
+    backdrops[roll.width - narrowest_roll] == roll and backdrops.has(roll)
+  }
+
+  backdrops
 }
 
 // The gap is the distance from the paper to the sitter.

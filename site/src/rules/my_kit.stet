@@ -61,14 +61,21 @@ pub fn Kit.gives(self, lens: Lens) -> Bool {
 pub fn Kit.focal_lengths(self) -> List<Lens> {
   claim every lens: Lens { result.has(lens) == @gives(lens) }
 
-  var found = zoom_stops.filter(lens => @gives(lens))
-  for owned in @lenses {
-    for end in [Lens(owned.shortest), Lens(owned.longest)] {
-      if not found.has(end) { found.push(end) }
-    }
+  ends = @lenses.map(owned => Lens(owned.shortest)) + @lenses.map(owned => Lens(owned.longest))
+  distinct(ends + zoom_stops.filter(lens => @gives(lens))).sorted_by(lens => lens.focal_length)
+}
+
+fn distinct(lenses: [Lens]) -> List<Lens> {
+  claim every lens: Lens { result.has(lens) == lenses.has(lens) }
+
+  var found = List<Lens>()
+  for at, next in lenses {
+    invariant every lens: Lens { found.has(lens) == lenses[..at].has(lens) }
+
+    if not found.has(next) { found.push(next) }
   }
 
-  found.sorted_by(lens => lens.focal_length)
+  found
 }
 
 // These are in rising order too.

@@ -1,7 +1,7 @@
 // Which options are still available. A kit is small, so every complete setup is tried.
 import ./choices { Choices, Option, Part }
 import ./fit { Problem, Reason, are_problems_of, fits, shortfall, total_shortfall }
-import ./kit { Backdrop, Framing, Gap, Lens, Setup }
+import ./kit { Backdrop, Camera, Framing, Gap, Lens, Setup }
 import ./my_kit { Kit }
 import ./needs { has_focal_length, is_owned, really_fits }
 import ./room { Room, largest_room }
@@ -34,22 +34,48 @@ fn completions(choices: Choices, kit: Kit) -> List<Setup> {
   claim every setup: Setup { result.has(setup) == completes(setup, choices, kit) }
   claim not result.is_empty()
 
-  lenses = chosen_or(choices.lens, kit.focal_lengths())
-  backdrops = chosen_or(choices.backdrop, kit.backdrops())
-  gaps = chosen_or(choices.gap, Gap.all)
-  chosen_or(choices.framing, Framing.all)
-    .flat_map(
-      framing => lenses.flat_map(lens => backdrops.flat_map(backdrop => gaps.map(gap => Setup {
-        camera: kit.camera,
-        framing,
-        lens,
-        backdrop,
-        gap,
-      })))
-    )
+  shots =
+    pairs(chosen_or(choices.framing, Framing.all), chosen_or(choices.lens, kit.focal_lengths()))
+  backgrounds = pairs(chosen_or(choices.backdrop, kit.backdrops()), chosen_or(choices.gap, Gap.all))
+  setups = combinations(kit.camera, shots, backgrounds)
+  prove setups.has(choices.filled_from(usual_setup(kit)))
+  setups
 }
 
-fn chosen_or<T: Copy>(chosen: T?, all: [T]) -> List<T> {
+fn pairs<A: Copy + Equal, B: Copy + Equal>(firsts: [A], seconds: [B]) -> List<(A, B)> {
+  claim every pair: (A, B) {
+    result.has(pair) == (firsts.has(pair.0) and seconds.has(pair.1))
+  }
+
+  firsts.flat_map(first => seconds.map(second => (first, second)))
+}
+
+fn combinations(
+  camera: Camera,
+  shots: [(Framing, Lens)],
+  backgrounds: [(Backdrop, Gap)],
+) -> List<Setup> {
+  claim every setup: Setup {
+    result.has(setup)
+      == (setup.camera == camera
+        and shots.has((setup.framing, setup.lens))
+        and backgrounds.has((setup.backdrop, setup.gap)))
+  }
+
+  shots.flat_map(((framing, lens)) => backgrounds.map(((backdrop, gap)) => Setup {
+    camera,
+    framing,
+    lens,
+    backdrop,
+    gap,
+  }))
+}
+
+fn chosen_or<T: Copy + Equal>(chosen: T?, all: [T]) -> List<T> {
+  claim every item: T {
+    result.has(item) == (chosen == item or (chosen is none and all.has(item)))
+  }
+
   if chosen is some(one) { [one] } else { all }
 }
 
