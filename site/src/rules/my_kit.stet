@@ -69,9 +69,7 @@ fn distinct(lenses: [Lens]) -> List<Lens> {
   claim every lens: Lens { result.has(lens) == lenses.has(lens) }
 
   var found = List<Lens>()
-  for at, next in lenses {
-    invariant every lens: Lens { found.has(lens) == lenses[..at].has(lens) }
-
+  for next in lenses {
     if not found.has(next) { found.push(next) }
   }
 
