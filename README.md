@@ -3,7 +3,8 @@
 Choose framing, lens and backdrop for the room you've been given, and get the distances to tape on
 the floor.
 
-1. Enter the room's length, width and ceiling, in metres or in feet and inches.
+1. Enter the room's length, width and ceiling, in metres or in feet and inches. Open "My kit" to
+   put in your own camera, lenses and rolls.
 2. Choose framing, lens, backdrop width and the gap behind the sitter, in any order. Until you've
    chosen all four, the plan fills the rest with suggestions, and the sheet is stamped as a draft.
 3. A striped option is unavailable, and says why and by how much. Press it to see the trouble drawn,
@@ -25,10 +26,14 @@ only been tried in Chromium.
   that. Advice is rounded up, and asks for 15 ft 2 in.
 - **The crossbar's height is shown to the nearest inch too.** It can read half an inch low, within
   its 5 cm margin.
+- **So is a roll's width.** A 1.36 m roll is shown as 4 ft 6 in, but typing that adds one of 1.37 m.
+  If she had chosen the first and removed it, a swap between the two gives both in metres.
 - **A browser keeps one sheet,** so planning a second room replaces the first, even in another tab.
   Undo doesn't outlast that, a link or a reload. She can keep a link.
 - **Of two tabs' saves within a few milliseconds, one may be lost,** since a browser has no lock on
   its storage. The tab that loses says that the sheet was changed in another.
+- **The page as it was before My kit can't read a newer sheet or link** that has a lens or a roll
+  chosen, and drops the kit from any other. So reload a tab that's been open since then.
 
 ## My kit
 
@@ -84,25 +89,29 @@ next multiple of 5 cm, anywhere from 1 to 50 m, and Page Up and Page Down take a
 
 ## The rules
 
-The proofs cover every room and all choices, and show that working out the options, a change, the
-status, the offers, the advice or the marks never panics. They stop where a view begins, since no
-claim can say what's drawn. No rule is left to a check at run time.
+The proofs cover every kit, every room and all choices, and show that working out the options, a
+change, the status, the offers, the advice or the marks never panics. They stop where a view begins,
+since no claim can say what's drawn. No rule is left to a check at run time.
 
 **An option is available exactly when some complete setup still fits with it.** That setup has to
-keep her choices in the other three parts, so one lens never rules out another.
+come from her kit, and keep her choices in the other three parts, so one lens never rules out
+another.
 
 - Proved: this rule, against the table above as rules/needs.stet states it. That shares only the
-  kit's lists with the code, and has its own geometry, sensor and clearances.
+  framings and gaps with the code, and has its own geometry, sensors, zoom stops and clearances.
+- Proved: no available option needs anything outside her kit, and a sheet that does is a conflict.
 - Proved: a setup that fits leaves her space to stand, under a ceiling of at least 1.90 m, and keeps
   the sides and top of the picture on the paper. Where the floor is in the picture, the paper is
   pulled out far enough to cover it. Choices that fit still do in a larger room, or with a part left
   open.
-- Proved: each part's list has all its options. An unavailable one has every reason that applies and
-  no other, each with a shortfall that's above zero and exact to the centimetre.
+- Proved: each part's list has just the kit's options and her choice. An unavailable one has every
+  reason that applies and no other. Each is a choice that has left the kit, or has a shortfall that's
+  above zero and exact to the centimetre.
 - While parts are open, the reasons are those of the setup that misses by the fewest centimetres in
   all, preferring one that only lacks space. That the search finds such a setup is proved.
-- Only tested: the kit's numbers, which of the setups that fit is suggested, and that each option
-  on the page shows what the rules say of it.
+- Only tested: the numbers of the framings, the gaps and the sample, the order of options and
+  reasons, their descriptions, which of the setups that fit is suggested, and that each option on the
+  page shows what the rules say of it.
 
 **The page never silently changes a choice.**
 
@@ -110,13 +119,16 @@ keep her choices in the other three parts, so one lens never rules out another.
   choosing or reopening another part, leaves a choice as it was and an open part open. Choosing an
   unavailable option changes nothing. Accepting suggestions takes the setup that the drawings are
   given, if it fits.
+- Proved: editing the kit changes neither the room nor the choices. It changes just the item that she
+  named, or nothing if it's refused, which is exactly when it would break the kit's limits.
+- Only tested: the reading of a typed lens or roll, and which reason a refusal gives.
 - Proved: the units and the job's name don't affect the room or the choices. An offer, a suggestion
-  or an Undo does nothing if the saved room or choices are no longer those that it was made from.
+  or an Undo does nothing if the saved room, choices or kit aren't those that it was made from.
 - Checked by the compiler, for every handler and task: only `save` in job.stet writes to storage, and
-  each function that changes the room or the choices is only called by way of its own control.
+  each function that changes the room, the choices or the kit is only called by its own control.
 - Proved, by Stet's experimental model of a page: a link only replaces the sheet after she agrees,
-  or if what's saved is just the sample room, with no choices and no name. No warning is given a
-  time limit, since she may not be looking.
+  or if what's saved is just the sample room and kit, with no choices and no name. No warning is given
+  a time limit, since she may not be looking.
 - Only tested: that `save` and the short functions that call it pass on the right change, and that a
   control asks for it just when it's pressed. So are Undo's history, saving, and the notice when a
   saved sheet can't be read.
@@ -134,11 +146,13 @@ gives the least size to ask for, of each side that falls short.
   exactly when she has made four choices that fit.
 - Proved: no offer changes the room's measurements, except to exchange its length and width. The
   other wall comes first if it's enough. There's no offer exactly when nothing fits against either
-  wall, or in "Why not" when nothing with that option does.
-- Proved: there's always an offer or advice, for a conflict and for an unavailable option. Each
-  leads to choices that fit, leaves open parts open, and keeps the option that she asked about.
+  wall, or in "Why not" when nothing with that option does. No offer or advice changes the kit.
+- Proved: there's an offer or advice, for a conflict and for an unavailable option, exactly when
+  something in her kit would fit some room, with that option if there is one. That's always so for
+  the sample and its options. Each leads to choices that fit and are in her kit, leaves open parts
+  open, and keeps the option that she asked about.
 - Proved: if any room would suit her choices, there's advice that keeps them. If none would, there's
-  advice just when there's no offer, and it has swaps.
+  advice just when there's no offer but her kit would do in some room, and it has swaps.
 - Only tested: that the swaps for her own wall change as little as they can, that each button takes
   its own offer and names all that it changes, and that advice can't be pressed. So is that the
   advised room is the least, and that typing its sizes as they're written, in either unit, is enough.
@@ -152,8 +166,9 @@ The whole plan is printed, however she has zoomed.
 - Proved: the sitter's mark leaves the chosen gap, and the camera's is on the nearest centimetre that
   takes in the framing. The width of the view, the crossbar's height and the paper's edge are right
   to the centimetre, rounded up.
-- Only tested: all that's drawn and printed. For every framing with every lens, page tests measure
-  the plan against its own walls, as a ruler would, and compare that with the sheet.
+- Only tested: all that's drawn and printed. For every framing, with every sample lens and on every
+  camera, page tests measure the plan against its own walls, as a ruler would, and compare that with
+  the sheet.
 - Only tested: that nothing hides a strip of tape, that the plan's labels can be read on a phone, and
   that a sentence keeps each number on the same line as its unit.
 - Only tested: the reading of lengths, and the writing of each one up to 50 m, in both units.
@@ -162,10 +177,12 @@ The whole plan is printed, however she has zoomed.
 
 In site/src, rules/ has the kit, the geometry and the search, with their claims and no page in them.
 job.stet has the state, and app.stet the claims about who may change it. controls/, drawings/ and
-sheet/ have the views. To use your own kit and clearances, edit rules/kit.stet and rules/layout.stet.
-A new sensor or clearance also has to go in the claims, starting with rules/needs.stet. If a list no
-longer has six options, the numbering in rules/search.stet has to follow.
+sheet/ have the views. The cameras, framings and gaps are in rules/kit.stet, her own kit is in
+rules/my_kit.stet, and the clearances are in rules/layout.stet. A new sensor or clearance also has to
+go in the claims, starting with rules/needs.stet.
 
 The page uses Stet's look, icons, dialog, toasts, tooltips, shortcuts, data_table, zoomable and undo.
 It leaves out tabs, since the three drawings are meant to be seen together, and it doesn't put the
-options in a popup, since their reasons have to stay in sight.
+options in a popup, since their reasons have to stay in sight. My kit doesn't use MultiSelect, since
+that ends an entry at a comma, and a width can be typed as "1,36". Nor is it a dialog, so that she
+can see the options change, and reach Undo, while she edits it.
