@@ -1,5 +1,6 @@
 import ./helpers { option_named }
 import ./rules/choices { Choices, Part }
+import ./rules/kit { Backdrop }
 import ./rules/my_kit { sample_kit }
 import ./rules/test_kits { Story, picked }
 
@@ -15,8 +16,13 @@ fn carry_out(words: Str, stuck: Plan, units: Units) -> Plan {
       }
     } else {
       (from, to) = (sentence.strip_prefix("Swap ") else panic("no such offer")).cut_text(" for ")
-      taken = option_named(to else "", units, stuck.kit)
-      expect stuck.choices.get(taken.part()).map(given_up => name(given_up, units)) == from
+      written_in = if from.ends_with(" m paper") { Units.metric } else { units }
+      taken = option_named(to else "", written_in, stuck.kit)
+      given_up = stuck.choices.get(taken.part()) else panic("that part is open")
+      expect name(given_up, written_in) == from
+
+      // A swap only leaves her units for two rolls that look the same in them.
+      expect (written_in != units) == (name(given_up, units) == name(taken, units))
       plan.choices = plan.choices.choosing(taken)
     }
   }
@@ -94,4 +100,14 @@ test "advice names the sides in order, and rounds up in feet" {
   way = Plan { ..stuck, room: Room { length: 331, width: 203, height: 201 } }
   expect advice(stuck, way, :imperial)
     == "Ask for a room at least 10 ft 11 in long, 6 ft 8 in wide and 6 ft 8 in high."
+}
+
+test "advice in feet tells apart two rolls that look the same" {
+  stuck = Plan {
+    room: Room { length: 500, width: 150, height: 250 },
+    choices: Choices { backdrop: Backdrop(219) },
+  }
+
+  expect ways_out.advice(stuck, Choices {}).map(way => advice(stuck, way, :imperial))
+    == "Ask for a room at least 9 ft 2 in wide. Swap 2.19 m paper for 2.18 m paper."
 }
