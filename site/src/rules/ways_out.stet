@@ -230,6 +230,16 @@ fn larger_room(plan: Plan, kept: Choices) -> Plan? {
     .filter(other => fits(other, largest_room))
     .min_by(other => (upheaval(plan.choices, other, lists), total_shortfall(other, plan.room)))
 
+  // If a setup with all her choices would do, the one that was found changes none either.
+  prove every other: Setup {
+    if kept.allow(other)
+        and plan.choices.allow(other)
+        and is_owned(other, plan.kit)
+        and really_fits(other, largest_room) {
+      plan.choices.allow(setup)
+    }
+  }
+
   Plan { ..plan, room: grown_for(setup, plan.room), choices: moved_to(plan.choices, setup) }
 }
 
