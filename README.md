@@ -19,6 +19,15 @@ only been tried in Chromium.
     stet test --thorough --scripts    # runs the tests, which need Chromium and Python
     stet release                      # writes the site to site/dist
 
+## A question for the owner
+
+**Should the camera's mark be round even when that would break a clearance?** The ticket puts every
+mark on a multiple of 5 cm, and keeps every setup that she could choose. But a setup that only just
+fits may have no space for the camera to move back. The page keeps the clearances there, and leaves
+the camera and Keep clear off the round numbers. Otherwise she could take the advice to ask for a
+room 4.61 m long, and be told to tape Keep clear at 4.65 m. Making those marks round too would mean
+giving up a few centimetres of a clearance, or else those setups.
+
 ## Limits
 
 - **Rooms are kept in whole centimetres, and in feet are shown to the nearest inch.** So a setup
@@ -86,6 +95,25 @@ feet, marks are shown to the nearest inch, and shortfalls and advised sizes are 
 
 A slider drags from 1.50 to 10 m, or to 4.50 m for the ceiling. Its arrow keys take the side to the
 next multiple of 5 cm, anywhere from 1 to 50 m, and Page Up and Page Down take a longer step.
+
+## Round marks
+
+On a sheet that's stamped "Draft" or "Ready to tape", the marks are on multiples of 5 cm from the
+backdrop wall. There's no switch for this, and it goes for saved sheets and links too.
+
+- **The backdrop's and the sitter's marks** are round as they are.
+- **The camera** moves back from the nearest centimetre that takes in the framing to the next
+  multiple, unless it's on one. That's at most 4 cm, and she can crop what it adds to the picture.
+  Keep clear is 70 cm behind it.
+- **The camera doesn't move if the setup would then not fit,** because the room would be too short,
+  the ceiling too low or the paper too narrow. Its mark and Keep clear then aren't round.
+- **The paper's edge** is worked out from the camera's mark, whether or not that moved, and then goes
+  out to the next multiple, unless it's on one.
+- **The crossbar's height, the clearances and the three drawings** go by these marks. Heights and the
+  centre line aren't rounded to 5 cm. In feet the marks are in the same places, to the nearest inch.
+
+Everything else goes by the nearest centimetre that takes in the framing: a sheet that doesn't fit,
+"Why not", the options and their shortfalls, the suggestions, the swaps and the advice.
 
 ## The rules
 
