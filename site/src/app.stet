@@ -93,7 +93,12 @@ view Page() {
       </div>
       <div class="desk">
         <section id="drawings" class="board" aria-label="Drawings">
-          <Drawings setup={job.setup} room={job.current.room} units={job.shown_in}/>
+          <Drawings
+            setup={job.setup}
+            marks={job.marks}
+            room={job.current.room}
+            units={job.shown_in}
+          />
         </section>
         <Verdict/>
         <SetupSheet/>

@@ -3,6 +3,7 @@ import json { Json }
 import storage
 import extra/undo
 import ./rules/choices { Choices, Option, Part }
+import ./rules/layout { Layout }
 import ./rules/my_kit { KitChange, Refusal }
 import ./rules/plan { Change, Plan }
 import ./rules/room { Room, Side, Span }
@@ -84,6 +85,9 @@ pub live title = @saved.value.title
 
 pub live setup = @current.shown_setup()
 pub live status = @current.status()
+
+// The sheet and the drawings above it all take their figures from this.
+pub live marks = Layout.of(@setup)
 
 pub var history = undo.History<Plan>.new()
 var before_drag: Plan? = none

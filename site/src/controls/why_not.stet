@@ -5,6 +5,7 @@ import ../drawings/drawings { Drawings }
 import ../job
 import ../prose { Prose }
 import ../rules/choices { Choices, Option, Part, option_in }
+import ../rules/layout { Layout }
 import ../rules/plan { Plan }
 import ../rules/search
 import ../rules/ways_out
@@ -65,7 +66,7 @@ view Explanation(option: Option) {
     }
     <p class="muted"><Prose text="This is how it would look with {wording.listed(@kit)}."/></p>
   </div>
-  <Drawings setup={@nearest} room={@wished.room} units={job.shown_in}/>
+  <Drawings setup={@nearest} marks={Layout.of(@nearest)} room={@wished.room} units={job.shown_in}/>
   if @is_hopeless {
     <p>{wording.hopeless}</p>
     <OpenKit on.press={leave_for_kit()}/>

@@ -1,24 +1,27 @@
 import extra/zoomable { Zoomable }
 import ../rules/kit { Setup }
+import ../rules/layout { Layout }
 import ../rules/room { Room }
 import ../rules/units { Units }
 import ./floor_plan { FloorPlan }
 import ./side_view { SideView }
 import ./viewfinder { Viewfinder }
 
-pub view Drawings(setup: Setup, room: Room, units: Units) {
+pub view Drawings(setup: Setup, marks: Layout, room: Room, units: Units) {
   <div class="drawings">
     <figure class="plan">
       <figcaption>"Floor plan, to scale"</figcaption>
-      <Zoomable label="Floor plan"><FloorPlan setup={setup} room={room} units={units}/></Zoomable>
+      <Zoomable label="Floor plan">
+        <FloorPlan setup={setup} layout={marks} room={room} units={units}/>
+      </Zoomable>
     </figure>
     <figure>
       <figcaption>"Camera view"</figcaption>
-      <Viewfinder setup={setup} room={room}/>
+      <Viewfinder setup={setup} marks={marks} room={room}/>
     </figure>
     <figure>
       <figcaption>"From the side"</figcaption>
-      <SideView setup={setup} room={room}/>
+      <SideView setup={setup} marks={marks} room={room}/>
     </figure>
   </div>
 }

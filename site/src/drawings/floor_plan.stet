@@ -11,11 +11,10 @@ import ./tape_measure { TapeMeasure }
 
 const wall_thickness = 7.0
 
-pub view FloorPlan(setup: Setup, room: Room, units: Units) {
-  live layout = Layout.of(setup)
-  live troubles = fit.problems(setup, room).map(problem => problem.reason)
-  live length = max(room.length, @layout.standing_limit)
-  live width = max(room.width, max(@layout.view_width, setup.backdrop.width + 2 * stand_reach))
+pub view FloorPlan(setup: Setup, layout: Layout, room: Room, units: Units) {
+  live troubles = Reason.all.filter(reason => fit.spare_with(layout, setup, room, reason) < 0)
+  live length = max(room.length, layout.standing_limit)
+  live width = max(room.width, max(layout.view_width, setup.backdrop.width + 2 * stand_reach))
   live scale = Scale(@length, @width, room.width)
 
   <svg
@@ -32,15 +31,15 @@ pub view FloorPlan(setup: Setup, room: Room, units: Units) {
       transform="translate({@scale.x(0)} {@scale.y(room.centre_line())}) scale({@scale.factor})"
     >
       <line class="centre-line" x2={room.length}/>
-      <Paper layout={@layout} width={setup.backdrop.width} troubles={@troubles}/>
+      <Paper layout={layout} width={setup.backdrop.width} troubles={@troubles}/>
       <FieldOfView
-        layout={@layout}
+        layout={layout}
         is_wrong={@troubles.has(:narrow_backdrop) or @troubles.has(:too_close)}
       />
-      <People layout={@layout} pose={setup.framing.pose} troubles={@troubles}/>
+      <People layout={layout} pose={setup.framing.pose} troubles={@troubles}/>
     </g>
     <TapeMeasure
-      marks={tape_marks(@layout)}
+      marks={tape_marks(layout)}
       length={@length}
       outermost={room.centre_line() + symbols.outermost_place(setup.framing.pose)}
       scale={@scale}

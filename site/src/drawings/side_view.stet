@@ -6,8 +6,7 @@ import ./symbols { head_top, paper_top }
 
 const border = 8
 
-pub view SideView(setup: Setup, room: Room) {
-  marks = Layout.of(setup)
+pub view SideView(setup: Setup, marks: Layout, room: Room) {
   lens_height = setup.framing.lens_height
   length = max(room.length, marks.standing_limit)
   height = max(room.height, max(marks.crossbar_height, standing_height))

@@ -13,9 +13,8 @@ table shadow_opacity(gap: Gap) -> F64 {
   :cm200 or :cm250 => 0.0
 }
 
-pub view Viewfinder(setup: Setup, room: Room) {
+pub view Viewfinder(setup: Setup, marks: Layout, room: Room) {
   framing = setup.framing
-  marks = Layout.of(setup)
   magnification = F64(marks.shooting_distance()) / F64(setup.lens.focal_length)
   width = F64(setup.sensor_width()) / 10.0 * magnification
   height = F64(setup.sensor_height()) / 10.0 * magnification

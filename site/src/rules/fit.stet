@@ -9,14 +9,14 @@ pub type Reason = short_room | narrow_room | low_ceiling | narrow_backdrop | too
 pub data Problem { key reason: Reason, shortfall: Int }
 
 // The centimetres that are left over, which are negative if there are too few.
-pub fn spare(setup: Setup, room: Room, reason: Reason) -> Int {
+fn spare(setup: Setup, room: Room, reason: Reason) -> Int {
   claim has_enough(setup, room, reason, -result)
   claim not has_enough(setup, room, reason, -result - 1)
 
   spare_with(Layout.of(setup), setup, room, reason)
 }
 
-fn spare_with(marks: Layout, setup: Setup, room: Room, reason: Reason) -> Int {
+pub fn spare_with(marks: Layout, setup: Setup, room: Room, reason: Reason) -> Int {
   match reason {
     :short_room => room.length - marks.standing_limit
     :narrow_room => room.width - (setup.backdrop.width + 2 * stand_reach)

@@ -2,7 +2,6 @@ import fields
 import extra/data_table
 import ../job
 import ../rules/kit { Pose }
-import ../rules/layout { Layout }
 import ../rules/marks { Mark, Place, tape_marks }
 import ../rules/units { Units }
 
@@ -29,7 +28,7 @@ fn line_for(mark: Mark, pose: Pose, units: Units) -> Line {
 }
 
 pub view MarkTable() {
-  live marks = tape_marks(Layout.of(job.setup))
+  live marks = tape_marks(job.marks)
   live lines = @marks.map(mark => line_for(mark, job.setup.framing.pose, job.shown_in))
 
   // The marks stay in the order that they're taped, so no column can be sorted.

@@ -5,6 +5,7 @@ import ../helpers {
 }
 import ../rules/choices { Choices }
 import ../rules/kit { Framing }
+import ../rules/layout { Layout }
 import ../rules/marks { Place, tape_marks }
 import ../rules/my_kit { prime, sample_kit }
 import ../rules/plan { Plan }
