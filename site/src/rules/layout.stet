@@ -1,5 +1,5 @@
 // Where a setup puts everything. The lens is treated as a pinhole, so what it takes in grows in
-// proportion to the distance. The fit, the drawings and the sheet all read this one Layout.
+// proportion to the distance. The fit, the drawings and the sheet all read a Layout.
 import ./kit { Setup }
 import ./needs { camera_to_sitter, covers_sides, covers_top, sees_floor }
 
@@ -34,18 +34,31 @@ pub data Layout {
   crossbar_height: Int,
 }
 
+// The camera is as near as the framing allows. Whether a setup fits goes by this layout.
 pub fn Layout.of(setup: Setup) -> Layout {
+  claim result.camera - result.sitter == camera_to_sitter(setup)
+  claim result == Layout.shot_from(setup, result.shooting_distance())
+
+  distance = (setup.framing.height * setup.focal_tenths()).ceil_div(setup.sensor_height())
+  Layout.shot_from(setup, distance)
+}
+
+// The camera is `distance` in front of the sitter.
+pub fn Layout.shot_from(setup: Setup, distance: Int) -> Layout {
+  require distance > 0
+
   // The marks come in order, with the gap that was asked for and with space to stand.
   claim 0 < result.backdrop < result.sitter < result.camera < result.standing_limit
   claim result.backdrop == 30
   claim result.sitter - result.backdrop == setup.gap.depth
-  claim result.camera - result.sitter == camera_to_sitter(setup)
+  claim result.camera - result.sitter == distance
   claim result.standing_limit - result.camera == 70
 
   // The view is as wide as the picture, and the crossbar is 5 cm above its top. Both round up.
-  claim covers_sides(setup, result.view_width) and not covers_sides(setup, result.view_width - 1)
-  claim covers_top(setup, result.crossbar_height - 5)
-  claim not covers_top(setup, result.crossbar_height - 6)
+  claim covers_sides(setup, distance, result.view_width)
+  claim not covers_sides(setup, distance, result.view_width - 1)
+  claim covers_top(setup, distance, result.crossbar_height - 5)
+  claim not covers_top(setup, distance, result.crossbar_height - 6)
 
   // The paper is only pulled out if the floor would show, and then to 5 cm past where it does.
   claim (result.paper_edge is not none) == sees_floor(setup, result.camera - result.backdrop)
@@ -59,7 +72,7 @@ pub fn Layout.of(setup: Setup) -> Layout {
 
   (framing, focal_length) = (setup.framing, setup.focal_tenths())
   sitter = stand_reach + setup.gap.depth
-  camera = sitter + (framing.height * focal_length).ceil_div(setup.sensor_height())
+  camera = sitter + distance
   throw = camera - stand_reach
   view_top = framing.lens_height + (throw * setup.sensor_height()).ceil_div(2 * focal_length)
   floor_seen_to = camera - 2 * framing.lens_height * focal_length / setup.sensor_height()

@@ -41,17 +41,16 @@ pub spec fn camera_to_sitter(setup: Setup) -> Int {
   (setup.framing.height * focal_length(setup) - 1) / sensor_upward(setup) + 1
 }
 
-spec fn camera_to_paper(setup: Setup) -> Int { camera_to_sitter(setup) + setup.gap.depth }
-
-// Whether this width of the hanging paper fills the picture from side to side.
-pub spec fn covers_sides(setup: Setup, width: Int) -> Bool {
-  camera_to_paper(setup) * sensor_across(setup) <= width * focal_length(setup)
+// Whether this width of the hanging paper fills the picture from side to side. Here and in
+// `covers_top`, the camera is `distance` in front of the sitter.
+pub spec fn covers_sides(setup: Setup, distance: Int, width: Int) -> Bool {
+  (distance + setup.gap.depth) * sensor_across(setup) <= width * focal_length(setup)
 }
 
 // Whether paper that hangs from this height reaches the top of the picture.
-pub spec fn covers_top(setup: Setup, height: Int) -> Bool {
+pub spec fn covers_top(setup: Setup, distance: Int, height: Int) -> Bool {
   above_lens = height - setup.framing.lens_height
-  camera_to_paper(setup) * sensor_upward(setup) <= 2 * above_lens * focal_length(setup)
+  (distance + setup.gap.depth) * sensor_upward(setup) <= 2 * above_lens * focal_length(setup)
 }
 
 // Whether the floor is in the picture, this far in front of the camera.
@@ -59,24 +58,41 @@ pub spec fn sees_floor(setup: Setup, distance: Int) -> Bool {
   distance * sensor_upward(setup) > 2 * setup.framing.lens_height * focal_length(setup)
 }
 
-// Whether a reason wouldn't count against the setup, given `extra` more centimetres of what it's
-// about. These are the rows of the table in README.md.
-pub spec fn has_enough(setup: Setup, room: Room, reason: Reason, extra: Int) -> Bool {
+// Whether a reason wouldn't count against the setup, with the camera `distance` in front of the
+// sitter, given `extra` more centimetres of what it's about. These are the rows of the table in
+// README.md.
+pub spec fn has_enough_from(
+  setup: Setup,
+  distance: Int,
+  room: Room,
+  reason: Reason,
+  extra: Int,
+) -> Bool {
   match reason {
-    :short_room => room.length + extra >= 30 + camera_to_paper(setup) + 70
+    :short_room => room.length + extra >= 30 + setup.gap.depth + distance + 70
     :narrow_room => room.width + extra >= 30 + setup.backdrop.width + 30
-    :low_ceiling => room.height + extra >= 190 and covers_top(setup, room.height + extra - 10 - 5)
-    :narrow_backdrop => covers_sides(setup, setup.backdrop.width + extra - 5 - 5)
-    :too_close => camera_to_sitter(setup) + extra >= 80
+    :low_ceiling => room.height + extra >= 190
+      and covers_top(setup, distance, room.height + extra - 10 - 5)
+    :narrow_backdrop => covers_sides(setup, distance, setup.backdrop.width + extra - 5 - 5)
+    :too_close => distance + extra >= 80
   }
 }
 
+pub spec fn fits_from(setup: Setup, distance: Int, room: Room) -> Bool {
+  has_enough_from(setup, distance, room, :short_room, 0)
+    and has_enough_from(setup, distance, room, :narrow_room, 0)
+    and has_enough_from(setup, distance, room, :low_ceiling, 0)
+    and has_enough_from(setup, distance, room, :narrow_backdrop, 0)
+    and has_enough_from(setup, distance, room, :too_close, 0)
+}
+
+// A setup is judged with the camera as near as its framing allows.
+pub spec fn has_enough(setup: Setup, room: Room, reason: Reason, extra: Int) -> Bool {
+  has_enough_from(setup, camera_to_sitter(setup), room, reason, extra)
+}
+
 pub spec fn really_fits(setup: Setup, room: Room) -> Bool {
-  has_enough(setup, room, :short_room, 0)
-    and has_enough(setup, room, :narrow_room, 0)
-    and has_enough(setup, room, :low_ceiling, 0)
-    and has_enough(setup, room, :narrow_backdrop, 0)
-    and has_enough(setup, room, :too_close, 0)
+  fits_from(setup, camera_to_sitter(setup), room)
 }
 
 // Whether one of her lenses ends at this focal length, or has it as a usual stop between its ends.
