@@ -3,10 +3,10 @@ import json { Json }
 import storage
 import extra/undo
 import ./rules/choices { Choices, Option, Part }
-import ./rules/layout { Layout }
 import ./rules/my_kit { KitChange, Refusal }
 import ./rules/plan { Change, Plan }
 import ./rules/room { Room, Side, Span }
+import ./rules/round_marks { sheet_layout }
 import ./rules/units { Units }
 import ./warnings
 
@@ -87,7 +87,7 @@ pub live setup = @current.shown_setup()
 pub live status = @current.status()
 
 // The sheet and the drawings above it all take their figures from this.
-pub live marks = Layout.of(@setup)
+pub live marks = sheet_layout(@setup, @current.room, @status)
 
 pub var history = undo.History<Plan>.new()
 var before_drag: Plan? = none

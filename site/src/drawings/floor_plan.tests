@@ -44,7 +44,7 @@ test "the field of view runs from the camera to the paper" {
 
 test "the paper is drawn on the floor when the floor is in the picture" {
   tab = open_with(["Full length", "50 mm", "1.00 m gap"])
-  expect number(tab, ".sweep", "x") + number(tab, ".sweep", "width") == 169.0
+  expect number(tab, ".sweep", "x") + number(tab, ".sweep", "width") == 170.0
   tab.click("Half length")
   expect tab.count(css(".sweep")) == 0
 }

@@ -71,8 +71,8 @@ pub spec fn has_enough_from(
   match reason {
     :short_room => room.length + extra >= 30 + setup.gap.depth + distance + 70
     :narrow_room => room.width + extra >= 30 + setup.backdrop.width + 30
-    :low_ceiling => room.height + extra >= 190
-      and covers_top(setup, distance, room.height + extra - 10 - 5)
+    :low_ceiling =>
+      room.height + extra >= 190 and covers_top(setup, distance, room.height + extra - 10 - 5)
     :narrow_backdrop => covers_sides(setup, distance, setup.backdrop.width + extra - 5 - 5)
     :too_close => distance + extra >= 80
   }

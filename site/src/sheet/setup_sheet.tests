@@ -5,10 +5,10 @@ import ../helpers {
 }
 import ../rules/choices { Choices }
 import ../rules/kit { Framing }
-import ../rules/layout { Layout }
 import ../rules/marks { Place, tape_marks }
 import ../rules/my_kit { prime, sample_kit }
 import ../rules/plan { Plan }
+import ../rules/round_marks { sheet_layout }
 import ../rules/test_kits { kit_of }
 import ../rules/units { Units }
 
@@ -91,14 +91,14 @@ test "an exact fit is no fault, and rounding to inches never flatters a clearanc
 test "the paper's edge takes its turn among the marks, on either side of the sitter" {
   tab = open_with(["Full length", "50 mm", "1.00 m gap"])
   expect tab.texts(css("td.mark-name"))[1..3] == ["B · Sitter", "C · Paper's edge"]
-  expect tab.texts(css("td.from-wall")) == ["0.30 m", "1.30 m", "1.69 m", "4.30 m", "5.00 m"]
+  expect tab.texts(css("td.from-wall")) == ["0.30 m", "1.30 m", "1.70 m", "4.30 m", "5.00 m"]
 
   // The camera is at 430, and the floor comes into view 120 × 50 / 18 = 333.3 in front of it.
   enter(tab, "Ceiling", "3")
   tab.click("Three-quarter")
   tab.click("2.00 m gap")
   expect tab.texts(css("td.mark-name"))[1..3] == ["B · Paper's edge", "C · Sitter"]
-  expect tab.texts(css("td.from-wall")) == ["0.30 m", "1.02 m", "2.30 m", "4.30 m", "5.00 m"]
+  expect tab.texts(css("td.from-wall")) == ["0.30 m", "1.05 m", "2.30 m", "4.30 m", "5.00 m"]
 }
 
 fn expect_plan_to_match_sheet(tab: BrowserTab, room_length: Int) {
@@ -149,7 +149,7 @@ fn expect_kit_on_marks(tab: BrowserTab, plan: Plan) {
 
   paper = F64(measured_mark(tab, "backdrop", length))
   camera = F64(measured_mark(tab, "camera", length))
-  half_view = F64(Layout.of(setup).view_width) / 2.0
+  half_view = F64(sheet_layout(setup, plan.room, plan.status()).view_width) / 2.0
   expect numbers(tab, ".field-of-view", "points")
     == [camera, 0.0, paper, -half_view, paper, half_view]
   expect numbers(tab, ".photographer", "transform") == [camera, 0.0]
@@ -173,13 +173,14 @@ fn far_edge(tab: BrowserTab, selector: Str) -> F64 {
 
 fn expect_proved_figures(tab: BrowserTab, plan: Plan, units: Units) {
   setup = plan.shown_setup()
-  marks = tape_marks(Layout.of(setup))
+  laid_out = sheet_layout(setup, plan.room, plan.status())
+  marks = tape_marks(laid_out)
 
   expect tab.texts(css(".stamp")) == [stamp(plan.status())]
   expect tab.texts(css("td.from-wall")) == marks.map(mark => units.length(mark.at))
   expect tab.texts(css("td.from-previous"))
     == marks.map(mark => units.between(mark.previous, mark.at))
-  heights = [plan.room.width / 2, setup.framing.lens_height, Layout.of(setup).crossbar_height]
+  heights = [plan.room.width / 2, setup.framing.lens_height, laid_out.crossbar_height]
   expect tab.texts(css("#height-entries dd")) == heights.map(cm => units.length(cm))
 
   expect tab.texts(css(".mark .place")) == tab.texts(css("td.mark-name"))
@@ -229,7 +230,7 @@ test "the sheet names the camera, and its figures follow the sensor" {
   tab.click("My kit")
   for (camera, mark, keep_clear, crossbar, across) in [
     ("Full frame", "3.00 m", "3.70 m", "1.68 m", "93 cm spare"),
-    ("APS-C", "3.91 m", "4.61 m", "1.60 m", "1.03 m spare"),
+    ("APS-C", "3.95 m", "4.65 m", "1.61 m", "1.03 m spare"),
     ("Medium format", "2.70 m", "3.40 m", "1.72 m", "77 cm spare"),
     ("Micro Four Thirds", "4.84 m", "5.54 m", "1.57 m", "1.00 m spare"),
   ] {
