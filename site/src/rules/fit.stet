@@ -1,7 +1,9 @@
 // Whether a setup fits a room, and by how much it misses.
 import ./kit { Setup }
-import ./layout { Layout, closest_distance, paper_margin, stand_reach, standing_height }
-import ./needs { has_enough, really_fits }
+import ./layout {
+  Layout, closest_distance, is_layout_of, paper_margin, stand_reach, standing_height,
+}
+import ./needs { fits_from, has_enough, has_enough_from, really_fits }
 import ./room { Room }
 
 pub type Reason = short_room | narrow_room | low_ceiling | narrow_backdrop | too_close
@@ -16,7 +18,14 @@ fn spare(setup: Setup, room: Room, reason: Reason) -> Int {
   spare_with(Layout.of(setup), setup, room, reason)
 }
 
+// The same, with the camera wherever these marks put it.
 pub fn spare_with(marks: Layout, setup: Setup, room: Room, reason: Reason) -> Int {
+  spec distance = marks.camera - marks.sitter
+  claim if is_layout_of(marks, setup) {
+    has_enough_from(setup, distance, room, reason, -result)
+      and not has_enough_from(setup, distance, room, reason, -result - 1)
+  }
+
   match reason {
     :short_room => room.length - marks.standing_limit
     :narrow_room => room.width - (setup.backdrop.width + 2 * stand_reach)
@@ -59,6 +68,15 @@ pub fn fits(setup: Setup, room: Room) -> Bool {
   claim if result { setup.backdrop.width / 2 + 30 <= nearest_wall }
 
   total_shortfall(setup, room) == 0
+}
+
+// Whether it still fits with the camera wherever these marks put it.
+pub fn fits_with(marks: Layout, setup: Setup, room: Room) -> Bool {
+  claim if is_layout_of(marks, setup) {
+    result == fits_from(setup, marks.camera - marks.sitter, room)
+  }
+
+  Reason.all.all(reason => spare_with(marks, setup, room, reason) >= 0)
 }
 
 // Each reason that counts against the setup is listed with its shortfall, and no other is.
