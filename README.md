@@ -188,12 +188,10 @@ gives the least size to ask for, of each side that falls short.
 **The drawing and the tape measurements always agree.** Both are made from one list of marks.
 The whole plan is printed, however she has zoomed.
 
-- Proved: that list has one mark for each place, at the distance that was checked for fit. They're
-  lettered in order from the wall, and each is measured from the one before. If the setup fits,
-  they're all in the room.
-- Proved: the sitter's mark leaves the chosen gap, and the camera's is on the nearest centimetre that
-  takes in the framing. The width of the view, the crossbar's height and the paper's edge are right
-  to the centimetre, rounded up.
+- Proved: that list has one mark for each place. They're lettered in order from the wall, and each is
+  measured from the one before. The sitter's mark leaves the chosen gap.
+- Proved: the width of the view, the crossbar's height and the clearances are right to the centimetre
+  for the camera's mark. So is the paper's edge, before it goes out to a multiple of 5 cm.
 - Only tested: all that's drawn and printed. For every framing, with every sample lens and on every
   camera, page tests measure the plan against its own walls, as a ruler would, and compare that with
   the sheet.
@@ -201,13 +199,26 @@ The whole plan is printed, however she has zoomed.
   that a sentence keeps each number on the same line as its unit.
 - Only tested: the reading of lengths, and the writing of each one up to 50 m, in both units.
 
+**A round mark never costs her the picture, a clearance or an option.**
+
+- Proved: on a draft or a ready sheet, the picture takes in all of the framing, and the camera is at
+  most 4 cm behind the nearest centimetre that would. The setup fits from that mark, by every row of
+  the table above. All the marks are in the room, and no bare floor is in the picture.
+- Proved: there the camera is on the next multiple of 5 cm exactly when the setup fits from it, and
+  otherwise on that nearest centimetre. Keep clear is 70 cm behind, and every other mark is round.
+- Proved: on a sheet that doesn't fit, the camera is on that nearest centimetre, and the paper's edge
+  isn't rounded. Which options are available goes by that centimetre too.
+- Only tested: that the sheet and its three drawings are given these marks, and that "Why not" is
+  given the unrounded ones.
+
 ## The code
 
 In site/src, rules/ has the kit, the geometry and the search, with their claims and no page in them.
 job.stet has the state, and app.stet the claims about who may change it. controls/, drawings/ and
 sheet/ have the views. The cameras, framings and gaps are in rules/kit.stet, her own kit is in
-rules/my_kit.stet, and the clearances are in rules/layout.stet. A new sensor or clearance also has to
-go in the claims, starting with rules/needs.stet.
+rules/my_kit.stet, the clearances are in rules/layout.stet, and the marks are rounded in
+rules/round_marks.stet. A new sensor or clearance also has to go in the claims, starting with
+rules/needs.stet.
 
 The page uses Stet's look, icons, dialog, toasts, tooltips, shortcuts, data_table, zoomable and undo.
 It leaves out tabs, since the three drawings are meant to be seen together, and it doesn't put the
