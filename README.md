@@ -117,16 +117,21 @@ Everything else goes by the nearest centimetre that takes in the framing: a shee
 
 ## The rules
 
-The proofs cover every kit, every room and all choices, and show that working out the options, a
-change, the status, the offers, the advice or the marks never panics. They stop where a view begins,
-since no claim can say what's drawn. No rule is left to a check at run time.
+The proofs cover every kit, every room and all choices. They also show that the page never fails
+while it works out whether an option is available, a change, the sheet's stamp, the offers, the
+advice or the marks. No rule is left to a check at run time. All the proofs share two gaps:
+
+- They're about what's worked out. That the page shows it is only tested.
+- They're in centimetres. In feet each mark is shown to the nearest inch, so taping those can put
+  the camera up to an inch nearer the sitter, and trim the framing a little.
 
 **An option is available exactly when some complete setup still fits with it.** That setup has to
 come from her kit, and keep her choices in the other three parts, so one lens never rules out
 another.
 
-- Proved: this rule, against the table above as rules/needs.stet states it. That shares only the
-  framings and gaps with the code, and has its own geometry, sensors, zoom stops and clearances.
+- Proved: this rule, where "fits" means the table above. The proofs have their own copy of that
+  table, the geometry, the sensors and the zoom stops, in rules/needs.stet. They share only the
+  framings and gaps with the code.
 - Proved: no available option needs anything outside her kit, and a sheet that does is a conflict.
 - Proved: a setup that fits leaves her space to stand, under a ceiling of at least 1.90 m, and keeps
   the sides and top of the picture on the paper. Where the floor is in the picture, the paper is
@@ -150,19 +155,21 @@ another.
 - Proved: editing the kit changes neither the room nor the choices. It changes just the item that she
   named, or nothing if it's refused, which is exactly when it would break the kit's limits.
 - Only tested: the reading of a typed lens or roll, and which reason a refusal gives.
-- Proved: the units and the job's name don't affect the room or the choices. An offer, a suggestion
-  or an Undo does nothing if the saved room, choices or kit aren't those that it was made from.
+- Proved: the units and the job's name don't affect the room or the choices.
+- Proved: an offer, "Use what's suggested" or Undo does nothing if another tab has saved a room,
+  choices or kit that this tab doesn't show yet. That the offers keep up with what this tab shows
+  is only tested.
 - Checked by the compiler, for every handler and task: only `save` in job.stet writes to storage, and
   each function that changes the room, the choices or the kit is only called by its own control.
 - Proved, by Stet's experimental model of a page: a link only replaces the sheet after she agrees,
-  or if what's saved is just the sample room and kit, with no choices and no name. No warning is given
-  a time limit, since she may not be looking.
+  or if what's saved is just the sample room and kit, with no choices and no name. No warning goes
+  away by itself, since she may not be looking. That a link does open is only tested.
 - Only tested: that `save` and the short functions that call it pass on the right change, and that a
   control asks for it just when it's pressed. So are Undo's history, saving, and the notice when a
   saved sheet can't be read.
 - Only tested: tabs share one sheet, and each says when another has changed it.
 - Only tested, by killing Chromium: the sheet outlasts a crash of the browser.
-- Proved: a step up or down takes a side to the next multiple of 5 cm, and stops at 1 and 50 m.
+- Proved: a slider's single step takes a side to the next multiple of 5 cm, and stops at 1 and 50 m.
 - Only tested: which key takes which step, and that a scroll that begins on a slider leaves the room
   as it was.
 
@@ -175,12 +182,13 @@ gives the least size to ask for, of each side that falls short.
 - Proved: no offer changes the room's measurements, except to exchange its length and width. The
   other wall comes first if it's enough. There's no offer exactly when nothing fits against either
   wall, or in "Why not" when nothing with that option does. No offer or advice changes the kit.
-- Proved: there's an offer or advice, for a conflict and for an unavailable option, exactly when
-  something in her kit would fit some room, with that option if there is one. That's always so for
-  the sample and its options. Each leads to choices that fit and are in her kit, leaves open parts
-  open, and keeps the option that she asked about.
-- Proved: if any room would suit her choices, there's advice that keeps them. If none would, there's
-  advice just when there's no offer but her kit would do in some room, and it has swaps.
+- Proved: a conflict has an offer or advice exactly when something in her kit would fit some room.
+  So does "Why not", when something with its option would. With the sample kit and its options,
+  there's always one.
+- Proved: following an offer or advice gives choices that fit and are in her kit. It leaves open
+  parts open, and keeps the option that she asked about.
+- Proved: if a larger room would suit her choices, the advice keeps them. Otherwise there's advice
+  only when there's no offer, and it has swaps.
 - Only tested: that the swaps for her own wall change as little as they can, that each button takes
   its own offer and names all that it changes, and that advice can't be pressed. So is that the
   advised room is the least, and that typing its sizes as they're written, in either unit, is enough.
@@ -199,13 +207,15 @@ The whole plan is printed, however she has zoomed.
   that a sentence keeps each number on the same line as its unit.
 - Only tested: the reading of lengths, and the writing of each one up to 50 m, in both units.
 
-**A round mark never costs her the picture, a clearance or an option.**
+**A round mark never costs her the picture, a clearance that she needs or an option.** It can use up
+some of what's spare.
 
 - Proved: on a draft or a ready sheet, the picture takes in all of the framing, and the camera is at
   most 4 cm behind the nearest centimetre that would. The setup fits from that mark, by every row of
   the table above. All the marks are in the room, and no bare floor is in the picture.
-- Proved: there the camera is on the next multiple of 5 cm exactly when the setup fits from it, and
-  otherwise on that nearest centimetre. Keep clear is 70 cm behind, and every other mark is round.
+- Proved: on those sheets, the camera is on the next multiple of 5 cm if the setup fits from there,
+  and otherwise on that nearest centimetre. Keep clear is 70 cm behind it. The other marks are
+  always round.
 - Proved: on a sheet that doesn't fit, the camera is on that nearest centimetre, and the paper's edge
   isn't rounded. Which options are available goes by that centimetre too.
 - Only tested: that the sheet and its three drawings are given these marks, and that "Why not" is
