@@ -50,7 +50,13 @@ class Browser:
                 return reply.get("result", {})
 
     def evaluate(self, code):
-        return self.call("Runtime.evaluate", expression=code).get("result", {}).get("value")
+        reply = self.call("Runtime.evaluate", expression=code, awaitPromise=True, returnByValue=True)
+        return reply.get("result", {}).get("value")
+
+    def allow_clipboard(self):
+        self.call("Emulation.setFocusEmulationEnabled", enabled=True)
+        self.call("Browser.grantPermissions",
+                  permissions=["clipboardReadWrite", "clipboardSanitizedWrite"])
 
     def sheet(self):
         """All that the sheet says, or None while the page is loading."""

@@ -1,18 +1,28 @@
-import test_tabs { css, open_tab, wait }
+import test_tabs { BrowserTab, css, open_tab, wait }
 import ./helpers { chosen, enter, kit_items, open_room, open_with }
 import ./rules/my_kit { OwnedLens }
 import ./rules/test_kits { kit_of }
 
 with test_tabs
 
+// A page test can only open a path, so this takes the site off the link. test/link.py doesn't.
+fn copy_path(tab: BrowserTab) -> Text {
+  tab.click("Copy link")
+  link = tab.copied() else panic("nothing was copied")
+  rest =
+    link.strip_prefix("http://") else link.strip_prefix("https://") else panic("{link} has no site")
+  (site, path) = rest.cut('/')
+  expect not site.is_empty()
+  "/{path else ""}"
+}
+
 fn link_to_headshots() -> Text {
   tab = open_with(["Headshot", "135 mm"])
   enter(tab, "Length", "4.37")
   tab.type("Job", "Søren & Co, room #2")
-  tab.click("Copy link")
-  link = tab.copied() else panic("nothing was copied")
+  link = copy_path(tab)
   tab.close()
-  "/#{link.cut('#').1 else ""}"
+  link
 }
 
 test "a link opens the same sheet on a phone, and only once" {
@@ -26,8 +36,8 @@ test "a link opens the same sheet on a phone, and only once" {
 
 test "a link keeps her units" {
   tab = open_with([])
-  for label in ["Feet", "Copy link"] { tab.click(label) }
-  phone = open_tab("/#{(tab.copied() else "").cut('#').1 else ""}", browser: "phone")
+  tab.click("Feet")
+  phone = open_tab(copy_path(tab), browser: "phone")
   expect phone.value("Length") == "17 ft 1 in"
 }
 
@@ -94,8 +104,7 @@ fn link_with_a_zoom() -> Text {
     ["Head and shoulders", "70 mm", "1.34 m paper", "1.00 m gap"],
     hers,
   )
-  tab.click("Copy link")
-  "/#{(tab.copied() else "").cut('#').1 else ""}"
+  copy_path(tab)
 }
 
 test "a link carries her kit, which outlasts Clear choices and a reload" {
