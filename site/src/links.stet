@@ -1,5 +1,6 @@
 // A link carries the whole job, so that a sheet made at home can be opened on a phone in the room.
 // It's in the fragment, which a browser doesn't send to the host.
+import browser
 import codec
 import json
 import router
@@ -21,7 +22,7 @@ fn decode(text: Str) -> Job? {
 pub action copy_link() {
   skip if running
 
-  address = Window.address()
+  address = "{window.origin}{router.url}"
   if await Clipboard.write("{address.cut('#').0}#{prefix}{encode(job.whole)}") {
     toasts.show("Link copied. It opens this sheet as it is now.", kind: :success)
   } else {
