@@ -1,7 +1,9 @@
 // The room's fields and sliders together, under a real mouse and a real finger.
-import test_tabs { BrowserTab, css }
+import random
+import test_tabs { BrowserTab, css, wait }
 import ../helpers { open_phone }
-import ../rules/room { Side }
+import ../rules/room { Room, Side, Span }
+import ../rules/units { Units }
 
 with test_tabs
 
@@ -76,4 +78,83 @@ test "a scroll that begins on a slider neither enters what she has typed nor los
   expect lengths(phone) == ("6", "5.20 m")
   phone.tap("Print")
   expect lengths(phone) == ("6.00 m", "6.00 m")
+}
+
+// What she has given: the room, and a side that she has typed but not yet entered.
+data Given { room: Room, typed: (Side, Span)? = none }
+
+fn Given.set(edit self, side: Side, cm: Span) { @room = @room.resized(side, cm) }
+
+fn Given.leave_field(edit self) {
+  if @typed.take() is some((side, cm)) { @set(side, cm) }
+}
+
+// A mouse takes her out of the field. A finger doesn't, so it only overtakes that side's typing.
+fn Given.slide(edit self, pointer: Pointer, side: Side, cm: Span) {
+  if pointer == :mouse { @leave_field() }
+  if @typed?.0 == side { @typed = none }
+  @set(side, cm)
+}
+
+fn Given.field(self, side: Side) -> Text {
+  if @typed is some((typed_side, cm)) and typed_side == side { return "{cm} cm" }
+  Units.metric.length(@room.span(side))
+}
+
+type Gesture = typing | enter | leave | tap(Pointer) | drag(Pointer) | scroll
+
+const gestures: List<Gesture> = [
+  :typing, :typing, :typing, :typing, :enter, :leave,
+  :tap(:finger), :tap(:mouse), :drag(:finger), :drag(:mouse), :scroll,
+]
+
+fn make(tab: BrowserTab, gesture: Gesture, side: Side, pick: Size, edit given: Given) {
+  most = if side == :height { 450 } else { 1000 }
+  (from, to) = (150 + pick / 1000 * 5 % (most - 145), 150 + pick % 1000 * 5 % (most - 145))
+  far_end = if from * 2 < 150 + most { most } else { 150 }
+  match gesture {
+    :typing => {
+      if given.typed?.0 != side { given.leave_field() }
+      given.typed = (side, 100 + pick % 1100)
+      tab.type(side.label, given.field(side))
+    }
+    :enter | :leave => {
+      if gesture == :enter and given.typed is not none {
+        tab.press("enter")
+      } else {
+        tab.tap(css("h1"))
+      }
+
+      given.leave_field()
+    }
+    :tap(pointer) => {
+      // A press on the thumb gives no size, and a mouse's may first move that to what she typed.
+      thumbs: List<Int> = [given.room.span(side), given.typed?.1 else given.room.span(side)]
+      if thumbs.any(cm => (cm.clamp(150, most) - to).abs() < most / 10) { return }
+      slide(tab, pointer, side, [to])
+      given.slide(pointer, side, to)
+    }
+    :drag(pointer) => {
+      slide(tab, pointer, side, [from, far_end, to])
+      given.slide(pointer, side, to)
+    }
+    :scroll => scroll_from(tab, side, from)
+  }
+}
+
+test "however she mixes typing, sliding and scrolling, each side is the last size that she gave" {
+  set_time_limit(120s)
+  var dice = random.new(each(0..4))
+  tab = open_phone()
+  var given = Given { room: Room { length: 520, width: 340, height: 260 } }
+  var side = Side.length
+  for _ in 0..40 {
+    // She mostly stays with one side, since that's where her sizes can clash.
+    side = Side.all.get(dice.below(6)) else side
+    make(tab, gestures[dice.below(gestures.size)], side, dice.below(1_000_000), edit given)
+    wait(1s)
+    expect Side.all.map(it => tab.value(it.label)) == Side.all.map(it => given.field(it))
+    expect tab.texts(css("#room-entries dd"))[..3]
+      == Side.all.map(it => Units.metric.length(given.room.span(it)))
+  }
 }
