@@ -28,6 +28,7 @@ view SideField(side: Side) {
   live span = job.current.room.span(side)
   live written = job.shown_in.length(@span)
   var draft: Text? = none
+  var draft_before_press: Text? = none
   var mistake: Text? = none
 
   task forget_mistake {
@@ -84,6 +85,17 @@ view SideField(side: Side) {
     job.resize(side, stepped(@span, steps))
   }
 
+  // A finger on the slider leaves the focus in the field, so what she typed there is still waiting.
+  fn slide(to: Span) {
+    @draft = none
+    job.slide(side, to)
+  }
+
+  fn give_way_to_scroll() {
+    @draft = @draft_before_press.take()
+    job.cancel_sliding(side)
+  }
+
   <div class="side">
     <label>
       {side.label}
@@ -107,10 +119,11 @@ view SideField(side: Side) {
       step={span_step}
       value={@span}
       on.keydown={step_by(event)}
-      on.input={job.slide(side, value)}
+      on.pointerdown={@draft_before_press = @draft}
+      on.input={slide(value)}
       on.change={job.stop_sliding()}
       on.blur={job.stop_sliding()}
-      on.pointercancel={job.cancel_sliding(side)}
+      on.pointercancel={give_way_to_scroll()}
     />
     <small id="mistake-{side.name}" class="danger mistake" role="alert">
       <Prose text={@mistake else ""}/>
