@@ -1,7 +1,7 @@
 // The room's fields and sliders together, under a real mouse and a real finger.
 import random
 import test_tabs { BrowserTab, css, wait }
-import ../helpers { open_phone }
+import ../helpers { enter, open_phone }
 import ../rules/room { Room, Side, Span }
 import ../rules/units { Units }
 
@@ -78,6 +78,38 @@ test "a scroll that begins on a slider neither enters what she has typed nor los
   expect lengths(phone) == ("6", "5.20 m")
   phone.tap("Print")
   expect lengths(phone) == ("6.00 m", "6.00 m")
+}
+
+fn open_aps_c_sheet(length: Str) -> BrowserTab {
+  tab = open_85_mm_sheet()
+  for label in ["My kit", "APS-C"] { tab.click(label) }
+  enter(tab, "Length", length)
+  tab.reload()
+  tab
+}
+
+test "a drag that ends where it began is a step of Undo, which a scroll doesn't take back" {
+  set_time_limit(120s)
+  (before, path, after, verdict) = each(
+    ("4.61 m", [460, 700, 460], "4.60 m", "Room 1 cm too short."),
+    ("12.00 m", [1000, 700, 1000], "10.00 m", "It fits, with space for you to stand."),
+  )
+  tab = open_aps_c_sheet(before)
+  slide(tab, each(Pointer.finger, :mouse), :length, path)
+  expect lengths(tab) == (after, after) and tab.texts(css("#verdict strong")) == [verdict]
+  expect tab.is_enabled("Undo")
+
+  scroll_from(tab, :length, 290)
+  expect lengths(tab) == (after, after)
+  tab.click("Undo")
+  expect lengths(tab) == (before, before)
+  expect tab.is_visible("Ready to tape") and tab.is_disabled("Undo")
+}
+
+test "a drag that leaves the room as it was is no step of Undo" {
+  tab = open_aps_c_sheet("5.20 m")
+  slide(tab, each(Pointer.finger, :mouse), :length, [520, 800, 520])
+  expect lengths(tab) == ("5.20 m", "5.20 m") and tab.is_disabled("Undo")
 }
 
 // What she has given: the room, and a side that she has typed but not yet entered.
