@@ -44,11 +44,13 @@ fn slide(tab: BrowserTab, pointer: Pointer, side: Side, sizes: [Int]) {
 }
 
 // Scrolls the page with a swipe that begins on the slider, at this size.
-fn scroll_from(phone: BrowserTab, side: Side, cm: Int) {
+fn scroll_from(phone: BrowserTab, side: Side, cm: Int, across: F64 = 0.0) {
+  phone.hover(css("h1"))  // This scrolls back to the top, and leaves the focus where it is.
   (x, y) = place_of(phone, side, cm)
   phone.finger_down("{side.label} slider", x, y)
-  phone.finger_move("{side.label} slider", x, y - 64.0)
+  phone.finger_move("{side.label} slider", x + across, y - 64.0)
   phone.finger_up()
+  expect phone.bounding_box(css("header.masthead")).y < 0.0
 }
 
 // The length in its field and on the sheet.
@@ -112,10 +114,30 @@ test "a drag that leaves the room as it was is no step of Undo" {
   expect lengths(tab) == ("5.20 m", "5.20 m") and tab.is_disabled("Undo")
 }
 
-// What she has given: the room, and a side that she has typed but not yet entered.
-data Given { room: Room, typed: (Side, Span)? = none }
+test "a drag with a mouse is one step of Undo, wherever the focus was" {
+  tab = open_85_mm_sheet()
+  if each(true, false) { tab.type("Length", "6") } else { slide(tab, :mouse, :length, [900, 600]) }
+  slide(tab, :mouse, :width, [800, 400])
+  tab.click("Undo")
+  expect (tab.value("Length"), tab.value("Width")) == ("6.00 m", "3.40 m")
+  tab.click("Undo")
+  expect tab.value("Length") == "5.20 m" and tab.is_disabled("Undo")
+}
 
-fn Given.set(edit self, side: Side, cm: Span) { @room = @room.resized(side, cm) }
+test "a scroll changes nothing, even if it goes as far across as up" {
+  phone = open_85_mm_sheet()
+  scroll_from(phone, :length, 290, across: 64.0)
+  expect lengths(phone) == ("5.20 m", "5.20 m") and phone.value("Length slider") == "520"
+  expect phone.is_disabled("Undo")
+}
+
+// What she has given: the room, each one before it, and a side that's typed but not yet entered.
+data Given { room: Room, earlier: List<Room> = [], typed: (Side, Span)? = none }
+
+fn Given.set(edit self, side: Side, cm: Span) {
+  if cm != @room.span(side) { @earlier.push(@room) }
+  @room = @room.resized(side, cm)
+}
 
 fn Given.leave_field(edit self) {
   if @typed.take() is some((side, cm)) { @set(side, cm) }
@@ -133,17 +155,24 @@ fn Given.field(self, side: Side) -> Text {
   Units.metric.length(@room.span(side))
 }
 
-type Gesture = typing | enter | leave | tap(Pointer) | drag(Pointer) | scroll
+type Gesture =
+  | typing
+  | enter
+  | leave
+  | tap(Pointer)
+  | drag(Pointer)
+  | drag_back(Pointer)
+  | scroll(across: F64)
 
 const gestures: List<Gesture> = [
-  :typing, :typing, :typing, :typing, :enter, :leave,
-  :tap(:finger), :tap(:mouse), :drag(:finger), :drag(:mouse), :scroll,
+  :typing, :typing, :typing, :typing, :typing, :enter, :leave,
+  :tap(:finger), :tap(:mouse), :drag(:finger), :drag(:mouse),
+  :drag_back(:finger), :drag_back(:mouse), :scroll(0.0), :scroll(64.0),
 ]
 
 fn make(tab: BrowserTab, gesture: Gesture, side: Side, pick: Size, edit given: Given) {
   most = if side == :height { 450 } else { 1000 }
   (from, to) = (150 + pick / 1000 * 5 % (most - 145), 150 + pick % 1000 * 5 % (most - 145))
-  far_end = if from * 2 < 150 + most { most } else { 150 }
   match gesture {
     :typing => {
       if given.typed?.0 != side { given.leave_field() }
@@ -167,14 +196,27 @@ fn make(tab: BrowserTab, gesture: Gesture, side: Side, pick: Size, edit given: G
       given.slide(pointer, side, to)
     }
     :drag(pointer) => {
-      slide(tab, pointer, side, [from, far_end, to])
+      slide(tab, pointer, side, [from, 150, most, to])
       given.slide(pointer, side, to)
     }
-    :scroll => scroll_from(tab, side, from)
+    :drag_back(pointer) => {
+      thumb = (given.room.span(side).clamp(150, most) + 2) / 5 * 5
+      slide(tab, pointer, side, [thumb, 150, most, thumb])
+      given.slide(pointer, side, thumb)
+    }
+    :scroll(across) =>
+      scroll_from(tab, side, from, across: if side == :height { -across } else { across })
   }
 }
 
-test "however she mixes typing, sliding and scrolling, each side is the last size that she gave" {
+fn expect_given(tab: BrowserTab, given: Given) {
+  expect Side.all.map(side => tab.value(side.label)) == Side.all.map(side => given.field(side))
+  expect tab.texts(css("#room-entries dd"))[..3]
+    == Side.all.map(side => Units.metric.length(given.room.span(side)))
+  expect tab.is_disabled("Undo") == given.earlier.is_empty()
+}
+
+test "however she types, slides and scrolls, her last sizes stand, and Undo retraces them" {
   set_time_limit(120s)
   var dice = random.new(each(0..4))
   tab = open_phone()
@@ -185,8 +227,13 @@ test "however she mixes typing, sliding and scrolling, each side is the last siz
     side = Side.all.get(dice.below(6)) else side
     make(tab, gestures[dice.below(gestures.size)], side, dice.below(1_000_000), edit given)
     wait(1s)
-    expect Side.all.map(it => tab.value(it.label)) == Side.all.map(it => given.field(it))
-    expect tab.texts(css("#room-entries dd"))[..3]
-      == Side.all.map(it => Units.metric.length(given.room.span(it)))
+    expect_given(tab, given)
+  }
+
+  given.leave_field()
+  while given.earlier.pop() is some(room) {
+    tab.click("Undo")
+    given.room = room
+    expect_given(tab, given)
   }
 }
