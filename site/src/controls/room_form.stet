@@ -85,21 +85,38 @@ view SideField(side: Side) {
     job.resize(side, stepped(@span, steps))
   }
 
+  fn press_slider(press: PointerEvent) {
+    job.stop_sliding()
+    is_mouse = not (press.touch or press.pen)
+    @draft_before_press = if is_mouse { none } else { @draft }
+
+    // A mouse only leaves a field after the slider has jumped, which would split the drag in two.
+    if is_mouse {
+      for any_side in Side.all { Window.report_change("field-{any_side.name}") }
+    }
+  }
+
   // A finger on the slider leaves the focus in the field, so what she typed there is still waiting.
   fn slide(to: Span) {
+    if give_way_to_scroll.running { return }
     @draft = none
     job.slide(side, to)
   }
 
-  fn give_way_to_scroll() {
+  // In a slanting scroll, the browser goes on moving the slider until she lifts her finger.
+  action give_way_to_scroll() {
+    restart if running
+
     @draft = @draft_before_press.take()
     job.cancel_sliding(side)
+    await Window.wait_for(["touchend", "touchcancel", "pointerdown"])
   }
 
   <div class="side">
     <label>
       {side.label}
       <input
+        id="field-{side.name}"
         autocomplete="off"
         aria-describedby="mistake-{side.name}"
         value={@draft else @written}
@@ -110,6 +127,7 @@ view SideField(side: Side) {
       />
     </label>
     // A slider jumps to a finger at once, before the browser knows whether she means to scroll.
+    // It reports no change after a drag that ends where it began, though the room may have changed.
     <input
       type="range"
       aria-label="{side.label} slider"
@@ -119,10 +137,10 @@ view SideField(side: Side) {
       step={span_step}
       value={@span}
       on.keydown={step_by(event)}
-      on.pointerdown={@draft_before_press = @draft}
+      on.pointerdown={press_slider(event)}
       on.input={slide(value)}
       on.change={job.stop_sliding()}
-      on.blur={job.stop_sliding()}
+      on.pointerup={job.stop_sliding()}
       on.pointercancel={give_way_to_scroll()}
     />
     <small id="mistake-{side.name}" class="danger mistake" role="alert">
