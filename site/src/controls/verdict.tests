@@ -128,6 +128,12 @@ test "a larger room is only advice, and pressing it leaves the room that she mea
   expect tab.screen() == before
 }
 
+test "while parts are open, the advice names the side that the verdict does" {
+  tab = open_room(390, 270, 280, ["Half length", "1.50 m gap"])
+  expect tab.texts(css("#verdict strong")) == ["Room 10 cm too short."]
+  expect tab.texts(css(".advice")) == ["Ask for a room at least 4.00 m long."]
+}
+
 test "advice in feet is rounded up, so that typing it in is enough" {
   tab = open_room(458, 340, 260, ["Head and shoulders", "105 mm", "1.36 m paper", "1.50 m gap"])
   tab.click("Feet")

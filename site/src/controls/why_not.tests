@@ -83,3 +83,20 @@ test "a choice that has left the kit is the first reason, and every offer swaps 
   for label in ["Change nothing", "1.36 m paper"] { tab.click(label) }
   expect tab.has_text(css("dialog"), "Nothing in your kit would do, in any room.")
 }
+
+test "while parts are open, the advice is for the setup that's drawn" {
+  tab = open_room(490, 340, 300, ["Three-quarter"])
+  tab.click("2.00 m gap")
+  expect tab.texts(css(".reason strong")) == ["Room 10 cm too short."]
+  expect tab.has_text(css("dialog"), "with Three-quarter, 50 mm, 2.18 m paper and 2.00 m gap.")
+  expect tab.texts(css(".offer")) == ["Swap Three-quarter for Half length"]
+  expect tab.texts(css(".advice")) == ["Ask for a room at least 5.00 m long."]
+
+  for label in ["Change nothing", "Feet", "6 ft 7 in gap"] { tab.click(label) }
+  expect tab.texts(css(".advice")) == ["Ask for a room at least 16 ft 5 in long."]
+
+  tab.click("Change nothing")
+  enter(tab, "Length", "5.00 m")
+  tab.click("6 ft 7 in gap")
+  expect chosen(tab) == ["Three-quarter", "6 ft 7 in gap"]
+}
