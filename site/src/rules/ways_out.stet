@@ -1,6 +1,6 @@
 // What can be offered when the choices don't fit the room. Nothing here takes an offer.
 import ./choices { Choices, Option, Part }
-import ./fit { fits, shortfall, total_shortfall }
+import ./fit { Problem, fits, shortfall, total_shortfall }
 import ./kit { Backdrop, Lens, Setup }
 import ./my_kit { Kit, sample_kit }
 import ./needs { is_owned, really_fits }
@@ -87,6 +87,12 @@ pub fn advice(plan: Plan, kept: Choices) -> Plan? {
     includes(way.choices, kept) and (way.choices == plan.choices) == suits_some_room
   }
 
+  // Advice that keeps her choices is for the setup that's drawn, and the reasons that she's given.
+  claim if result is some(way) and way.choices == plan.choices {
+    really_fits(plan.shown_setup(), way.room)
+      and just_makes_up(conflicts(plan.choices, plan.room, plan.kit).problems, plan.room, way.room)
+  }
+
   // In a conflict, there's always a side to name.
   claim if result is some(way) and includes(plan.choices, kept) {
     way.room != plan.room or some_setup_fits(plan.choices, plan.room, plan.kit)
@@ -133,6 +139,23 @@ pub proof fn the_sample_always_does(option: Option) {
 
 spec fn fits_either_wall(choices: Choices, room: Room, kit: Kit) -> Bool {
   some_setup_fits(choices, room, kit) or some_setup_fits(choices, room.turned(), kit)
+}
+
+// Whether each side that the problems name is larger by its shortfall, and no other side is.
+spec fn just_makes_up(problems: [Problem], room: Room, larger: Room) -> Bool {
+  are_made_up = every problem in problems {
+    match problem.reason {
+      :short_room => larger.length == room.length + problem.shortfall
+      :narrow_room => larger.width == room.width + problem.shortfall
+      :low_ceiling => larger.height == room.height + problem.shortfall
+      :narrow_backdrop | :too_close => false
+    }
+  }
+
+  are_made_up
+    and (larger.length == room.length or any problem in problems { problem.reason == :short_room })
+    and (larger.width == room.width or any problem in problems { problem.reason == :narrow_room })
+    and (larger.height == room.height or any problem in problems { problem.reason == :low_ceiling })
 }
 
 spec fn includes(choices: Choices, kept: Choices) -> Bool {
