@@ -98,8 +98,11 @@ pub fn advice(plan: Plan, kept: Choices) -> Plan? {
     way.room != plan.room or some_setup_fits(plan.choices, plan.room, plan.kit)
   }
 
-  larger = try larger_room(plan, kept)
-  if larger.choices == plan.choices or ways_out(plan, kept).is_empty() { larger } else { none }
+  if not is_hopeless(plan.kit, plan.choices) {
+    return Plan { ..plan, room: grown_for(plan.shown_setup(), plan.room) }
+  }
+
+  if ways_out(plan, kept).is_empty() { larger_room(plan, kept) } else { none }
 }
 
 // Whether nothing in the kit that keeps these choices would fit any room.
@@ -183,8 +186,6 @@ fn moved_to(choices: Choices, setup: Setup) -> Choices {
 
 // How many choices a setup would change, and then how far.
 fn upheaval(choices: Choices, setup: Setup, lists: Lists) -> (Int, Int) {
-  claim result.0 >= 0 and (result.0 == 0) == choices.allow(setup)
-
   (changed_parts(choices, setup).size, lists.steps(choices.filled_from(setup), setup))
 }
 
@@ -236,32 +237,19 @@ fn distinct_compromises(choices: Choices, setups: [Setup]) -> List<Setup> {
   found
 }
 
-// Grows the room as little as it can. A choice only changes if no room at all would suit it.
+// Changes her choices as little as it can for some room to suit them, and then the room.
 fn larger_room(plan: Plan, kept: Choices) -> Plan? {
   claim (result is not none) == some_setup_fits(kept, largest_room, plan.kit)
   claim if result is some(way) { way.kit == plan.kit }
   claim if result is some(way) { some_setup_fits(way.choices, way.room, plan.kit) }
   claim if result is some(way) { are_open_alike(way.choices, plan.choices) }
   claim if result is some(way) { way.room.holds(plan.room) }
-  claim if result is some(way) and includes(plan.choices, kept) {
-    includes(way.choices, kept)
-      and (way.choices == plan.choices or not some_setup_fits(plan.choices, largest_room, plan.kit))
-  }
+  claim if result is some(way) and includes(plan.choices, kept) { includes(way.choices, kept) }
 
   lists = Lists.of(plan.kit)
   setup = try owned_setups(kept, plan.kit)
     .filter(other => fits(other, largest_room))
     .min_by(other => (upheaval(plan.choices, other, lists), total_shortfall(other, plan.room)))
-
-  // If a setup with all her choices would do, the one that was found changes none either.
-  prove every other: Setup {
-    if kept.allow(other)
-        and plan.choices.allow(other)
-        and is_owned(other, plan.kit)
-        and really_fits(other, largest_room) {
-      plan.choices.allow(setup)
-    }
-  }
 
   Plan { ..plan, room: grown_for(setup, plan.room), choices: moved_to(plan.choices, setup) }
 }
