@@ -41,6 +41,7 @@ test "a lens or a roll that's refused says why, and changes nothing" {
   for (typed, reason) in [
     ("0.49 m", "Enter from 50 cm to 5.00 m."),
     ("wide", "Write a width such as 1.35 m or 53 in."),
+    ("4 ft 50", "Write a width such as 1.35 m or 53 in."),
     ("5.01 m", "Enter from 50 cm to 5.00 m."),
     ("107 in", "You already have a roll within 2 cm of that, which is 2.72 m wide."),
   ] {
@@ -75,6 +76,13 @@ test "in feet, a bare number is feet, and the limits that she's given can be typ
   for typed in ["1 ft 8 in", "16 ft 4 in", "9"] { add_roll(tab, typed) }
   tab.click("Metres")
   expect kit_items(tab)[2..] == ["0.50 m roll", "1.36 m roll", "2.74 m roll", "4.97 m roll"]
+}
+
+test "a roll can be typed in thousands of millimetres" {
+  tab = open_room(520, 340, 260, [], hers: kit_of([prime(85)], [136]))
+  tab.click("My kit")
+  add_roll(tab, "2,400 mm")
+  expect options_for(tab, :backdrop) == ["1.36 m paper", "2.40 m paper"]
 }
 
 test "her last lens can't be removed, nor can her last roll" {

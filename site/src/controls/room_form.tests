@@ -35,6 +35,35 @@ test "a mistake is explained, and leaves the room as it was" {
   expect tab.value("Width") == "3.00 m" and not tab.has_text(css("body"), "Still")
 }
 
+test "after a number of feet, 12 inches or more is a mistake" {
+  tab = open_with([])
+  for typed in ["15 ft 90", "15 90", "15 ft 12 in"] {
+    tab.click("Feet")
+    enter(tab, "Length", typed)
+    expect tab.texts(css("#mistake-length"))
+      == ["Still 17 ft 1 in. Write a length such as 15 ft 9 in."]
+    tab.click("Metres")
+    expect tab.value("Length") == "5.20 m" and not tab.has_text(css("body"), "Still")
+  }
+
+  for (typed, read) in [("15 ft 11.5 in", "4.86 m"), ("190 in", "4.82 m"), ("15.9", "4.84 m")] {
+    tab.click("Feet")
+    enter(tab, "Length", typed)
+    tab.click("Metres")
+    expect tab.value("Length") == read
+  }
+}
+
+test "a comma marks thousands of millimetres, and is otherwise a decimal point" {
+  tab = open_with([])
+  for typed in ["4,200 mm", "4,2", "4,200", "4,200 m", "420,5 cm"] {
+    enter(tab, "Length", typed)
+    expect tab.value("Length") == "4.20 m"
+    enter(tab, "Length", "12,500 mm")
+    expect tab.value("Length") == "12.50 m"
+  }
+}
+
 test "using the other wall swaps the length and the width" {
   tab = open_ready()
   tab.click("Use the other wall")
