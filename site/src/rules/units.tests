@@ -47,11 +47,59 @@ test "every unit is read by each of its names" (number: u16, units: Units, is_sp
   }
 }
 
+type Feet = Int where 0 <= it <= 200
+type TenthsOfAnInch = Int where 0 <= it <= 2000
+
+test "inches are read after feet just when there are fewer than 12, however they're written" (
+  ft: Feet,
+  drawn: TenthsOfAnInch,
+) {
+  for tenths in [drawn, drawn % 120, 119, 120] {
+    whole = "{tenths / 10}"
+    for inches in if tenths % 10 == 0 {
+      [whole, "{whole}.0"]
+    } else {
+      ["{whole}.{tenths % 10}", "{whole},{tenths % 10}"]
+    } {
+      wanted = if tenths < 120 { (ft * 120 + tenths) * 254 / 1000 } else { none }
+      expect imperial.read("{ft} {inches}") == wanted
+      for units in Units.all {
+        for typed in ["{ft} ft {inches}", "{ft} feet {inches} inches", "{ft}'{inches}\""] {
+          expect units.read(typed) == wanted
+        }
+
+        expect units.read("{inches} in") == tenths * 254 / 1000
+      }
+    }
+  }
+}
+
+test "a comma anywhere in a number is a decimal point, unless it marks thousands of millimetres" (
+  number: u16,
+  units: Units,
+) {
+  written = "{number}"
+  for at in 1..written.size {
+    (before, after) = (written[..at], written[at..])
+    for unit in ["mm", " mm", " Millimetres"] {
+      meant = if after.size == 3 { written } else { "{before}.{after}" }
+      expect units.read("{before},{after}{unit}") == units.read("{meant}{unit}")
+    }
+
+    for unit in ["", " cm", " m", " metres", " ft", " in"] {
+      expect units.read("{before},{after}{unit}") == units.read("{before}.{after}{unit}")
+    }
+  }
+
+  expect units.read("{Int(number).with_commas()} mm") == Int(number) / 10
+}
+
 test "anything else isn't a length" {
   units = each(metric, imperial)
   expect units.read(each("", "m", "-4", "4.2.1", "four", "4 x 3", "1e3", "99999999999999999999"))
     is none
   expect metric.read("4 20") is none
+  expect [",500 mm", "1500.5,000 mm", "4,200,5 mm"].all(typed => units.read(typed) is none)
 }
 
 test "what's written reads back" (cm: Span) {
