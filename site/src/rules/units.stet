@@ -46,7 +46,7 @@ fn Units.amount(self, cm: Int, inches: Int) -> Text {
 // Reads a typed length as centimetres. It rounds down, so a room is never taken to be larger than
 // it is. A unit that's written out is obeyed, and a bare number is in these units.
 pub fn Units.read(self, typed: Str) -> Int? {
-  text = with_metric_symbols(typed.trim().lower_ascii().replace(",", "."))
+  text = without_commas(with_metric_symbols(typed.trim().lower_ascii()))
   if text.strip_suffix("mm") is some(number) { return try thousandths(number) / 10_000 }
   if text.strip_suffix("cm") is some(number) { return try thousandths(number) / 1000 }
   if text.strip_suffix("m") is some(number) { return try thousandths(number) / 10 }
@@ -62,6 +62,16 @@ fn with_metric_symbols(text: Str) -> Text {
   singular.replace("millimetre", "mm").replace("centimetre", "cm").replace("metre", "m")
 }
 
+// A comma is a decimal point, except before the last three digits of whole millimetres.
+fn without_commas(text: Str) -> Text {
+  (thousands, rest) = (text.strip_suffix("mm") else "").trim().cut(',')
+  marks_thousands =
+    is_digits(thousands) and rest is some(last) and is_digits(last) and last.size == 3
+  text.replace(",", if marks_thousands { "" } else { "." })
+}
+
+fn is_digits(text: Str) -> Bool { not text.is_empty() and text.bytes.all(c => c.is_digit()) }
+
 fn thousandths_of_an_inch(typed: Str) -> Int? {
   var text: Text = typed
   for word in ["feet", "foot", "ft", "’", "′"] { text = text.replace(word, "'") }
@@ -73,8 +83,12 @@ fn thousandths_of_an_inch(typed: Str) -> Int? {
   }
 
   (whole_feet, rest) = number.cut(if number.has('\'') { '\'' } else { ' ' })
-  inches = try rest
-  try thousandths(whole_feet) * 12 + if inches.is_blank() { 0 } else { try thousandths(inches) }
+  after_feet = try rest
+  inches = if after_feet.is_blank() { 0 } else { try thousandths(after_feet) }
+
+  // "15 ft 90" is more likely a slip than 22 ft 6 in.
+  if inches >= 12_000 { return none }
+  try thousandths(whole_feet) * 12 + inches
 }
 
 // A float would read 4.35 m as a little under 435 cm, so the digits are read exactly.

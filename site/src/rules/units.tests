@@ -99,7 +99,9 @@ test "anything else isn't a length" {
   expect units.read(each("", "m", "-4", "4.2.1", "four", "4 x 3", "1e3", "99999999999999999999"))
     is none
   expect metric.read("4 20") is none
-  expect [",500 mm", "1500.5,000 mm", "4,200,5 mm"].all(typed => units.read(typed) is none)
+  expect [",500 mm", "1500.5,000 mm", "4,200,5 mm", "420,0.5 mm"].all(
+    typed => units.read(typed) is none
+  )
 }
 
 test "what's written reads back" (cm: Span) {
