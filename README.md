@@ -19,15 +19,6 @@ only been tried in Chromium.
     stet test --thorough --scripts    # runs the tests, which need Chromium and Python
     stet release                      # writes the site to site/dist
 
-## A question for the owner
-
-**Should the camera's mark be round even when that would break a clearance?** The ticket puts every
-mark on a multiple of 5 cm, and keeps every setup that she could choose. But a setup that only just
-fits may have no space for the camera to move back. The page keeps the clearances there, and leaves
-the camera and Keep clear off the round numbers. Otherwise she could take the advice to ask for a
-room 4.61 m long, and be told to tape Keep clear at 4.65 m. Making those marks round too would mean
-giving up a few centimetres of a clearance, or else those setups.
-
 ## Limits
 
 - **Rooms are kept in whole centimetres, and in feet are shown to the nearest inch.** So a setup
@@ -43,6 +34,10 @@ giving up a few centimetres of a clearance, or else those setups.
   its storage. The tab that loses says that the sheet was changed in another.
 - **The page as it was before My kit can't read a newer sheet or link** that has a lens or a roll
   chosen, and drops the kit from any other. So reload a tab that's been open since then.
+- **A link that's opened just after the browser has crashed may need opening again.**
+- **A link brings its own kit,** and Undo doesn't bring hers back.
+- **A typed side counts once she presses Enter or leaves the field,** and "15.9" in feet is a decimal.
+- **The page has to be served from the top of its site.**
 
 ## My kit
 
@@ -93,8 +88,16 @@ Lengths are kept in whole centimetres, and each side of a room is from 1 to 50 m
 rounded down, and counts even if the field already showed it. Its unit can be a symbol or a word. In
 feet, marks are shown to the nearest inch, and shortfalls and advised sizes are rounded up.
 
+After a number of feet, 12 inches or more is refused, so "15 ft 90" isn't a length. In millimetres, a
+comma before the last three digits marks thousands, as in "4,200 mm". Any other comma is a decimal
+point.
+
 A slider drags from 1.50 to 10 m, or to 4.50 m for the ceiling. Its arrow keys take the side to the
 next multiple of 5 cm, anywhere from 1 to 50 m, and Page Up and Page Down take a longer step.
+
+Moving a slider replaces whatever she had typed in its field. A mouse's press on a slider leaves the
+field, so what she typed is first entered, as its own step of Undo. A finger's doesn't, so a scroll
+that begins there leaves it waiting.
 
 ## Round marks
 
@@ -106,7 +109,8 @@ backdrop wall. There's no switch for this, and it goes for saved sheets and link
   multiple, unless it's on one. That's at most 4 cm, and she can crop what it adds to the picture.
   Keep clear is 70 cm behind it.
 - **The camera doesn't move if the setup would then not fit,** because the room would be too short,
-  the ceiling too low or the paper too narrow. Its mark and Keep clear then aren't round.
+  the ceiling too low or the paper too narrow. A clearance wins over a round mark, so its mark and
+  Keep clear then aren't round.
 - **The paper's edge** is worked out from the camera's mark, whether or not that moved, and then goes
   out to the next multiple, unless it's on one.
 - **The crossbar's height, the clearances and the three drawings** go by these marks. Heights and the
@@ -170,8 +174,17 @@ another.
 - Only tested: tabs share one sheet, and each says when another has changed it.
 - Only tested, by killing Chromium: the sheet outlasts a crash of the browser.
 - Proved: a slider's single step takes a side to the next multiple of 5 cm, and stops at 1 and 50 m.
-- Only tested: which key takes which step, and that a scroll that begins on a slider leaves the room
-  as it was.
+- Only tested: which key takes which step.
+
+**Each side of the room is the last size that she gave it, and Undo can take back whatever she types
+or drags there.** A drag that changes the room is one step, and a scroll never changes it.
+
+- Only tested, against a model, with random mixes of typing, tapping, dragging and scrolling. The
+  finger is Chromium's emulation of one.
+
+**A link that she copies opens that sheet in another browser, just as she pastes it.**
+
+- Only tested, with Chromium's real clipboard and a second browser that has nothing saved.
 
 **Shrinking the room marks the conflict, and offers a way out.** A button uses the other wall or
 swaps some choices, or does both when neither would do alone. A larger room is only advice, which
@@ -189,6 +202,8 @@ gives the least size to ask for, of each side that falls short.
   parts open, and keeps the option that she asked about.
 - Proved: if a larger room would suit her choices, the advice keeps them. Otherwise there's advice
   only when there's no offer, and it has swaps.
+- Proved: advice that keeps her choices is for the setup that's drawn. It makes just the sides that
+  the reasons name larger, each by its shortfall. That its words name those sides is only tested.
 - Only tested: that the swaps for her own wall change as little as they can, that each button takes
   its own offer and names all that it changes, and that advice can't be pressed. So is that the
   advised room is the least, and that typing its sizes as they're written, in either unit, is enough.
