@@ -109,8 +109,29 @@ test "the varied sheets have every status, in both units" {
 
 pub fn chosen(tab: BrowserTab) -> List<Text> { tab.texts(css(".option[aria-pressed=true] strong")) }
 
+// The figure under this heading on the sheet.
+pub fn figure(tab: BrowserTab, heading: Str) -> Text {
+  at = tab.texts(css(".sheet dt")).find(heading) else panic("the sheet has no {heading}")
+  tab.texts(css(".sheet dd"))[at]
+}
+
+// The length, the width and the ceiling, as the sheet gives them.
+pub fn room_on_sheet(tab: BrowserTab) -> List<Text> {
+  ["Room length", "Room width", "Room height"].map(heading => figure(tab, heading))
+}
+
+// How far each mark is from the wall, as the sheet gives it.
+pub fn marks_on_sheet(tab: BrowserTab) -> List<Text> { tab.texts(css("td.from-wall")) }
+
 pub fn number(tab: BrowserTab, selector: Str, attribute: Str) -> F64 {
   tab.attribute(css(selector), attribute)?.to_float() else panic("{selector} has no {attribute}")
+}
+
+// Each number in an attribute such as viewBox, points or transform.
+pub fn numbers(tab: BrowserTab, selector: Str, attribute: Str) -> List<F64> {
+  var text = tab.attribute(css(selector), attribute) else ""
+  for mark in ["(", ")", ","] { text = text.replace(mark, " ") }
+  text.words().list().filter_map(word => word.to_float())
 }
 
 // The floor plan's units to a centimetre, found by measuring the room as it's drawn.

@@ -1,5 +1,5 @@
 import test_tabs { BrowserTab, css, open_tab, wait }
-import ./helpers { chosen, enter, kit_items, open_room, open_with }
+import ./helpers { chosen, enter, figure, kit_items, marks_on_sheet, open_room, open_with }
 import ./rules/my_kit { OwnedLens }
 import ./rules/test_kits { kit_of }
 
@@ -110,7 +110,7 @@ fn link_with_a_zoom() -> Text {
 test "a link carries her kit, which outlasts Clear choices and a reload" {
   phone = open_tab(link_with_a_zoom(), browser: "phone")
   expect phone.count(css("dialog")) == 0 and phone.is_visible("Ready to tape")
-  expect phone.texts(css("#kit-entries dd"))[1] == "70 mm, on the 70–200 mm zoom"
+  expect figure(phone, "Lens") == "70 mm, on the 70–200 mm zoom"
   phone.click("Clear choices")
   phone.reload()
   phone.click("My kit")
@@ -125,7 +125,7 @@ test "a link asks before it replaces a kit that she has changed, and says so" {
   expect phone.has_text(css("dialog"), "Your kit would be replaced too.")
   (answer, camera) = each(("Keep mine", "APS-C"), ("Open it", "Full frame"))
   phone.click(answer)
-  expect phone.texts(css("#room-entries dd"))[3] == camera
+  expect figure(phone, "Camera") == camera
 }
 
 test "a link that has her own kit doesn't say that it would be replaced" {
@@ -146,5 +146,5 @@ const earlier_link: Text =
 test "a link from before My kit opens with the sample kit and the same marks" {
   tab = open_tab(earlier_link)
   expect tab.is_visible("Full frame, 6 lenses, 6 rolls") and tab.is_visible("Ready to tape")
-  expect tab.texts(css("td.from-wall")) == ["0.30 m", "1.30 m", "3.00 m", "3.70 m"]
+  expect marks_on_sheet(tab) == ["0.30 m", "1.30 m", "3.00 m", "3.70 m"]
 }

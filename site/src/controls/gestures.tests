@@ -1,7 +1,7 @@
 // The room's fields and sliders together, under a real mouse and a real finger.
 import random
 import test_tabs { BrowserTab, css, wait }
-import ../helpers { enter, open_phone }
+import ../helpers { enter, figure, open_phone, room_on_sheet }
 import ../rules/room { Room, Side, Span }
 import ../rules/units { Units }
 
@@ -54,9 +54,7 @@ fn scroll_from(phone: BrowserTab, side: Side, cm: Int, across: F64 = 0.0) {
 }
 
 // The length in its field and on the sheet.
-fn lengths(tab: BrowserTab) -> (Text, Text) {
-  (tab.value("Length"), tab.texts(css("#room-entries dd"))[0])
-}
+fn lengths(tab: BrowserTab) -> (Text, Text) { (tab.value("Length"), figure(tab, "Room length")) }
 
 test "a slider's length stands, though she had typed another before it" {
   set_time_limit(120s)
@@ -211,8 +209,7 @@ fn make(tab: BrowserTab, gesture: Gesture, side: Side, pick: Size, edit given: G
 
 fn expect_given(tab: BrowserTab, given: Given) {
   expect Side.all.map(side => tab.value(side.label)) == Side.all.map(side => given.field(side))
-  expect tab.texts(css("#room-entries dd"))[..3]
-    == Side.all.map(side => Units.metric.length(given.room.span(side)))
+  expect room_on_sheet(tab) == Side.all.map(side => Units.metric.length(given.room.span(side)))
   expect tab.is_disabled("Undo") == given.earlier.is_empty()
 }
 

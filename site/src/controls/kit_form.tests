@@ -1,7 +1,8 @@
 import json
 import test_tabs { css, open_tab }
 import ../helpers {
-  add_lens, add_roll, chosen, kit_items, open_phone, open_ready, open_room, options_for, show,
+  add_lens, add_roll, chosen, kit_items, open_phone, open_ready, open_room, options_for,
+  room_on_sheet, show,
 }
 import ../job { Job }
 import ../rules/choices { Choices }
@@ -75,7 +76,8 @@ test "in feet, a bare number is feet, and the limits that she's given can be typ
   expect tab.is_visible("Enter from 1 ft 8 in to 16 ft 4 in.")
   for typed in ["1 ft 8 in", "16 ft 4 in", "9"] { add_roll(tab, typed) }
   tab.click("Metres")
-  expect kit_items(tab)[2..] == ["0.50 m roll", "1.36 m roll", "2.74 m roll", "4.97 m roll"]
+  expect kit_items(tab)
+    == ["Full frame", "85 mm prime", "0.50 m roll", "1.36 m roll", "2.74 m roll", "4.97 m roll"]
 }
 
 test "a roll can be typed in thousands of millimetres" {
@@ -99,7 +101,7 @@ test "her last lens can't be removed, nor can her last roll" {
 test "each change is one step of Undo, and leaves her room and her choices alone" {
   tab = open_ready()
   tab.click("My kit")
-  (hers, room) = (chosen(tab), tab.texts(css("#room-entries dd"))[..3].join(" "))
+  (hers, room) = (chosen(tab), room_on_sheet(tab))
   tab.type("New lens", "70-200")
   tab.type("New roll", "3 m")
   var kits = List<List<Text>>()
@@ -107,7 +109,7 @@ test "each change is one step of Undo, and leaves her room and her choices alone
     kits.push(kit_items(tab))
     tab.click(label)
     expect not kits.has(kit_items(tab))
-    expect chosen(tab) == hers and tab.texts(css("#room-entries dd"))[..3].join(" ") == room
+    expect chosen(tab) == hers and room_on_sheet(tab) == room
   }
 
   for earlier in kits.reversed() {

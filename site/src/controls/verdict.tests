@@ -1,6 +1,7 @@
 import test_tabs { BrowserTab, becomes_true, css }
 import ../helpers {
-  chosen, enter, open_phone, open_ready, open_room, open_with, options_for, measured_mark,
+  chosen, enter, figure, marks_on_sheet, measured_mark, open_phone, open_ready, open_room,
+  open_with, options_for,
 }
 import ../rules/my_kit { prime }
 import ../rules/test_kits { kit_of }
@@ -98,12 +99,12 @@ test "a seated headshot doesn't fit under a ceiling that she can't stand under" 
 
   enter(tab, "Ceiling", "1.89")
   expect tab.texts(css("#verdict strong")) == ["Ceiling 1 cm too low."]
-  expect tab.texts(css("#clearances dd"))[2] == "Ceiling 1 cm too low"
+  expect figure(tab, "Overhead") == "Ceiling 1 cm too low"
 
   enter(tab, "Ceiling", "1.90")
   expect tab.texts(css(".stamp")) == ["Ready to tape"]
-  expect tab.texts(css("#clearances dd"))[2] == "0 cm spare"
-  expect tab.texts(css("#height-entries dd"))[2] == "1.46 m"
+  expect figure(tab, "Overhead") == "0 cm spare"
+  expect figure(tab, "Crossbar height, at least") == "1.46 m"
 }
 
 test "the ceiling is measured against the paper when that needs more than she does" {
@@ -203,7 +204,7 @@ test "a lens that leaves the kit stays chosen and drawn, until she swaps it" {
   expect tab.texts(css("#verdict :is(button, .advice)")) == ["Swap 85 mm for 50 mm"]
 
   tab.click("Swap 85 mm for 50 mm")
-  expect tab.texts(css("td.from-wall"))[2] == "2.30 m"
+  expect marks_on_sheet(tab) == ["0.30 m", "1.30 m", "2.30 m", "3.00 m"]
   expect options_for(tab, :lens) == ["50 mm", "200 mm"]
   for _ in 0..2 { tab.click("Undo") }
   expect chosen(tab) == choices and tab.is_visible("Ready to tape")

@@ -1,5 +1,5 @@
 import test_tabs { css }
-import ../helpers { add_roll, chosen, enter, open_ready, open_room, open_with }
+import ../helpers { add_roll, chosen, enter, marks_on_sheet, open_ready, open_room, open_with }
 import ../rules/my_kit { prime }
 import ../rules/test_kits { kit_of }
 
@@ -14,7 +14,7 @@ test "an unavailable option is drawn as it would be, while the sheet and its pla
 
   if each(true, false) { tab.press("escape") } else { tab.click("Change nothing") }
   expect tab.count(css("dialog")) == 0
-  expect tab.texts(css("td.from-wall")) == ["0.30 m", "1.80 m", "3.90 m", "4.60 m"]
+  expect marks_on_sheet(tab) == ["0.30 m", "1.80 m", "3.90 m", "4.60 m"]
 }
 
 test "she can trade another choice for it" {

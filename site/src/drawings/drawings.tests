@@ -1,5 +1,5 @@
 import test_tabs { css }
-import ../helpers { enter, number, open_ready, open_with }
+import ../helpers { enter, number, numbers, open_ready, open_with }
 import ./symbols
 
 with test_tabs
@@ -54,10 +54,9 @@ test "the camera view has the sensor's shape, upright or on its side" {
     ("APS-C", 23.5, 15.6), ("Micro Four Thirds", 17.3, 13.0), ("Medium format", 43.8, 32.9),
   ] {
     tab.click(camera)
-    box = (tab.attribute(css(".viewfinder"), "viewBox") else "").words()
-      .list()
-      .filter_map(word => word.to_float())
+    [_, _, width, height] =
+      numbers(tab, ".viewfinder", "viewBox") else panic("a box has four numbers")
     shape = if is_upright { short / long } else { long / short }
-    expect (box[2] / box[3] - shape).abs() < 1e-9
+    expect (width / height - shape).abs() < 1e-9
   }
 }

@@ -1,6 +1,6 @@
 // The round marks as she sees them, with the figures and the drawings that follow them.
 import test_tabs { BrowserTab, css }
-import ../helpers { enter, number, open_room }
+import ../helpers { enter, figure, marks_on_sheet, number, numbers, open_room }
 import ../rules/kit { Camera }
 import ../rules/my_kit { Kit, sample_kit }
 import ../rules/test_kits { kit_of }
@@ -23,11 +23,11 @@ fn open_full_length(camera: Camera) -> BrowserTab {
 
 fn expect_marks(tab: BrowserTab, stamp: Str, wanted: [Text]) {
   expect tab.texts(css(".stamp")) == [stamp]
-  expect tab.texts(css("td.from-wall")) == wanted
+  expect marks_on_sheet(tab) == wanted
   expect tab.texts(css(".board .reading")) == wanted
 }
 
-fn crossbar(tab: BrowserTab) -> Text { tab.texts(css("#height-entries dd"))[2] }
+fn crossbar(tab: BrowserTab) -> Text { figure(tab, "Crossbar height, at least") }
 
 fn clearances(tab: BrowserTab) -> List<Text> { tab.texts(css("#clearances dd")) }
 
@@ -61,7 +61,8 @@ test "the paper's edge is round, whether or not the camera moves" {
   tab = open_full_length(:medium_format)
   expect_marks(tab, "Ready to tape", ["0.30 m", "1.30 m", "1.70 m", "3.80 m", "4.50 m"])
   expect crossbar(tab) == "2.55 m"
-  expect clearances(tab)[2..4] == ["15 cm spare", "31 cm spare"]
+  expect figure(tab, "Overhead") == "15 cm spare"
+  expect figure(tab, "Across the paper") == "31 cm spare"
 
   for label in ["My kit", "Full frame"] { tab.click(label) }
   expect_marks(tab, "Ready to tape", ["0.30 m", "1.30 m", "1.70 m", "4.30 m", "5.00 m"])
@@ -74,8 +75,8 @@ test "all three drawings go by the round marks" {
   expect tab.attribute(css(".hanging-paper"), "d") == "M30 255V3H170"
 
   // From 250, the picture takes in 250 × 43.8 / 50 = 219 of height, where the framing is 216.
-  box = (tab.attribute(css(".viewfinder"), "viewBox") else "").words().list()
-  expect box[3].to_float()?.to_fixed(1) == "219.0"
+  [_, _, _, height] = numbers(tab, ".viewfinder", "viewBox") else panic("a box has four numbers")
+  expect height.to_fixed(1) == "219.0"
   expect number(tab, ".seen-paper rect", "width").to_fixed(1) == "194.3"
 }
 
@@ -117,7 +118,7 @@ test "in the room that she was advised to ask for, she can choose the setup and 
   tab = open_room(461, 340, 260, options, hers: sample_on(:aps_c))
   tab.click("85 mm")
   expect_marks(tab, "Ready to tape", ["0.30 m", "1.30 m", "3.91 m", "4.61 m"])
-  expect clearances(tab)[0] == "0 cm spare" and tab.count(css(".wrong, .sheet .danger")) == 0
+  expect figure(tab, "Behind you") == "0 cm spare" and tab.count(css(".wrong, .sheet .danger")) == 0
 
   enter(tab, "Length", "4.65")
   expect_marks(tab, "Ready to tape", ["0.30 m", "1.30 m", "3.95 m", "4.65 m"])
@@ -127,7 +128,7 @@ test "under a ceiling that's only just high enough, the crossbar isn't raised" {
   tab = open_full_length(:medium_format)
   enter(tab, "Ceiling", "2.63")
   expect_marks(tab, "Ready to tape", ["0.30 m", "1.30 m", "1.65 m", "3.77 m", "4.47 m"])
-  expect (crossbar(tab), clearances(tab)[2]) == ("2.53 m", "0 cm spare")
+  expect (crossbar(tab), figure(tab, "Overhead")) == ("2.53 m", "0 cm spare")
   expect tab.count(css(".too-high, .sheet .danger")) == 0
 }
 
@@ -135,5 +136,6 @@ test "on paper that's only just wide enough, the picture isn't widened" {
   options: List<Text> = ["Headshot", "35 mm", "1.00 m paper", "1.50 m gap"]
   tab = open_room(520, 340, 260, options, hers: sample_on(:micro_four_thirds))
   expect_marks(tab, "Ready to tape", ["0.30 m", "1.80 m", "2.72 m", "3.42 m"])
-  expect clearances(tab)[3] == "0 cm spare" and tab.count(css(".wrong, .sheet .danger")) == 0
+  expect figure(tab, "Across the paper") == "0 cm spare"
+    and tab.count(css(".wrong, .sheet .danger")) == 0
 }

@@ -1,7 +1,7 @@
 import test_tabs { BrowserTab, css }
 import ../helpers {
-  add_lens, add_roll, chosen, enter, open_room, options_for, measured_mark, number, open_ready,
-  open_with, plan_factor, show, varied_sheets,
+  add_lens, add_roll, chosen, enter, figure, marks_on_sheet, measured_mark, number, numbers,
+  open_ready, open_room, open_with, options_for, plan_factor, show, varied_sheets,
 }
 import ../rules/choices { Choices }
 import ../rules/kit { Framing }
@@ -21,7 +21,7 @@ test "every figure on a finished sheet" {
     == ["5.20 m", "3.40 m", "2.60 m", "Full frame", "Upright"]
   expect tab.texts(css("#kit-entries dd"))
     == ["Head and shoulders", "105 mm", "1.36 m paper", "1.50 m gap"]
-  expect tab.texts(css("td.from-wall")) == ["0.30 m", "1.80 m", "3.90 m", "4.60 m"]
+  expect marks_on_sheet(tab) == ["0.30 m", "1.80 m", "3.90 m", "4.60 m"]
   expect tab.texts(css("td.from-previous")) == ["0.30 m", "1.50 m", "2.10 m", "0.70 m"]
 
   // The view reaches 360 × 18 / 105 = 61.7 above the lens, and is 82.3 wide.
@@ -90,15 +90,17 @@ test "an exact fit is no fault, and rounding to inches never flatters a clearanc
 
 test "the paper's edge takes its turn among the marks, on either side of the sitter" {
   tab = open_with(["Full length", "50 mm", "1.00 m gap"])
-  expect tab.texts(css("td.mark-name"))[1..3] == ["B · Sitter", "C · Paper's edge"]
-  expect tab.texts(css("td.from-wall")) == ["0.30 m", "1.30 m", "1.70 m", "4.30 m", "5.00 m"]
+  expect tab.texts(css("td.mark-name"))
+    == ["A · Backdrop", "B · Sitter", "C · Paper's edge", "D · Camera", "E · Keep clear"]
+  expect marks_on_sheet(tab) == ["0.30 m", "1.30 m", "1.70 m", "4.30 m", "5.00 m"]
 
   // The camera is at 430, and the floor comes into view 120 × 50 / 18 = 333.3 in front of it.
   enter(tab, "Ceiling", "3")
   tab.click("Three-quarter")
   tab.click("2.00 m gap")
-  expect tab.texts(css("td.mark-name"))[1..3] == ["B · Paper's edge", "C · Sitter"]
-  expect tab.texts(css("td.from-wall")) == ["0.30 m", "1.05 m", "2.30 m", "4.30 m", "5.00 m"]
+  expect tab.texts(css("td.mark-name"))
+    == ["A · Backdrop", "B · Paper's edge", "C · Sitter", "D · Camera", "E · Keep clear"]
+  expect marks_on_sheet(tab) == ["0.30 m", "1.05 m", "2.30 m", "4.30 m", "5.00 m"]
 }
 
 fn expect_plan_to_match_sheet(tab: BrowserTab, room_length: Int) {
@@ -106,12 +108,12 @@ fn expect_plan_to_match_sheet(tab: BrowserTab, room_length: Int) {
   places = names.filter_map(name => Place.all.first_where(place => name.ends_with(place.label)))
   measured = places.map(place => measured_mark(tab, place.name, room_length))
   expect measured.size >= 4
-  expect tab.texts(css("td.from-wall")) == measured.map(cm => "{(F64(cm) / 100.0).to_fixed(2)} m")
+  expect marks_on_sheet(tab) == measured.map(cm => "{(F64(cm) / 100.0).to_fixed(2)} m")
 
   for units in [Units.imperial, Units.metric] {
     tab.click(units.label)
     expect tab.texts(css(".mark .place")) == tab.texts(css("td.mark-name"))
-    expect tab.texts(css(".mark .reading")) == tab.texts(css("td.from-wall"))
+    expect tab.texts(css(".mark .reading")) == marks_on_sheet(tab)
   }
 }
 
@@ -161,12 +163,6 @@ fn expect_kit_on_marks(tab: BrowserTab, plan: Plan) {
   expect tab.count(css(".sweep")) == tab.count(css(".mark-paper_edge"))
 }
 
-fn numbers(tab: BrowserTab, selector: Str, attribute: Str) -> List<F64> {
-  var text = tab.attribute(css(selector), attribute) else ""
-  for mark in ["(", ")", ","] { text = text.replace(mark, " ") }
-  text.words().list().filter_map(word => word.to_float())
-}
-
 fn far_edge(tab: BrowserTab, selector: Str) -> F64 {
   number(tab, selector, "x") + number(tab, selector, "width")
 }
@@ -177,14 +173,14 @@ fn expect_proved_figures(tab: BrowserTab, plan: Plan, units: Units) {
   marks = tape_marks(laid_out)
 
   expect tab.texts(css(".stamp")) == [stamp(plan.status())]
-  expect tab.texts(css("td.from-wall")) == marks.map(mark => units.length(mark.at))
+  expect marks_on_sheet(tab) == marks.map(mark => units.length(mark.at))
   expect tab.texts(css("td.from-previous"))
     == marks.map(mark => units.between(mark.previous, mark.at))
   heights = [plan.room.width / 2, setup.framing.lens_height, laid_out.crossbar_height]
   expect tab.texts(css("#height-entries dd")) == heights.map(cm => units.length(cm))
 
   expect tab.texts(css(".mark .place")) == tab.texts(css("td.mark-name"))
-  expect tab.texts(css(".mark .reading")) == tab.texts(css("td.from-wall"))
+  expect tab.texts(css(".mark .reading")) == marks_on_sheet(tab)
   for mark in marks {
     group = ".mark-{mark.place.name}"
     x = number(tab, "{group} line", "x1")
@@ -235,10 +231,11 @@ test "the sheet names the camera, and its figures follow the sensor" {
     ("Micro Four Thirds", "4.84 m", "5.54 m", "1.57 m", "1.00 m spare"),
   ] {
     tab.click(camera)
-    expect tab.texts(css("#room-entries dd"))[3] == camera
-    expect tab.texts(css("td.from-wall"))[2..] == [mark, keep_clear]
-    expect tab.texts(css("#height-entries dd"))[1..] == ["1.05 m", crossbar]
-    expect tab.texts(css("#clearances dd"))[3] == across
+    expect figure(tab, "Camera") == camera
+    expect marks_on_sheet(tab) == ["0.30 m", "1.30 m", mark, keep_clear]
+    expect figure(tab, "Lens height, held level") == "1.05 m"
+    expect figure(tab, "Crossbar height, at least") == crossbar
+    expect figure(tab, "Across the paper") == across
     expect_plan_to_match_sheet(tab, 520)
   }
 
@@ -255,14 +252,14 @@ test "the sheet names the zoom when no prime gives the focal length" {
   expect options_for(tab, :backdrop) == ["1.34 m paper"]
 
   for option in ["Head and shoulders", "70 mm", "1.34 m paper", "1.00 m gap"] { tab.click(option) }
-  expect tab.texts(css("td.from-wall"))[2] == "2.70 m"
-  expect tab.texts(css("#kit-entries dd"))[1] == "70 mm, on the 70–200 mm zoom"
+  expect marks_on_sheet(tab) == ["0.30 m", "1.30 m", "2.70 m", "3.40 m"]
+  expect figure(tab, "Lens") == "70 mm, on the 70–200 mm zoom"
   expect tab.attribute("200 mm", "aria-description") == "Unavailable. Room 80 cm too short."
 
   tab.click("85 mm")
-  expect tab.texts(css("#kit-entries dd"))[1] == "85 mm"
+  expect figure(tab, "Lens") == "85 mm"
   tab.click("Remove 85 mm prime")
-  expect tab.texts(css("#kit-entries dd"))[1] == "85 mm, on the 70–200 mm zoom"
+  expect figure(tab, "Lens") == "85 mm, on the 70–200 mm zoom"
   expect tab.texts(css(".stamp")) == ["Ready to tape"]
 }
 
