@@ -8,7 +8,7 @@ import ./rules/kit { Camera, Framing, Gap, Lens }
 import ./rules/my_kit { Kit, OwnedLens, sample_kit }
 import ./rules/plan { Plan, Status }
 import ./rules/room { Room, Span }
-import ./rules/test_kits { kit_of }
+import ./rules/test_kits { kit_of, sample_on }
 import ./rules/units { Units }
 import ./wording
 
@@ -30,7 +30,18 @@ pub fn open_ready() -> BrowserTab {
   open_with(["Head and shoulders", "105 mm", "1.36 m paper", "1.50 m gap"])
 }
 
-// Opens a link to this room, in centimetres, and these options, which needn't fit it.
+// A link to this room and these options, which needn't fit it.
+fn link_to(room: Room, names: [Text], hers: Kit) -> Text {
+  var choices = Choices {}
+  for name in names {
+    choices = choices.choosing(option_named(name, :metric, hers))
+  }
+
+  sheet = Job { plan: Plan { room, choices, kit: hers } }
+  "/#job={codec.base64_url(json.encode(sheet))}"
+}
+
+// The sides are in centimetres.
 pub fn open_room(
   length: Span,
   width: Span,
@@ -38,13 +49,18 @@ pub fn open_room(
   names: [Text],
   hers: Kit = sample_kit,
 ) -> BrowserTab {
-  var choices = Choices {}
-  for name in names {
-    choices = choices.choosing(option_named(name, :metric, hers))
-  }
+  open_tab(link_to(Room { length, width, height }, names, hers))
+}
 
-  sheet = Job { plan: Plan { room: Room { length, width, height }, choices, kit: hers } }
-  open_tab("/#job={codec.base64_url(json.encode(sheet))}")
+// It needs a length of 3.70 m on Full frame, and 4.61 m on APS-C. There's nothing to undo.
+pub fn open_85_mm_sheet(
+  camera: Camera = :full_frame,
+  length: Span = 520,
+  on_phone: Bool = false,
+) -> BrowserTab {
+  options: List<Text> = ["Head and shoulders", "85 mm", "1.80 m paper", "1.00 m gap"]
+  link = link_to(Room { length, width: 340, height: 260 }, options, sample_on(camera))
+  if on_phone { open_phone(address: link) } else { open_tab(link) }
 }
 
 pub fn option_named(name: Str, units: Units, hers: Kit) -> Option {
@@ -52,11 +68,11 @@ pub fn option_named(name: Str, units: Units, hers: Kit) -> Option {
   options.first_where(it => wording.name(it, units) == name) else panic("there's no {name}")
 }
 
-pub fn open_phone() -> BrowserTab {
+pub fn open_phone(address: Str = "/") -> BrowserTab {
   phone = open_blank_tab()
   phone.add_touch_screen()
   phone.resize(390, 800)
-  phone.visit("/")
+  phone.visit(address)
   phone
 }
 

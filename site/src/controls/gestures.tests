@@ -1,7 +1,7 @@
 // The room's fields and sliders together, under a real mouse and a real finger.
 import random
 import test_tabs { BrowserTab, css, wait }
-import ../helpers { enter, figure, open_phone, room_on_sheet }
+import ../helpers { enter, figure, open_85_mm_sheet, open_phone, room_on_sheet }
 import ../rules/room { Room, Side, Span }
 import ../rules/units { Units }
 
@@ -10,14 +10,6 @@ with test_tabs
 const thumb_width = 16.0
 
 type Pointer = finger | mouse
-
-// This needs 3.70 m of the sample room's 5.20.
-fn open_85_mm_sheet() -> BrowserTab {
-  tab = open_phone()
-  for option in ["Head and shoulders", "85 mm", "1.80 m paper", "1.00 m gap"] { tab.click(option) }
-  tab.reload()
-  tab
-}
 
 // Where the middle of the thumb is at this size, from the slider's top left corner.
 fn place_of(tab: BrowserTab, side: Side, cm: Int) -> (F64, F64) {
@@ -58,7 +50,7 @@ fn lengths(tab: BrowserTab) -> (Text, Text) { (tab.value("Length"), figure(tab, 
 
 test "a slider's length stands, though she had typed another before it" {
   set_time_limit(120s)
-  tab = open_85_mm_sheet()
+  tab = open_85_mm_sheet(on_phone: true)
   tab.type("Length", "6")
   is_drag = each(true, false)
   slide(tab, each(Pointer.finger, :mouse), :length, if is_drag { [520, 305] } else { [290] })
@@ -72,7 +64,7 @@ test "a slider's length stands, though she had typed another before it" {
 }
 
 test "a scroll that begins on a slider neither enters what she has typed nor loses it" {
-  phone = open_85_mm_sheet()
+  phone = open_85_mm_sheet(on_phone: true)
   phone.type("Length", "6")
   scroll_from(phone, :length, 290)
   expect lengths(phone) == ("6", "5.20 m")
@@ -80,21 +72,13 @@ test "a scroll that begins on a slider neither enters what she has typed nor los
   expect lengths(phone) == ("6.00 m", "6.00 m")
 }
 
-fn open_aps_c_sheet(length: Str) -> BrowserTab {
-  tab = open_85_mm_sheet()
-  for label in ["My kit", "APS-C"] { tab.click(label) }
-  enter(tab, "Length", length)
-  tab.reload()
-  tab
-}
-
 test "a drag that ends where it began is a step of Undo, which a scroll doesn't take back" {
   set_time_limit(120s)
-  (before, path, after, verdict) = each(
-    ("4.61 m", [460, 700, 460], "4.60 m", "Room 1 cm too short."),
-    ("12.00 m", [1000, 700, 1000], "10.00 m", "It fits, with space for you to stand."),
+  (length, before, path, after, verdict) = each(
+    (461, "4.61 m", [460, 700, 460], "4.60 m", "Room 1 cm too short."),
+    (1200, "12.00 m", [1000, 700, 1000], "10.00 m", "It fits, with space for you to stand."),
   )
-  tab = open_aps_c_sheet(before)
+  tab = open_85_mm_sheet(camera: :aps_c, length: length, on_phone: true)
   slide(tab, each(Pointer.finger, :mouse), :length, path)
   expect lengths(tab) == (after, after) and tab.texts(css("#verdict strong")) == [verdict]
   expect tab.is_enabled("Undo")
@@ -107,13 +91,13 @@ test "a drag that ends where it began is a step of Undo, which a scroll doesn't 
 }
 
 test "a drag that leaves the room as it was is no step of Undo" {
-  tab = open_aps_c_sheet("5.20 m")
+  tab = open_85_mm_sheet(camera: :aps_c, on_phone: true)
   slide(tab, each(Pointer.finger, :mouse), :length, [520, 800, 520])
   expect lengths(tab) == ("5.20 m", "5.20 m") and tab.is_disabled("Undo")
 }
 
 test "a drag with a mouse is one step of Undo, wherever the focus was" {
-  tab = open_85_mm_sheet()
+  tab = open_85_mm_sheet(on_phone: true)
   if each(true, false) { tab.type("Length", "6") } else { slide(tab, :mouse, :length, [900, 600]) }
   slide(tab, :mouse, :width, [800, 400])
   tab.click("Undo")
@@ -123,7 +107,7 @@ test "a drag with a mouse is one step of Undo, wherever the focus was" {
 }
 
 test "a scroll changes nothing, even if it goes as far across as up" {
-  phone = open_85_mm_sheet()
+  phone = open_85_mm_sheet(on_phone: true)
   scroll_from(phone, :length, 290, across: 64.0)
   expect lengths(phone) == ("5.20 m", "5.20 m") and phone.value("Length slider") == "520"
   expect phone.is_disabled("Undo")

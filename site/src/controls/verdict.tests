@@ -1,7 +1,7 @@
 import test_tabs { BrowserTab, becomes_true, css }
 import ../helpers {
-  chosen, enter, figure, marks_on_sheet, measured_mark, open_phone, open_ready, open_room,
-  open_with, options_for,
+  chosen, enter, figure, marks_on_sheet, measured_mark, open_85_mm_sheet, open_phone, open_ready,
+  open_room, open_with, options_for,
 }
 import ../rules/my_kit { prime }
 import ../rules/test_kits { kit_of }
@@ -174,7 +174,7 @@ test "on a phone, the verdict keeps 85 mm on one line" {
 
 test "a camera that makes her setup too long is an ordinary conflict" {
   choices: List<Text> = ["Head and shoulders", "85 mm", "1.80 m paper", "1.00 m gap"]
-  tab = open_room(430, 340, 260, choices)
+  tab = open_85_mm_sheet(length: 430)
   for label in ["My kit", "APS-C"] { tab.click(label) }
   expect chosen(tab) == choices and tab.texts(css("#verdict strong")) == ["Room 31 cm too short."]
   expect tab.texts(css("#verdict :is(button, .advice)")) == [

@@ -9,6 +9,11 @@ pub fn kit_of(lenses: [OwnedLens], widths: [RollWidth], camera: Camera = :full_f
   json.try_decode<Kit>(saved) else panic("she couldn't have that kit")
 }
 
+// The sample's lenses and rolls, with this camera.
+pub fn sample_on(camera: Camera) -> Kit {
+  kit_of(sample_kit.lenses, sample_kit.rolls.map(roll => roll.width), camera)
+}
+
 // It gives 24 focal lengths, which is the most that eight lenses can.
 pub fn largest_kit() -> Kit {
   zooms = List.filled_by(8, at => OwnedLens { shortest: 12 + 9 * at, longest: 300 - 30 * at })

@@ -1,20 +1,10 @@
 // The round marks as she sees them, with the figures and the drawings that follow them.
 import test_tabs { BrowserTab, css }
-import ../helpers { enter, figure, marks_on_sheet, number, numbers, open_room }
+import ../helpers { enter, figure, marks_on_sheet, number, numbers, open_85_mm_sheet, open_room }
 import ../rules/kit { Camera }
-import ../rules/my_kit { Kit, sample_kit }
-import ../rules/test_kits { kit_of }
+import ../rules/test_kits { sample_on }
 
 with test_tabs
-
-fn sample_on(camera: Camera) -> Kit {
-  kit_of(sample_kit.lenses, sample_kit.rolls.map(roll => roll.width), camera)
-}
-
-fn open_shoulders(camera: Camera) -> BrowserTab {
-  options: List<Text> = ["Head and shoulders", "85 mm", "1.80 m paper", "1.00 m gap"]
-  open_room(520, 340, 260, options, hers: sample_on(camera))
-}
 
 fn open_full_length(camera: Camera) -> BrowserTab {
   options: List<Text> = ["Full length", "50 mm", "2.72 m paper", "1.00 m gap"]
@@ -32,7 +22,7 @@ fn crossbar(tab: BrowserTab) -> Text { figure(tab, "Crossbar height, at least") 
 fn clearances(tab: BrowserTab) -> List<Text> { tab.texts(css("#clearances dd")) }
 
 test "the camera goes back to a round mark, which is in the same place in feet" {
-  tab = open_shoulders(:aps_c)
+  tab = open_85_mm_sheet(camera: :aps_c)
   expect_marks(tab, "Ready to tape", ["0.30 m", "1.30 m", "3.95 m", "4.65 m"])
   expect tab.texts(css("td.from-previous")) == ["0.30 m", "1.00 m", "2.65 m", "0.70 m"]
   expect crossbar(tab) == "1.61 m"
@@ -45,7 +35,7 @@ test "the camera goes back to a round mark, which is in the same place in feet" 
 }
 
 test "marks that are round already stay" {
-  tab = open_shoulders(:full_frame)
+  tab = open_85_mm_sheet()
   expect_marks(tab, "Ready to tape", ["0.30 m", "1.30 m", "3.00 m", "3.70 m"])
   expect crossbar(tab) == "1.68 m"
 }
@@ -90,7 +80,7 @@ test "a draft has round marks, and using what's suggested leaves them there" {
 }
 
 test "Why not, a sheet that doesn't fit, the shortfalls and the advice aren't rounded" {
-  tab = open_shoulders(:aps_c)
+  tab = open_85_mm_sheet(camera: :aps_c)
   expect tab.attribute("105 mm", "aria-description") == "Unavailable. Room 2 cm too short."
   tab.click("105 mm")
   expect tab.texts(css("dialog .reading")) == ["0.30 m", "1.30 m", "4.52 m", "5.22 m"]
@@ -106,7 +96,7 @@ test "Why not, a sheet that doesn't fit, the shortfalls and the advice aren't ro
 }
 
 test "nor are they when the only trouble is a lens that has left the kit" {
-  tab = open_shoulders(:aps_c)
+  tab = open_85_mm_sheet(camera: :aps_c)
   for label in ["My kit", "Remove 85 mm prime"] { tab.click(label) }
   expect_marks(tab, "Does not fit. Do not tape", ["0.30 m", "1.30 m", "3.91 m", "4.61 m"])
   tab.click("1.36 m paper")

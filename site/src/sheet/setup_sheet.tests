@@ -1,7 +1,7 @@
 import test_tabs { BrowserTab, css }
 import ../helpers {
   add_lens, add_roll, chosen, enter, figure, marks_on_sheet, measured_mark, number, numbers,
-  open_ready, open_room, open_with, options_for, plan_factor, show, varied_sheets,
+  open_85_mm_sheet, open_ready, open_room, open_with, options_for, plan_factor, show, varied_sheets,
 }
 import ../rules/choices { Choices }
 import ../rules/kit { Framing }
@@ -222,7 +222,7 @@ test "no words on the sheet run out of their box, whatever its status and units"
 }
 
 test "the sheet names the camera, and its figures follow the sensor" {
-  tab = open_room(520, 340, 260, ["Head and shoulders", "85 mm", "1.80 m paper", "1.00 m gap"])
+  tab = open_85_mm_sheet()
   tab.click("My kit")
   for (camera, mark, keep_clear, crossbar, across) in [
     ("Full frame", "3.00 m", "3.70 m", "1.68 m", "93 cm spare"),
