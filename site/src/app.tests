@@ -1,6 +1,5 @@
 import test_tabs { BoundingBox, BrowserTab, becomes_true, css, role, wait }
-import ./helpers { chosen, enter, open_phone, open_ready, open_room, open_with, swipe }
-import ./rules/room { Side }
+import ./helpers { chosen, enter, open_phone, open_ready, open_room, open_with }
 
 with test_tabs
 
@@ -87,26 +86,6 @@ test "a double click on an offer doesn't go through to the option behind the dia
   tab.double_click(offer)
   expect chosen(tab) == ["Headshot", "200 mm", "1.36 m paper", "1.50 m gap"]
   expect tab.count(css("dialog")) == 0
-}
-
-test "a swipe that scrolls the page changes nothing, wherever it begins" {
-  set_time_limit(120s)
-  phone = open_phone()
-  enter(phone, "Length", "12.37")
-  for label in ["Headshot", "Undo"] { phone.click(label) }
-  before = phone.screen()
-
-  across = each(0.0, 40.0)
-  sliders = Side.all.map(side => "{side.label} slider")
-  for target in sliders + ["Length", "Use the other wall", "Half length", "3.56 m paper"] {
-    phone.tap(css("h1"))  // This scrolls back to the top.
-    swipe(phone, target, across, down: -70.0)
-    wait(1s)
-    expect phone.screen() == before
-  }
-
-  phone.click("Undo")
-  expect phone.value("Length") == "5.20 m"
 }
 
 // Each number that has a unit after it, as in "85 mm".

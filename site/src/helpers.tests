@@ -76,13 +76,6 @@ pub fn open_phone(address: Str = "/") -> BrowserTab {
   phone
 }
 
-// The finger starts near the target's top left corner, and moves by this many pixels.
-pub fn swipe(phone: BrowserTab, target: Str, across: F64, down: F64) {
-  phone.finger_down(target, 15.0, 10.0)
-  phone.finger_move(target, 15.0 + across, 10.0 + down)
-  phone.finger_up()
-}
-
 // The tab takes the sheet as it would from another tab, without reloading.
 pub fn show(tab: BrowserTab, sheet: Job) { tab.store(:unsent, "job", json.encode(sheet)) }
 

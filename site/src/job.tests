@@ -126,27 +126,6 @@ test "Undo and Redo step through real changes only" {
   expect chosen(tab) == ["Headshot"]
 }
 
-fn drag_length(tab: BrowserTab, xs: [F64]) {
-  middle = tab.bounding_box("Length slider").height / 2.0
-  tab.point_at("Length slider", xs[0], middle)
-  tab.pointer_down()
-  for x in xs { tab.point_at("Length slider", x, middle) }
-  tab.pointer_up()
-}
-
-test "a drag of a slider is undone in one step" {
-  tab = open_with(["Headshot"])
-  drag_length(tab, [60.0, 50.0, 40.0])
-  after_first = tab.value("Length")
-  drag_length(tab, [40.0, 30.0, 20.0])
-  expect after_first != "5.20 m" and after_first != tab.value("Length")
-  expect chosen(tab) == ["Headshot"] and tab.value("Width") == "3.40 m"
-  tab.click("Undo")
-  expect tab.value("Length") == after_first
-  tab.click("Undo")
-  expect tab.value("Length") == "5.20 m"
-}
-
 test "another tab's change can't be undone here, and closes an offer that's out of date" {
   (first, second) = (open_ready(), open_tab("/"))
   first.click("200 mm")

@@ -1,13 +1,14 @@
 // The room's fields and sliders together, under a real mouse and a real finger.
 import random
 import test_tabs { BrowserTab, css, wait }
-import ../helpers { enter, figure, open_85_mm_sheet, open_phone, room_on_sheet }
+import ../helpers { chosen, enter, figure, open_85_mm_sheet, open_phone, open_with, room_on_sheet }
 import ../rules/room { Room, Side, Span }
 import ../rules/units { Units }
 
 with test_tabs
 
 const thumb_width = 16.0
+const near_top_left = (15.0, 10.0)
 
 type Pointer = finger | mouse
 
@@ -35,18 +36,46 @@ fn slide(tab: BrowserTab, pointer: Pointer, side: Side, sizes: [Int]) {
   if pointer == :finger { tab.finger_up() } else { tab.pointer_up() }
 }
 
-// Scrolls the page with a swipe that begins on the slider, at this size.
-fn scroll_from(phone: BrowserTab, side: Side, cm: Int, across: F64 = 0.0) {
+// Scrolls the page with a swipe that begins at this place on the target. The rest are pixels too.
+fn scroll_from(
+  phone: BrowserTab,
+  target: Str,
+  place: (F64, F64),
+  across: F64 = 0.0,
+  up: F64 = 64.0,
+) {
   phone.hover(css("h1"))  // This scrolls back to the top, and leaves the focus where it is.
-  (x, y) = place_of(phone, side, cm)
-  phone.finger_down("{side.label} slider", x, y)
-  phone.finger_move("{side.label} slider", x + across, y - 64.0)
+  (x, y) = place
+  phone.finger_down(target, x, y)
+  phone.finger_move(target, x + across, y - up)
   phone.finger_up()
   expect phone.bounding_box(css("header.masthead")).y < 0.0
 }
 
 // The length in its field and on the sheet.
 fn lengths(tab: BrowserTab) -> (Text, Text) { (tab.value("Length"), figure(tab, "Room length")) }
+
+test "a drag of a slider is undone in one step" {
+  tab = open_with(["Headshot"])
+  slide(tab, :mouse, :length, [420, 370, 320])
+  expect tab.value("Length") == "3.20 m"
+  slide(tab, :mouse, :length, [320, 265, 210])
+  expect tab.value("Length") == "2.10 m"
+  expect chosen(tab) == ["Headshot"] and tab.value("Width") == "3.40 m"
+  tab.click("Undo")
+  expect tab.value("Length") == "3.20 m"
+  tab.click("Undo")
+  expect tab.value("Length") == "5.20 m"
+}
+
+test "a finger can tap a slider or drag it, and that's one step to undo" {
+  phone = open_phone()
+  (to, length) = each((210, "2.10 m"), (890, "8.90 m"))
+  slide(phone, :finger, :length, [210, to])
+  expect phone.value("Length") == length
+  phone.click("Undo")
+  expect phone.value("Length") == "5.20 m" and phone.is_disabled("Undo")
+}
 
 test "a slider's length stands, though she had typed another before it" {
   set_time_limit(120s)
@@ -63,15 +92,6 @@ test "a slider's length stands, though she had typed another before it" {
   expect tab.texts(css(".stamp")) == ["Does not fit. Do not tape"]
 }
 
-test "a scroll that begins on a slider neither enters what she has typed nor loses it" {
-  phone = open_85_mm_sheet(on_phone: true)
-  phone.type("Length", "6")
-  scroll_from(phone, :length, 290)
-  expect lengths(phone) == ("6", "5.20 m")
-  phone.tap("Print")
-  expect lengths(phone) == ("6.00 m", "6.00 m")
-}
-
 test "a drag that ends where it began is a step of Undo, which a scroll doesn't take back" {
   set_time_limit(120s)
   (length, before, path, after, verdict) = each(
@@ -83,7 +103,7 @@ test "a drag that ends where it began is a step of Undo, which a scroll doesn't 
   expect lengths(tab) == (after, after) and tab.texts(css("#verdict strong")) == [verdict]
   expect tab.is_enabled("Undo")
 
-  scroll_from(tab, :length, 290)
+  scroll_from(tab, "Length slider", place_of(tab, :length, 290))
   expect lengths(tab) == (after, after)
   tab.click("Undo")
   expect lengths(tab) == (before, before)
@@ -106,11 +126,46 @@ test "a drag with a mouse is one step of Undo, wherever the focus was" {
   expect tab.value("Length") == "5.20 m" and tab.is_disabled("Undo")
 }
 
+test "a scroll that begins on a slider leaves the room as it was" {
+  phone = open_phone()
+  scroll_from(phone, "Length slider", near_top_left, up: 120.0)
+  expect phone.value("Length") == "5.20 m"
+}
+
+test "a scroll that begins on a slider neither enters what she has typed nor loses it" {
+  phone = open_85_mm_sheet(on_phone: true)
+  phone.type("Length", "6")
+  scroll_from(phone, "Length slider", place_of(phone, :length, 290))
+  expect lengths(phone) == ("6", "5.20 m")
+  phone.tap("Print")
+  expect lengths(phone) == ("6.00 m", "6.00 m")
+}
+
 test "a scroll changes nothing, even if it goes as far across as up" {
   phone = open_85_mm_sheet(on_phone: true)
-  scroll_from(phone, :length, 290, across: 64.0)
+  scroll_from(phone, "Length slider", place_of(phone, :length, 290), across: 64.0)
   expect lengths(phone) == ("5.20 m", "5.20 m") and phone.value("Length slider") == "520"
   expect phone.is_disabled("Undo")
+}
+
+test "a swipe that scrolls the page changes nothing, wherever it begins" {
+  set_time_limit(120s)
+  phone = open_phone()
+  enter(phone, "Length", "12.37")
+  for label in ["Headshot", "Undo"] { phone.click(label) }
+  before = phone.screen()
+
+  across = each(0.0, 40.0)
+  sliders = Side.all.map(side => "{side.label} slider")
+  for target in sliders + ["Length", "Use the other wall", "Half length", "3.56 m paper"] {
+    phone.tap(css("h1"))  // This takes the focus off the controls.
+    scroll_from(phone, target, near_top_left, across, up: 70.0)
+    wait(1s)
+    expect phone.screen() == before
+  }
+
+  phone.click("Undo")
+  expect phone.value("Length") == "5.20 m"
 }
 
 // What she has given: the room, each one before it, and a side that's typed but not yet entered.
@@ -186,8 +241,12 @@ fn make(tab: BrowserTab, gesture: Gesture, side: Side, pick: Size, edit given: G
       slide(tab, pointer, side, [thumb, 150, most, thumb])
       given.slide(pointer, side, thumb)
     }
-    :scroll(across) =>
-      scroll_from(tab, side, from, across: if side == :height { -across } else { across })
+    :scroll(across) => scroll_from(
+      tab,
+      "{side.label} slider",
+      place_of(tab, side, from),
+      across: if side == :height { -across } else { across },
+    )
   }
 }
 

@@ -1,5 +1,5 @@
 import test_tabs { css, role }
-import ../helpers { chosen, enter, open_phone, open_ready, open_room, open_with, show, swipe }
+import ../helpers { chosen, enter, open_phone, open_ready, open_room, open_with, show }
 import ../job { Job }
 import ../rules/choices { Choices }
 import ../rules/plan { Plan }
@@ -94,20 +94,6 @@ test "a side is read from its field just when she has typed there, however she f
   for side in Side.all {
     expect tab.value(side.label) == if has_typed { "1.60 m" } else { "1.59 m" }
   }
-}
-
-test "a scroll that begins on a slider leaves the room as it was" {
-  phone = open_phone()
-  swipe(phone, "Length slider", across: 0.0, down: -120.0)
-  expect phone.value("Length") == "5.20 m"
-}
-
-test "a finger can tap a slider or drag it, and that's one step to undo" {
-  phone = open_phone()
-  swipe(phone, "Length slider", across: each(0.0, 80.0), down: 0.0)
-  expect phone.value("Length") != "5.20 m"
-  phone.click("Undo")
-  expect phone.value("Length") == "5.20 m" and phone.is_disabled("Undo")
 }
 
 test "the left arrow takes 5 cm off a long room" {
