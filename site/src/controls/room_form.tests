@@ -54,6 +54,13 @@ test "after a number of feet, 12 inches or more is a mistake" {
   }
 }
 
+test "a side's unit can be typed as a word" {
+  tab = open_room(600, 450, 280, ["Team of three", "50 mm", "3.56 m paper", "0.50 m gap"])
+  enter(tab, "Length", "4.2 metres")
+  expect tab.value("Length") == "4.20 m"
+  expect tab.texts(css("#verdict strong")) == ["Room 30 cm too short."]
+}
+
 test "a comma marks thousands of millimetres, and is otherwise a decimal point" {
   tab = open_with([])
   for typed in ["4,200 mm", "4,2", "4,200", "4,200 m", "420,5 cm"] {

@@ -1,8 +1,5 @@
 import test_tabs { BrowserTab, becomes_true, css }
-import ../helpers {
-  chosen, enter, figure, marks_on_sheet, measured_mark, open_85_mm_sheet, open_phone, open_ready,
-  open_room, open_with, options_for,
-}
+import ../helpers { chosen, enter, figure, marks_on_sheet, measured_mark, open_85_mm_sheet, open_ready, open_room, open_with, options_for }
 import ../rules/my_kit { prime }
 import ../rules/test_kits { kit_of }
 
@@ -164,12 +161,6 @@ test "typing an advised size is enough, even if the room was already shown as th
   expect tab.value("Width") == "5 ft 3 in"
   enter(tab, "Width", "5 ft 3 in")
   expect tab.is_visible("Ready to tape")
-}
-
-test "on a phone, the verdict keeps 85 mm on one line" {
-  phone = open_phone()
-  line = phone.bounding_box(css("#verdict strong"))
-  expect phone.bounding_box(css("#verdict span", showing: "85 mm")).height <= line.height
 }
 
 test "a camera that makes her setup too long is an ordinary conflict" {

@@ -100,3 +100,15 @@ test "while parts are open, the advice is for the setup that's drawn" {
   tab.click("6 ft 7 in gap")
   expect chosen(tab) == ["Three-quarter", "6 ft 7 in gap"]
 }
+
+test "a double click on an offer doesn't go through to the option behind the dialog" {
+  tab = open_ready()
+  tab.resize(1280, 800)
+  tiles = tab.bounding_boxes(css(".option"))
+  tab.click("200 mm")
+  offer = "Swap Head and shoulders for Headshot"
+  expect tiles.any(tile => tile.overlaps(tab.bounding_box(offer)))
+  tab.double_click(offer)
+  expect chosen(tab) == ["Headshot", "200 mm", "1.36 m paper", "1.50 m gap"]
+  expect tab.count(css("dialog")) == 0
+}

@@ -83,10 +83,6 @@ test "a team doesn't stand on the sitter's tape" {
   strip = tab.bounding_box(css(".mark-sitter .floor-tape"))
   expect not tab.bounding_boxes(css(".sitter")).any(figure => figure.overlaps(strip))
   expect measured_mark(tab, "sitter", room_length: 600) == 80
-
-  enter(tab, "Length", "4.2 metres")
-  expect tab.value("Length") == "4.20 m"
-  expect tab.texts(css("#verdict strong")) == ["Room 30 cm too short."]
 }
 
 test "on many sheets, nothing is drawn over a strip of tape" {
