@@ -1,8 +1,8 @@
 import json
 import test_tabs { css, open_tab }
 import ../helpers {
-  add_lens, add_roll, chosen, kit_items, open_phone, open_ready, open_room, options_for,
-  room_on_sheet, show,
+  add_lens, add_roll, chosen, kit_items, open_85_mm_sheet, open_phone, open_ready, open_room,
+  options_for, room_on_sheet, show,
 }
 import ../job { Job }
 import ../rules/choices { Choices }
@@ -51,6 +51,16 @@ test "a lens or a roll that's refused says why, and changes nothing" {
   }
 
   expect kit_items(tab) == before and tab.is_disabled("Undo")
+}
+
+test "a refusal goes when the kit changes, and what she typed stays" {
+  tab = open_85_mm_sheet()
+  for label in ["Feet", "My kit"] { tab.click(label) }
+  add_roll(tab, "72 in")
+  expect tab.texts(css("#mistake-roll"))
+    == ["You already have a roll within 2 cm of that, which is 5 ft 11 in wide."]
+  tab.click("APS-C")
+  expect not tab.has_text(css("#kit"), "You already have") and tab.value("New roll") == "72 in"
 }
 
 test "she can have eight lenses and eight rolls, and their options come in rising order" {

@@ -1,7 +1,9 @@
 import test_tabs { BrowserTab, css }
-import ../helpers { chosen, open_ready, open_with, show, varied_sheets }
+import ../helpers { chosen, open_ready, open_room, open_with, show, varied_sheets }
 import ../rules/kit { Framing }
+import ../rules/my_kit { prime }
 import ../rules/plan { Plan }
+import ../rules/test_kits { kit_of }
 import ../rules/units { Units }
 
 with test_tabs
@@ -103,4 +105,18 @@ test "a lens is described and suggested by its full-frame equivalent" {
   ]
 
   expect tab.texts(css("#options-lens .suggested strong")) == ["50 mm"]
+}
+
+test "a roll is described as the narrowest sample roll that's as wide, and suggested by its width" {
+  tab = open_room(900, 600, 300, [], hers: kit_of([prime(85)], [100, 103, 137, 181, 219, 273]))
+  expect tab.texts(css("#options-backdrop strong + span")) == [
+    "Goes on the train",
+    "Goes in a taxi",
+    "Goes in a hatchback",
+    "Goes in an estate car",
+    "Needs a van",
+    "Needs a van and a friend",
+  ]
+
+  expect tab.texts(css("#options-backdrop .suggested strong")) == ["1.81 m paper"]
 }

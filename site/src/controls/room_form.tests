@@ -1,5 +1,8 @@
 import test_tabs { css, role }
-import ../helpers { chosen, enter, open_phone, open_ready, open_room, open_with, show }
+import ../helpers {
+  chosen, enter, open_85_mm_sheet, open_phone, open_ready, open_room, open_with, room_on_sheet,
+  show,
+}
 import ../job { Job }
 import ../rules/choices { Choices }
 import ../rules/plan { Plan }
@@ -33,6 +36,20 @@ test "a mistake is explained, and leaves the room as it was" {
   expect tab.value("Width") == "3.40 m"
   tab.type("Width slider", "300")
   expect tab.value("Width") == "3.00 m" and not tab.has_text(css("body"), "Still")
+}
+
+test "in feet, a side's limits can be typed as they're given, and an inch past them can't" {
+  tab = open_85_mm_sheet()
+  tab.click("Feet")
+  enter(tab, "Length", each("3 ft 3 in", "164 ft 1 in"))
+  expect tab.texts(css("#mistake-length"))
+    == ["Still 17 ft 1 in. Enter from 3 ft 4 in to 164 ft 0 in."]
+
+  enter(tab, "Length", "164 ft 0 in")
+  expect tab.value("Length") == "164 ft 0 in" and not tab.has_text(css("body"), "Still")
+  enter(tab, "Width", "3 ft 4 in")
+  tab.click("Metres")
+  expect room_on_sheet(tab) == ["49.98 m", "1.01 m", "2.60 m"]
 }
 
 test "after a number of feet, 12 inches or more is a mistake" {
@@ -136,6 +153,18 @@ test "Page Up and Page Down take a longer step, from the side's own size" {
   tab.press_in("Width slider", "pageup")
   tab.press_in("Ceiling slider", "pageup")
   expect Side.all.map(side => tab.value(side.label)) == ["13.15 m", "2.05 m", "2.90 m"]
+}
+
+test "Home and End go to the ends of the slider, and each is a step to undo" {
+  tab = open_85_mm_sheet()
+  tab.press_in("Length slider", "home")
+  expect tab.value("Length") == "1.50 m"
+  tab.press_in("Length slider", "end")
+  expect tab.value("Length") == "10.00 m"
+  tab.click("Undo")
+  expect tab.value("Length") == "1.50 m"
+  tab.click("Undo")
+  expect tab.value("Length") == "5.20 m" and tab.is_disabled("Undo")
 }
 
 test "the thumb follows the arrows, and each press is a step to undo" {

@@ -1,5 +1,7 @@
 import test_tabs { css }
-import ../helpers { add_roll, chosen, enter, marks_on_sheet, open_ready, open_room, open_with }
+import ../helpers {
+  add_roll, chosen, enter, marks_on_sheet, open_ready, open_room, open_with, room_on_sheet,
+}
 import ../rules/my_kit { prime }
 import ../rules/test_kits { kit_of }
 
@@ -26,6 +28,40 @@ test "she can trade another choice for it" {
   tab.click("Swap Head and shoulders for Headshot")
   expect chosen(tab) == ["Headshot", "200 mm", "1.36 m paper", "1.50 m gap"]
   expect tab.count(css("dialog")) == 0 and tab.is_visible("Ready to tape")
+}
+
+test "she can have the widest paper on the other wall, and the other parts stay open" {
+  tab = open_with([])
+  tab.click("3.56 m paper")
+  expect tab.texts(css(".reason"))
+    == ["Room 76 cm too narrow. The stands wouldn't fit between the side walls."]
+  expect tab.texts(css(".offer")) == ["Put the backdrop on the 5.20 m wall"]
+  expect tab.texts(css(".advice")) == ["Ask for a room at least 4.16 m wide."]
+
+  tab.click("Put the backdrop on the 5.20 m wall")
+  expect room_on_sheet(tab) == ["3.40 m", "5.20 m", "2.60 m"] and chosen(tab) == ["3.56 m paper"]
+  expect tab.texts(css(".stamp")) == ["Draft"]
+  expect tab.texts(css("#kit-entries dd")) == [
+    "Headshot (not yet chosen)",
+    "85 mm (not yet chosen)",
+    "3.56 m paper",
+    "1.00 m gap (not yet chosen)",
+  ]
+
+  expect marks_on_sheet(tab) == ["0.30 m", "1.30 m", "2.40 m", "3.10 m"]
+}
+
+test "trouble that no room would mend has its reasons and a swap, but no advice" {
+  tab = open_with(["Head and shoulders", "1.36 m paper", "1.50 m gap"])
+  tab.click("35 mm")
+  expect tab.texts(css(".reason")) == [
+    "Paper 25 cm too narrow. The picture would run up to the paper's edges, or past them.",
+    "Camera 10 cm too close. You'd crowd the sitter, and stretch their face.",
+  ]
+
+  expect tab.texts(css(".offer"))
+    == ["Swap Head and shoulders for Half length. Swap 1.50 m gap for 0.75 m gap"]
+  expect tab.count(css(".advice")) == 0
 }
 
 test "advice that changes both the room and a choice names both" {

@@ -58,6 +58,15 @@ test "the small print gives the least ceiling" {
   expect tab.has_text(css(".allowances"), "a ceiling of 6 ft 3 in to stand under")
 }
 
+test "in feet, the small print rounds each allowance up" {
+  tab = open_85_mm_sheet()
+  tab.click("Feet")
+  small_print = "What's spare is on top of 2 ft 4 in to stand in, 1 ft 0 in round each stand, "
+    + "a ceiling of 6 ft 3 in to stand under (or 4 in above the crossbar, if that's higher), "
+    + "2 in of paper past each edge of the picture, and 2 ft 8 in between the camera and the sitter."
+  expect tab.texts(css(".allowances")) == [small_print]
+}
+
 test "a draft says which parts she hasn't chosen" {
   tab = open_with(["Team of three", "50 mm"])
   expect tab.texts(css(".stamp")) == ["Draft"]
