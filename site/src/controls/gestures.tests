@@ -1,6 +1,6 @@
 // The room's fields and sliders together, under a real mouse and a real finger.
 import random
-import test_tabs { BrowserTab, css, wait }
+import test_tabs { BrowserTab, css, open_tab, wait }
 import ../helpers { chosen, enter, figure, open_85_mm_sheet, open_phone, open_with, room_on_sheet }
 import ../rules/room { Room, Side, Span }
 import ../rules/units { Units }
@@ -19,8 +19,8 @@ fn place_of(tab: BrowserTab, side: Side, cm: Int) -> (F64, F64) {
   (thumb_width / 2.0 + fraction * (slider.width - thumb_width), slider.height / 2.0)
 }
 
-// Presses the slider at the first size, moves through the rest, and lets go.
-fn slide(tab: BrowserTab, pointer: Pointer, side: Side, sizes: [Int]) {
+// Presses the slider at the first size, moves through the rest, and doesn't let go.
+fn hold(tab: BrowserTab, pointer: Pointer, side: Side, sizes: [Int]) {
   slider = "{side.label} slider"
   for at, cm in sizes {
     (x, y) = place_of(tab, side, cm)
@@ -32,7 +32,10 @@ fn slide(tab: BrowserTab, pointer: Pointer, side: Side, sizes: [Int]) {
       }
     }
   }
+}
 
+fn slide(tab: BrowserTab, pointer: Pointer, side: Side, sizes: [Int]) {
+  hold(tab, pointer, side, sizes)
   if pointer == :finger { tab.finger_up() } else { tab.pointer_up() }
 }
 
@@ -124,6 +127,39 @@ test "a drag with a mouse is one step of Undo, wherever the focus was" {
   expect (tab.value("Length"), tab.value("Width")) == ("6.00 m", "3.40 m")
   tab.click("Undo")
   expect tab.value("Length") == "5.20 m" and tab.is_disabled("Undo")
+}
+
+test "a change in the middle of a drag is a step of its own, after the drag's" {
+  tab = open_85_mm_sheet()
+  hold(tab, :mouse, :length, [600, 700])
+  expect tab.is_disabled("Undo")
+  tab.press("right")
+  tab.pointer_up()
+  for length in ["7.05 m", "7.00 m"] {
+    expect lengths(tab) == (length, length)
+    tab.click("Undo")
+  }
+
+  expect lengths(tab) == ("5.20 m", "5.20 m") and tab.is_disabled("Undo")
+}
+
+test "Undo in the middle of a drag takes back the drag" {
+  tab = open_85_mm_sheet()
+  hold(tab, :mouse, :length, [600, 700])
+  tab.press("ctrl+z")
+  tab.pointer_up()
+  expect lengths(tab) == ("5.20 m", "5.20 m") and tab.is_disabled("Undo")
+  tab.click("Redo")
+  expect lengths(tab) == ("7.00 m", "7.00 m")
+}
+
+test "a drag is no step of Undo if another tab changes the sheet before she lets go" {
+  (first, second) = (open_85_mm_sheet(), open_tab("/"))
+  hold(first, :mouse, :length, [600, 700])
+  second.press_in("50 mm", "enter")
+  first.pointer_up()
+  expect (figure(first, "Lens"), figure(first, "Room length")) == ("50 mm", "7.00 m")
+  expect first.is_disabled("Undo")
 }
 
 test "a scroll that begins on a slider leaves the room as it was" {
