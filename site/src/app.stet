@@ -95,7 +95,7 @@ view Page() {
         <section id="drawings" class="board" aria-label="Drawings">
           <Drawings
             setup={job.setup}
-            marks={job.marks}
+            layout={job.layout}
             room={job.current.room}
             units={job.shown_in}
           />

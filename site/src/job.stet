@@ -87,7 +87,7 @@ pub live setup = @current.shown_setup()
 pub live status = @current.status()
 
 // The sheet and the drawings above it all take their figures from this.
-pub live marks = sheet_layout(@setup, @current.room, @status)
+pub live layout = sheet_layout(@setup, @current.room, @status)
 
 pub var history = undo.History<Plan>.new()
 var before_drag: Plan? = none

@@ -66,7 +66,7 @@ view Explanation(option: Option) {
     }
     <p class="muted"><Prose text="This is how it would look with {wording.listed(@kit)}."/></p>
   </div>
-  <Drawings setup={@nearest} marks={Layout.of(@nearest)} room={@wished.room} units={job.shown_in}/>
+  <Drawings setup={@nearest} layout={Layout.of(@nearest)} room={@wished.room} units={job.shown_in}/>
   if @is_hopeless {
     <p>{wording.hopeless}</p>
     <OpenKit on.press={leave_for_kit()}/>

@@ -7,21 +7,21 @@ import ./floor_plan { FloorPlan }
 import ./side_view { SideView }
 import ./viewfinder { Viewfinder }
 
-pub view Drawings(setup: Setup, marks: Layout, room: Room, units: Units) {
+pub view Drawings(setup: Setup, layout: Layout, room: Room, units: Units) {
   <div class="drawings">
     <figure class="plan">
       <figcaption>"Floor plan, to scale"</figcaption>
       <Zoomable label="Floor plan">
-        <FloorPlan setup={setup} layout={marks} room={room} units={units}/>
+        <FloorPlan setup={setup} layout={layout} room={room} units={units}/>
       </Zoomable>
     </figure>
     <figure>
       <figcaption>"Camera view"</figcaption>
-      <Viewfinder setup={setup} marks={marks} room={room}/>
+      <Viewfinder setup={setup} layout={layout} room={room}/>
     </figure>
     <figure>
       <figcaption>"From the side"</figcaption>
-      <SideView setup={setup} marks={marks} room={room}/>
+      <SideView setup={setup} layout={layout} room={room}/>
     </figure>
   </div>
 }

@@ -1,16 +1,16 @@
 // The room from the side, which shows how the view meets the ceiling. The unit is the centimetre.
 import ../rules/kit { Setup }
-import ../rules/layout { Layout, standing_height, standing_space }
+import ../rules/layout { Layout, paper_margin, standing_height, standing_space }
 import ../rules/room { Room }
 import ./symbols { head_top, paper_top }
 
 const border = 8
 
-pub view SideView(setup: Setup, marks: Layout, room: Room) {
+pub view SideView(setup: Setup, layout: Layout, room: Room) {
   lens_height = setup.framing.lens_height
-  length = max(room.length, marks.standing_limit)
-  height = max(room.height, max(marks.crossbar_height, standing_height))
-  view_top = marks.crossbar_height - layout.paper_margin
+  length = max(room.length, layout.standing_limit)
+  height = max(room.height, max(layout.crossbar_height, standing_height))
+  view_top = layout.crossbar_height - paper_margin
 
   <svg
     class="side-view"
@@ -25,21 +25,21 @@ pub view SideView(setup: Setup, marks: Layout, room: Room) {
       <svg width={length} height={height}>
         <polygon
           class="view"
-          class.too-high={marks.ceiling_for_paper() > room.height}
-          points="{marks.camera},{lens_height} {marks.backdrop},{view_top} {marks.backdrop},{2 * lens_height - view_top}"
+          class.too-high={layout.ceiling_for_paper() > room.height}
+          points="{layout.camera},{lens_height} {layout.backdrop},{view_top} {layout.backdrop},{2 * lens_height - view_top}"
         />
       </svg>
       <path
         class="hanging-paper"
-        d="M{marks.backdrop} {paper_top(marks, room)}V3H{marks.paper_edge else marks.backdrop}"
+        d="M{layout.backdrop} {paper_top(layout, room)}V3H{layout.paper_edge else layout.backdrop}"
       />
       if room.height < standing_height {
-        <rect class="cramped" x={marks.camera} width={standing_space} height={standing_height}/>
+        <rect class="cramped" x={layout.camera} width={standing_space} height={standing_height}/>
       }
-      <g class="sitter-figure" transform="translate({marks.sitter} 0)">
+      <g class="sitter-figure" transform="translate({layout.sitter} 0)">
         <Figure eye_height={head_top(setup.framing.pose) - 12}/>
       </g>
-      <g class="photographer-figure" transform="translate({marks.camera + 32} 0) scale(-1 1)">
+      <g class="photographer-figure" transform="translate({layout.camera + 32} 0) scale(-1 1)">
         <Figure eye_height={lens_height}/>
         <rect x="16" y={lens_height - 7} width="22" height="14"/>
       </g>

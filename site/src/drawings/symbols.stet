@@ -20,8 +20,8 @@ pub fn head_top(pose: Pose) -> Int {
 }
 
 // The paper goes as high as the picture needs, unless the ceiling stops it.
-pub fn paper_top(marks: Layout, room: Room) -> Int {
-  min(marks.crossbar_height, room.height - headroom)
+pub fn paper_top(layout: Layout, room: Room) -> Int {
+  min(layout.crossbar_height, room.height - headroom)
 }
 
 pub view Stand(is_wrong: Bool) {

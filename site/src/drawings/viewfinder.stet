@@ -13,9 +13,9 @@ table shadow_opacity(gap: Gap) -> F64 {
   :cm200 or :cm250 => 0.0
 }
 
-pub view Viewfinder(setup: Setup, marks: Layout, room: Room) {
+pub view Viewfinder(setup: Setup, layout: Layout, room: Room) {
   framing = setup.framing
-  magnification = F64(marks.shooting_distance()) / F64(setup.lens.focal_length)
+  magnification = F64(layout.shooting_distance()) / F64(setup.lens.focal_length)
   width = F64(setup.sensor_width()) / 10.0 * magnification
   height = F64(setup.sensor_height()) / 10.0 * magnification
 
@@ -25,7 +25,7 @@ pub view Viewfinder(setup: Setup, marks: Layout, room: Room) {
     role="img"
     aria-label="What the camera sees"
   >
-    <Paper setup={setup} marks={marks} room={room}/>
+    <Paper setup={setup} layout={layout} room={room}/>
     <g transform="translate(0 {framing.lens_height - head_top(framing.pose)})">
       <Shadow gap={setup.gap} pose={framing.pose}/>
       <People pose={framing.pose}/>
@@ -34,16 +34,16 @@ pub view Viewfinder(setup: Setup, marks: Layout, room: Room) {
 }
 
 // The paper is behind the sitter, and so looks smaller than it is.
-view Paper(setup: Setup, marks: Layout, room: Room) {
-  distance = F64(marks.shooting_distance())
-  far = distance / F64(marks.camera - marks.backdrop)
+view Paper(setup: Setup, layout: Layout, room: Room) {
+  distance = F64(layout.shooting_distance())
+  far = distance / F64(layout.camera - layout.backdrop)
   (half, floor) = (F64(setup.backdrop.width) / 2.0, F64(setup.framing.lens_height))
-  drop = F64(paper_top(marks, room))
+  drop = F64(paper_top(layout, room))
 
   <g class="seen-paper" class.unlit={setup.gap == :cm250}>
     <rect x={-half * far} y={(floor - drop) * far} width={2.0 * half * far} height={drop * far}/>
-    if marks.paper_edge is some(edge) {
-      near = distance / F64(marks.camera - edge)
+    if layout.paper_edge is some(edge) {
+      near = distance / F64(layout.camera - edge)
       <path d="M{-half * far} {floor * far}H{half * far}L{half * near} {floor * near}H{-half * near}Z"/>
     }
   </g>

@@ -18,20 +18,20 @@ fn spare(setup: Setup, room: Room, reason: Reason) -> Int {
   spare_with(Layout.of(setup), setup, room, reason)
 }
 
-// The same, with the camera wherever these marks put it.
-pub fn spare_with(marks: Layout, setup: Setup, room: Room, reason: Reason) -> Int {
-  spec distance = marks.camera - marks.sitter
-  claim if is_layout_of(marks, setup) {
+// The same, with the camera wherever this layout puts it.
+pub fn spare_with(layout: Layout, setup: Setup, room: Room, reason: Reason) -> Int {
+  spec distance = layout.camera - layout.sitter
+  claim if is_layout_of(layout, setup) {
     has_enough_from(setup, distance, room, reason, -result)
       and not has_enough_from(setup, distance, room, reason, -result - 1)
   }
 
   match reason {
-    :short_room => room.length - marks.standing_limit
+    :short_room => room.length - layout.standing_limit
     :narrow_room => room.width - (setup.backdrop.width + 2 * stand_reach)
-    :low_ceiling => room.height - max(standing_height, marks.ceiling_for_paper())
-    :narrow_backdrop => setup.backdrop.width - (marks.view_width + 2 * paper_margin)
-    :too_close => marks.shooting_distance() - closest_distance
+    :low_ceiling => room.height - max(standing_height, layout.ceiling_for_paper())
+    :narrow_backdrop => setup.backdrop.width - (layout.view_width + 2 * paper_margin)
+    :too_close => layout.shooting_distance() - closest_distance
   }
 }
 
@@ -50,10 +50,10 @@ pub fn total_shortfall(setup: Setup, room: Room) -> Int {
   claim result == Reason.all.sum(reason => shortfall(setup, room, reason))
 
   // A search spends its time here, so the layout is only worked out once.
-  marks = Layout.of(setup)
+  layout = Layout.of(setup)
   var total = 0
   for reason in Reason.all {
-    left = spare_with(marks, setup, room, reason)
+    left = spare_with(layout, setup, room, reason)
     if left < 0 { total -= left }
   }
 
@@ -70,13 +70,13 @@ pub fn fits(setup: Setup, room: Room) -> Bool {
   total_shortfall(setup, room) == 0
 }
 
-// Whether it still fits with the camera wherever these marks put it.
-pub fn fits_with(marks: Layout, setup: Setup, room: Room) -> Bool {
-  claim if is_layout_of(marks, setup) {
-    result == fits_from(setup, marks.camera - marks.sitter, room)
+// Whether it still fits with the camera wherever this layout puts it.
+pub fn fits_with(layout: Layout, setup: Setup, room: Room) -> Bool {
+  claim if is_layout_of(layout, setup) {
+    result == fits_from(setup, layout.camera - layout.sitter, room)
   }
 
-  Reason.all.all(reason => spare_with(marks, setup, room, reason) >= 0)
+  Reason.all.all(reason => spare_with(layout, setup, room, reason) >= 0)
 }
 
 // Each reason that counts against the setup is listed with its shortfall, and no other is.
@@ -119,8 +119,8 @@ pub proof fn shortfalls_are_exact(setup: Setup, room: Room, larger: Room) {
 pub proof fn a_fit_can_be_taped(setup: Setup, room: Room) {
   require fits(setup, room)
 
-  spec marks = Layout.of(setup)
-  claim 0 < marks.backdrop and marks.camera + 50 < room.length
-  claim marks.view_width < setup.backdrop.width < room.width
-  claim setup.framing.lens_height < marks.crossbar_height < room.height
+  spec layout = Layout.of(setup)
+  claim 0 < layout.backdrop and layout.camera + 50 < room.length
+  claim layout.view_width < setup.backdrop.width < room.width
+  claim setup.framing.lens_height < layout.crossbar_height < room.height
 }

@@ -89,14 +89,14 @@ pub fn Layout.shot_from(setup: Setup, distance: Int) -> Layout {
 }
 
 // Whether all that the clearances go by is right for this setup, wherever the camera is.
-pub spec fn is_layout_of(marks: Layout, setup: Setup) -> Bool {
-  distance = marks.camera - marks.sitter
-  marks.sitter == 30 + setup.gap.depth
-    and marks.standing_limit == marks.camera + 70
-    and covers_sides(setup, distance, marks.view_width)
-    and not covers_sides(setup, distance, marks.view_width - 1)
-    and covers_top(setup, distance, marks.crossbar_height - 5)
-    and not covers_top(setup, distance, marks.crossbar_height - 6)
+pub spec fn is_layout_of(layout: Layout, setup: Setup) -> Bool {
+  distance = layout.camera - layout.sitter
+  layout.sitter == 30 + setup.gap.depth
+    and layout.standing_limit == layout.camera + 70
+    and covers_sides(setup, distance, layout.view_width)
+    and not covers_sides(setup, distance, layout.view_width - 1)
+    and covers_top(setup, distance, layout.crossbar_height - 5)
+    and not covers_top(setup, distance, layout.crossbar_height - 6)
 }
 
 pub fn Layout.shooting_distance(self) -> Int { @camera - @sitter }

@@ -76,7 +76,7 @@ test "every distance follows the sensor" {
     (Camera.micro_four_thirds, (484, 554, 157, 70)),
     (Camera.medium_format, (270, 340, 172, 93)),
   )
-  marks = Layout.of(Setup {
+  layout = Layout.of(Setup {
     camera,
     framing: :shoulders,
     lens: Lens(85),
@@ -84,5 +84,5 @@ test "every distance follows the sensor" {
     gap: :cm100,
   })
 
-  expect (marks.camera, marks.standing_limit, marks.crossbar_height, marks.view_width) == wanted
+  expect (layout.camera, layout.standing_limit, layout.crossbar_height, layout.view_width) == wanted
 }

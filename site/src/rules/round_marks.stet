@@ -40,8 +40,8 @@ pub fn sheet_layout(setup: Setup, room: Room, status: Status) -> Layout {
 
   // A round number isn't worth a clearance, so the camera only moves back if there's space for it.
   moved = Layout.shot_from(setup, rounded_out(nearest.camera) - nearest.sitter)
-  marks = if fits_with(moved, setup, room) { moved } else { nearest }
-  Layout { ..marks, paper_edge: marks.paper_edge.map(rounded_out) }
+  layout = if fits_with(moved, setup, room) { moved } else { nearest }
+  Layout { ..layout, paper_edge: layout.paper_edge.map(rounded_out) }
 }
 
 fn rounded_out(from_wall: Int) -> Int { from_wall.ceil_div(mark_step) * mark_step }
@@ -59,32 +59,32 @@ pub proof fn rounding_does_no_harm(plan: Plan) {
   require plan.status() != :conflict
 
   spec setup = plan.shown_setup()
-  spec marks = sheet_layout(setup, plan.room, plan.status())
-  spec distance = marks.camera - marks.sitter
+  spec layout = sheet_layout(setup, plan.room, plan.status())
+  spec distance = layout.camera - layout.sitter
   claim takes_in_framing(setup, distance) and not takes_in_framing(setup, distance - 5)
-  claim marks.backdrop == 30 and marks.sitter == 30 + setup.gap.depth
+  claim layout.backdrop == 30 and layout.sitter == 30 + setup.gap.depth
 
   // She keeps every clearance, and the sheet never shows a shortfall.
   claim fits_from(setup, distance, plan.room)
-  claim every reason: Reason { spare_with(marks, setup, plan.room, reason) >= 0 }
-  claim marks.camera + 70 == marks.standing_limit <= plan.room.length
+  claim every reason: Reason { spare_with(layout, setup, plan.room, reason) >= 0 }
+  claim layout.camera + 70 == layout.standing_limit <= plan.room.length
 
   // The paper fills the picture, and can be hung. It covers the floor, and stops short of her.
   claim covers_sides(setup, distance, setup.backdrop.width - 10)
-  claim covers_top(setup, distance, marks.crossbar_height - 5)
-  claim marks.crossbar_height + 10 <= plan.room.height
-  claim not sees_floor(setup, marks.camera - (marks.paper_edge else marks.backdrop))
-  claim if marks.paper_edge is some(edge) { marks.backdrop < edge < marks.camera }
+  claim covers_top(setup, distance, layout.crossbar_height - 5)
+  claim layout.crossbar_height + 10 <= plan.room.height
+  claim not sees_floor(setup, layout.camera - (layout.paper_edge else layout.backdrop))
+  claim if layout.paper_edge is some(edge) { layout.backdrop < edge < layout.camera }
 
   // Every mark is in the room. Only her space to stand may end at the back wall.
-  claim every mark in tape_marks(marks) {
+  claim every mark in tape_marks(layout) {
     0 < mark.at < plan.room.length
       or (mark.at == plan.room.length and mark.place == :standing_limit)
   }
 
   // Only the camera and Keep clear can be off a round number, and only if the next wouldn't fit.
-  spec is_tight = not fits_from(setup, next_multiple(marks.camera) - marks.sitter, plan.room)
-  claim every mark in tape_marks(marks) {
+  spec is_tight = not fits_from(setup, next_multiple(layout.camera) - layout.sitter, plan.room)
+  claim every mark in tape_marks(layout) {
     mark.at % 5 == 0 or (is_tight and mark.place is :camera | :standing_limit)
   }
 }

@@ -45,8 +45,8 @@ test "a sheet in conflict isn't rounded, even where there's space" {
 
 test "the paper's edge is worked out from the new mark, and only then rounded" {
   // The floor comes into view 219 in front of the camera. Rounding 163 would only give 165.
-  marks = sheet_layout(full_length, room.largest_room, :ready)
-  expect (marks.camera, marks.paper_edge) == (380, 170)
+  layout = sheet_layout(full_length, room.largest_room, :ready)
+  expect (layout.camera, layout.paper_edge) == (380, 170)
 }
 
 test "moving back can bring the floor into the picture" {
@@ -58,14 +58,14 @@ test "moving back can bring the floor into the picture" {
 
 test "the camera stays if moving would leave her too little space to stand" {
   (length, camera) = each((461, 391), (464, 391), (465, 395))
-  marks = sheet_layout(shoulders, Room { ..office, length }, :ready)
-  expect (marks.camera, marks.standing_limit) == (camera, camera + 70)
+  layout = sheet_layout(shoulders, Room { ..office, length }, :ready)
+  expect (layout.camera, layout.standing_limit) == (camera, camera + 70)
 }
 
 test "the camera stays if the crossbar couldn't go higher, but the paper's edge is still round" {
   (height, wanted) = each((263, (377, 253, 165)), (264, (377, 253, 165)), (265, (380, 255, 170)))
-  marks = sheet_layout(full_length, Room { ..office, height }, :ready)
-  expect (marks.camera, marks.crossbar_height, marks.paper_edge else 0) == wanted
+  layout = sheet_layout(full_length, Room { ..office, height }, :ready)
+  expect (layout.camera, layout.crossbar_height, layout.paper_edge else 0) == wanted
 }
 
 test "the camera stays if the picture would come too near the paper's sides" {

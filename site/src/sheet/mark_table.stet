@@ -28,7 +28,7 @@ fn line_for(mark: Mark, pose: Pose, units: Units) -> Line {
 }
 
 pub view MarkTable() {
-  live marks = tape_marks(job.marks)
+  live marks = tape_marks(job.layout)
   live lines = @marks.map(mark => line_for(mark, job.setup.framing.pose, job.shown_in))
 
   // The marks stay in the order that they're taped, so no column can be sorted.

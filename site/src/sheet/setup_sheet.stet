@@ -90,14 +90,14 @@ view LineAndHeights() {
       {units.length(job.current.room.centre_line())}
     </Entry>
     <Entry label="Lens height, held level">{units.length(job.setup.framing.lens_height)}</Entry>
-    <Entry label="Crossbar height, at least">{units.length(job.marks.crossbar_height)}</Entry>
+    <Entry label="Crossbar height, at least">{units.length(job.layout.crossbar_height)}</Entry>
   </dl>
 }
 
 view Clearances() {
   <dl id="clearances">
     for reason in Reason.all {
-      spare = fit.spare_with(job.marks, job.setup, job.current.room, reason)
+      spare = fit.spare_with(job.layout, job.setup, job.current.room, reason)
       <Entry label={clearance(reason)}>
         if spare >= 0 {
           "{job.shown_in.spare(spare)} spare"

@@ -178,14 +178,14 @@ fn far_edge(tab: BrowserTab, selector: Str) -> F64 {
 
 fn expect_proved_figures(tab: BrowserTab, plan: Plan, units: Units) {
   setup = plan.shown_setup()
-  laid_out = sheet_layout(setup, plan.room, plan.status())
-  marks = tape_marks(laid_out)
+  layout = sheet_layout(setup, plan.room, plan.status())
+  marks = tape_marks(layout)
 
   expect tab.texts(css(".stamp")) == [stamp(plan.status())]
   expect marks_on_sheet(tab) == marks.map(mark => units.length(mark.at))
   expect tab.texts(css("td.from-previous"))
     == marks.map(mark => units.between(mark.previous, mark.at))
-  heights = [plan.room.width / 2, setup.framing.lens_height, laid_out.crossbar_height]
+  heights = [plan.room.width / 2, setup.framing.lens_height, layout.crossbar_height]
   expect tab.texts(css("#height-entries dd")) == heights.map(cm => units.length(cm))
 
   expect tab.texts(css(".mark .place")) == tab.texts(css("td.mark-name"))
