@@ -4,10 +4,10 @@ import random
 import test_tabs { BrowserTab, css, open_blank_tab, open_tab }
 import ./job { Job }
 import ./rules/choices { Choices, Option, Part }
-import ./rules/kit { Camera, Framing, Gap, Lens }
 import ./rules/my_kit { Kit, OwnedLens, sample_kit }
 import ./rules/plan { Plan, Status }
 import ./rules/room { Room, Span }
+import ./rules/setup { Camera, Framing, Gap, Lens }
 import ./rules/test_kits { kit_of, sample_on }
 import ./rules/units { Units }
 import ./wording

@@ -1,7 +1,7 @@
 import ./helpers { option_named }
 import ./rules/choices { Choices, Part }
-import ./rules/kit { Backdrop }
 import ./rules/my_kit { sample_kit }
+import ./rules/setup { Backdrop }
 import ./rules/test_kits { Story, picked }
 
 // Does what a button or the advice says, knowing only its words.

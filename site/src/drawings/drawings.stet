@@ -1,7 +1,7 @@
 import extra/zoomable { Zoomable }
-import ../rules/kit { Setup }
 import ../rules/layout { Layout }
 import ../rules/room { Room }
+import ../rules/setup { Setup }
 import ../rules/units { Units }
 import ./floor_plan { FloorPlan }
 import ./side_view { SideView }

@@ -1,5 +1,6 @@
 import test_tabs { css }
 import ../helpers { enter, number, numbers, open_ready, open_with }
+import ../rules/setup { Framing }
 import ./symbols
 
 with test_tabs
@@ -31,7 +32,7 @@ test "the side view shows the picture going past the paper under a low ceiling" 
 }
 
 test "each framing has a little space above the sitter's head" {
-  for framing in kit.Framing.all {
+  for framing in Framing.all {
     space = framing.lens_height + framing.height / 2 - symbols.head_top(framing.pose)
     expect 0 < space < framing.height / 5
   }

@@ -1,9 +1,9 @@
 // The room from above, with the backdrop wall on the left.
 import ../rules/fit { Reason }
-import ../rules/kit { Pose, Setup }
 import ../rules/layout { Layout, stand_reach, standing_space }
 import ../rules/marks { tape_marks }
 import ../rules/room { Room }
+import ../rules/setup { Pose, Setup }
 import ../rules/units { Units }
 import ./scale { Scale, plan_height, plan_width }
 import ./symbols

@@ -3,8 +3,8 @@ import ../helpers {
   enter, measured_mark, number, open_phone, open_ready, open_room, open_with, plan_factor, show,
   varied_sheets,
 }
-import ../rules/kit { Framing }
 import ../rules/marks { Place }
+import ../rules/setup { Framing }
 
 with test_tabs
 

@@ -1,7 +1,7 @@
 // The room from the side, which shows how the view meets the ceiling. The unit is the centimetre.
-import ../rules/kit { Setup }
 import ../rules/layout { Layout, paper_margin, standing_height, standing_space }
 import ../rules/room { Room }
+import ../rules/setup { Setup }
 import ./symbols { head_top, paper_top }
 
 const border = 8

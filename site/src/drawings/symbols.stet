@@ -1,8 +1,8 @@
 // The sizes that the drawings share, and the symbols for people and kit seen from above. A symbol
 // is life size in centimetres, with its tape mark at 0, 0.
-import ../rules/kit { Pose }
 import ../rules/layout { Layout, headroom, stand_reach }
 import ../rules/room { Room }
+import ../rules/setup { Pose }
 
 const group_spacing = 54
 

@@ -1,7 +1,7 @@
 // What the camera sees. The unit is a centimetre at the sitter, and 0, 0 is the picture's middle.
-import ../rules/kit { Gap, Pose, Setup }
 import ../rules/layout { Layout }
 import ../rules/room { Room }
+import ../rules/setup { Gap, Pose, Setup }
 import ./symbols { head_top, paper_top, places_across }
 
 // The shadow is an impression, since the page doesn't know where the lights are.

@@ -1,6 +1,6 @@
 // How choices were saved, in browsers and in links, when the sample was the only kit.
 import json { Json }
-import ./kit { FocalLength, Framing, Gap, RollWidth }
+import ./setup { FocalLength, Framing, Gap, RollWidth }
 
 pub table LensV1 | focal_length: FocalLength {
   mm35           | 35

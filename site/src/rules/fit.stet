@@ -1,10 +1,10 @@
 // Whether a setup fits a room, and by how much it misses.
-import ./kit { Setup }
 import ./layout {
   Layout, closest_distance, is_layout_of, paper_margin, stand_reach, standing_height,
 }
 import ./needs { fits_from, has_enough, has_enough_from, really_fits }
 import ./room { Room }
+import ./setup { Setup }
 
 pub type Reason = short_room | narrow_room | low_ceiling | narrow_backdrop | too_close
 

@@ -1,4 +1,4 @@
-import ./kit { Backdrop, Lens }
+import ./setup { Backdrop, Lens }
 
 // This needs a room that's 420 long, 196 wide and 190 high.
 const classic = Setup {

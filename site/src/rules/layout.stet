@@ -1,7 +1,7 @@
 // Where a setup puts everything. The lens is treated as a pinhole, so what it takes in grows in
 // proportion to the distance. The fit, the drawings and the sheet all read a Layout.
-import ./kit { Setup }
 import ./needs { camera_to_sitter, covers_sides, covers_top, sees_floor }
+import ./setup { Setup }
 
 // The stands' feet hold the paper this far from the wall, and reach this far past each edge.
 pub const stand_reach = 30

@@ -1,4 +1,4 @@
-import ./kit { Backdrop, Camera, Lens }
+import ./setup { Backdrop, Camera, Lens }
 
 test "head and shoulders at 85 mm" {
   // The camera is 72 × 85 / 36 = 170 from the sitter, and so 320 from the paper. There it sees

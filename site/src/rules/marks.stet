@@ -1,8 +1,8 @@
 // The list of tape marks, which the floor plan and the sheet both show.
-import ./kit { Setup }
 import ./layout { Layout }
 import ./needs { really_fits }
 import ./room { Room }
+import ./setup { Setup }
 
 pub table Place  | label: Str {
   backdrop       | "Backdrop"

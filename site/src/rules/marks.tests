@@ -1,4 +1,4 @@
-import ./kit { Backdrop, Lens }
+import ./setup { Backdrop, Lens }
 
 const full_length = Layout.of(Setup {
   camera: :full_frame,

@@ -1,7 +1,7 @@
 // The camera, lenses and rolls that she owns, and every way in which they can be changed.
 import json { Json }
-import ./kit { Backdrop, Camera, FocalLength, Lens }
 import ./needs { has_focal_length }
+import ./setup { Backdrop, Camera, FocalLength, Lens }
 
 pub const most_items = 8
 

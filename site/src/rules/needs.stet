@@ -2,9 +2,9 @@
 // the framings and gaps with the code. The sensor's sides and the clearances are written out again
 // on purpose, and the picture's edges are compared by similar triangles, with no rounding.
 import ./fit { Reason }
-import ./kit { Camera, Setup }
 import ./my_kit { Kit }
 import ./room { Room }
+import ./setup { Camera, Setup }
 
 // The sensor's sides and the focal length are in tenths of a millimetre.
 spec fn sensor_sides(camera: Camera) -> (Int, Int) {

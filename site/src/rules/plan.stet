@@ -1,11 +1,11 @@
 // The room and the choices together, and every way in which they can be changed.
 import json { Json }
 import ./choices { Choices, Option, Part, option_in }
-import ./kit { Setup }
 import ./my_kit { Kit, KitChange, sample_kit }
 import ./needs { is_owned, really_fits }
 import ./room { Room, Side, Span }
 import ./search { best_setup, conflicts, objections, some_setup_fits }
+import ./setup { Setup }
 
 pub data Plan { room: Room, choices: Choices, kit: Kit = sample_kit }
 pub Plan is Json

@@ -1,4 +1,4 @@
-import ./kit { Backdrop, Lens }
+import ./setup { Backdrop, Lens }
 
 const blank = Plan { room: Room { length: 480, width: 320, height: 250 }, choices: Choices {} }
 

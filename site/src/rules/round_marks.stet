@@ -1,6 +1,5 @@
 // Puts the marks on round numbers. This comes after the search, so it never takes an option away.
 import ./fit { Reason, fits_with, spare_with }
-import ./kit { Setup }
 import ./layout { Layout, is_layout_of }
 import ./marks { tape_marks }
 import ./needs {
@@ -8,6 +7,7 @@ import ./needs {
 }
 import ./plan { Plan, Status }
 import ./room { Room }
+import ./setup { Setup }
 
 const mark_step = 5
 

@@ -1,4 +1,4 @@
-import ./kit { Backdrop, Lens }
+import ./setup { Backdrop, Lens }
 
 const office = Room { length: 520, width: 340, height: 260 }
 

@@ -1,10 +1,10 @@
 // Which options are still available. A kit is small, so every complete setup is tried.
 import ./choices { Choices, Option, Part }
 import ./fit { Problem, Reason, are_problems_of, fits, shortfall, total_shortfall }
-import ./kit { Backdrop, Camera, Framing, Gap, Lens, Setup }
 import ./my_kit { Kit }
 import ./needs { has_focal_length, is_owned, really_fits }
 import ./room { Room, largest_room }
+import ./setup { Backdrop, Camera, Framing, Gap, Lens, Setup }
 
 // A part that's still open is filled in with whatever is nearest to this.
 fn usual_setup(kit: Kit) -> Setup {

@@ -1,6 +1,6 @@
 import ./choices { Part }
-import ./kit { Camera }
 import ./my_kit { OwnedLens, prime, sample_kit }
+import ./setup { Camera }
 import ./test_kits { Story, kit_of, largest_kit }
 
 const office = Room { length: 480, width: 320, height: 250 }

@@ -1,7 +1,7 @@
 import json
 import ./choices { Choices, Option, Part }
-import ./kit { Backdrop, Camera, RollWidth }
 import ./my_kit { Kit, KitChange, OwnedLens, sample_kit }
+import ./setup { Backdrop, Camera, RollWidth }
 
 pub fn kit_of(lenses: [OwnedLens], widths: [RollWidth], camera: Camera = :full_frame) -> Kit {
   rolls = widths.map(width => Backdrop(width))

@@ -1,12 +1,12 @@
 // What can be offered when the choices don't fit the room. Nothing here takes an offer.
 import ./choices { Choices, Option, Part }
 import ./fit { Problem, fits, shortfall, total_shortfall }
-import ./kit { Backdrop, Lens, Setup }
 import ./my_kit { Kit, sample_kit }
 import ./needs { is_owned, really_fits }
 import ./plan { Plan }
 import ./room { Room, largest_room }
 import ./search { Lists, conflicts, owned_setups, some_setup_fits }
+import ./setup { Backdrop, Lens, Setup }
 
 pub data Swap { key part: Part, from: Option, to: Option }
 

@@ -1,8 +1,8 @@
 import fields
 import extra/data_table
 import ../job
-import ../rules/kit { Pose }
 import ../rules/marks { Mark, Place, tape_marks }
+import ../rules/setup { Pose }
 import ../rules/units { Units }
 
 data Line { mark: Text, from_wall: Text, from_previous: Text, instruction: Text }

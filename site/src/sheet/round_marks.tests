@@ -1,7 +1,7 @@
 // The round marks as she sees them, with the figures and the drawings that follow them.
 import test_tabs { BrowserTab, css }
 import ../helpers { enter, figure, marks_on_sheet, number, numbers, open_85_mm_sheet, open_room }
-import ../rules/kit { Camera }
+import ../rules/setup { Camera }
 import ../rules/test_kits { sample_on }
 
 with test_tabs
