@@ -241,7 +241,7 @@ some of what's spare.
 In site/src, rules/ has the kit, the geometry and the search, with their claims and no page in them.
 job.stet has the state, and app.stet the claims about who may change it. controls/, drawings/ and
 sheet/ have the views. The cameras, framings and gaps are in rules/setup.stet, her own kit is in
-rules/my_kit.stet, the clearances are in rules/layout.stet, and the marks are rounded in
+rules/kit.stet, the clearances are in rules/layout.stet, and the marks are rounded in
 rules/round_marks.stet. A new sensor or clearance also has to go in the claims, starting with
 rules/needs.stet.
 

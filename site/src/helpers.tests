@@ -4,7 +4,7 @@ import random
 import test_tabs { BrowserTab, css, open_blank_tab, open_tab }
 import ./job { Job }
 import ./rules/choices { Choices, Option, Part }
-import ./rules/my_kit { Kit, OwnedLens, sample_kit }
+import ./rules/kit { Kit, OwnedLens, sample_kit }
 import ./rules/plan { Plan, Status }
 import ./rules/room { Room, Span }
 import ./rules/setup { Camera, Framing, Gap, Lens }

@@ -3,7 +3,7 @@ import json { Json }
 import storage
 import extra/undo
 import ./rules/choices { Choices, Option, Part }
-import ./rules/my_kit { KitChange, Refusal }
+import ./rules/kit { KitChange, Refusal }
 import ./rules/plan { Change, Plan }
 import ./rules/room { Room, Side, Span }
 import ./rules/round_marks { sheet_layout }

@@ -7,7 +7,7 @@ import router
 import widgets/dialog
 import widgets/toasts
 import ./job { Job }
-import ./rules/my_kit { sample_kit }
+import ./rules/kit { sample_kit }
 import ./warnings
 
 const prefix = "job="

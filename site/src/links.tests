@@ -1,6 +1,6 @@
 import test_tabs { BrowserTab, css, open_tab, wait }
 import ./helpers { chosen, enter, figure, kit_items, marks_on_sheet, open_room, open_with }
-import ./rules/my_kit { OwnedLens }
+import ./rules/kit { OwnedLens }
 import ./rules/test_kits { kit_of }
 
 with test_tabs

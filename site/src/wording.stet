@@ -1,9 +1,9 @@
 // The words for options and problems, so that each is put the same way all over the page.
 import ./rules/choices { Option }
 import ./rules/fit { Problem, Reason }
+import ./rules/kit { OwnedLens, Refusal, most_items, roll_tolerance }
 import ./rules/layout { Layout, stand_reach, standing_height }
 import ./rules/lens_entry { LensMistake }
-import ./rules/my_kit { OwnedLens, Refusal, most_items, roll_tolerance }
 import ./rules/plan { Plan }
 import ./rules/room { Room, Side }
 import ./rules/search { Objections }

@@ -1,6 +1,6 @@
 import ./helpers { option_named }
 import ./rules/choices { Choices, Part }
-import ./rules/my_kit { sample_kit }
+import ./rules/kit { sample_kit }
 import ./rules/setup { Backdrop }
 import ./rules/test_kits { Story, picked }
 

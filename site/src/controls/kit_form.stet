@@ -2,8 +2,8 @@
 import icons { Icon }
 import ../job
 import ../prose { Prose }
+import ../rules/kit { Kit, KitChange }
 import ../rules/lens_entry { read_lens }
-import ../rules/my_kit { Kit, KitChange }
 import ../rules/setup { Backdrop, Camera, RollWidth, narrowest_roll, widest_roll }
 import ../wording
 

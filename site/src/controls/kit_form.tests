@@ -6,7 +6,7 @@ import ../helpers {
 }
 import ../job { Job }
 import ../rules/choices { Choices }
-import ../rules/my_kit { prime }
+import ../rules/kit { prime }
 import ../rules/plan { Plan }
 import ../rules/room { largest_room }
 import ../rules/test_kits { kit_of, largest_kit }

@@ -1,6 +1,6 @@
 import test_tabs { BrowserTab, css }
 import ../helpers { chosen, open_ready, open_room, open_with, show, varied_sheets }
-import ../rules/my_kit { prime }
+import ../rules/kit { prime }
 import ../rules/plan { Plan }
 import ../rules/setup { Framing }
 import ../rules/test_kits { kit_of }

@@ -3,7 +3,7 @@ import ../helpers {
   chosen, enter, figure, marks_on_sheet, measured_mark, open_85_mm_sheet, open_ready, open_room,
   open_with, options_for,
 }
-import ../rules/my_kit { prime }
+import ../rules/kit { prime }
 import ../rules/test_kits { kit_of }
 
 with test_tabs

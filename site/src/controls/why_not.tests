@@ -2,7 +2,7 @@ import test_tabs { css }
 import ../helpers {
   add_roll, chosen, enter, marks_on_sheet, open_ready, open_room, open_with, room_on_sheet,
 }
-import ../rules/my_kit { prime }
+import ../rules/kit { prime }
 import ../rules/test_kits { kit_of }
 
 with test_tabs

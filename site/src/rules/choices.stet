@@ -1,7 +1,7 @@
 // What the photographer has chosen so far.
 import json { Json }
 import ./choices_v1 { ChoicesV1 }
-import ./my_kit { Kit }
+import ./kit { Kit }
 import ./setup { Backdrop, Framing, Gap, Lens, Setup, every_backdrop, every_lens }
 
 pub table Part | label: Str {

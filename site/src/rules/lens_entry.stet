@@ -1,5 +1,5 @@
 // Reading a lens as she types it: "85", or "70-200" for a zoom, with or without "mm".
-import ./my_kit { OwnedLens, prime }
+import ./kit { OwnedLens, prime }
 import ./setup { FocalLength }
 
 pub type LensMistake = unreadable | out_of_range | ends_out_of_order

@@ -2,7 +2,7 @@
 // the framings and gaps with the code. The sensor's sides and the clearances are written out again
 // on purpose, and the picture's edges are compared by similar triangles, with no rounding.
 import ./fit { Reason }
-import ./my_kit { Kit }
+import ./kit { Kit }
 import ./room { Room }
 import ./setup { Camera, Setup }
 

@@ -1,7 +1,7 @@
 // The room and the choices together, and every way in which they can be changed.
 import json { Json }
 import ./choices { Choices, Option, Part, option_in }
-import ./my_kit { Kit, KitChange, sample_kit }
+import ./kit { Kit, KitChange, sample_kit }
 import ./needs { is_owned, really_fits }
 import ./room { Room, Side, Span }
 import ./search { best_setup, conflicts, objections, some_setup_fits }

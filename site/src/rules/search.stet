@@ -1,7 +1,7 @@
 // Which options are still available. A kit is small, so every complete setup is tried.
 import ./choices { Choices, Option, Part }
 import ./fit { Problem, Reason, are_problems_of, fits, shortfall, total_shortfall }
-import ./my_kit { Kit }
+import ./kit { Kit }
 import ./needs { has_focal_length, is_owned, really_fits }
 import ./room { Room, largest_room }
 import ./setup { Backdrop, Camera, Framing, Gap, Lens, Setup }

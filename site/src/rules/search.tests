@@ -1,5 +1,5 @@
 import ./choices { Part }
-import ./my_kit { OwnedLens, prime, sample_kit }
+import ./kit { OwnedLens, prime, sample_kit }
 import ./setup { Camera }
 import ./test_kits { Story, kit_of, largest_kit }
 

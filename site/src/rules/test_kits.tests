@@ -1,6 +1,6 @@
 import json
 import ./choices { Choices, Option, Part }
-import ./my_kit { Kit, KitChange, OwnedLens, sample_kit }
+import ./kit { Kit, KitChange, OwnedLens, sample_kit }
 import ./setup { Backdrop, Camera, RollWidth }
 
 pub fn kit_of(lenses: [OwnedLens], widths: [RollWidth], camera: Camera = :full_frame) -> Kit {

@@ -1,7 +1,7 @@
 // What can be offered when the choices don't fit the room. Nothing here takes an offer.
 import ./choices { Choices, Option, Part }
 import ./fit { Problem, fits, shortfall, total_shortfall }
-import ./my_kit { Kit, sample_kit }
+import ./kit { Kit, sample_kit }
 import ./needs { is_owned, really_fits }
 import ./plan { Plan }
 import ./room { Room, largest_room }

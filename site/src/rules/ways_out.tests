@@ -1,4 +1,4 @@
-import ./my_kit { prime }
+import ./kit { prime }
 import ./test_kits { Story, kit_of }
 
 // This needs a room that's 520 long and 196 wide.

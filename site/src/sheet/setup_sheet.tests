@@ -4,8 +4,8 @@ import ../helpers {
   open_85_mm_sheet, open_ready, open_room, open_with, options_for, plan_factor, show, varied_sheets,
 }
 import ../rules/choices { Choices }
+import ../rules/kit { prime, sample_kit }
 import ../rules/marks { Place, tape_marks }
-import ../rules/my_kit { prime, sample_kit }
 import ../rules/plan { Plan }
 import ../rules/round_marks { sheet_layout }
 import ../rules/setup { Framing }
