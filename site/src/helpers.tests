@@ -2,11 +2,11 @@ import codec
 import json
 import random
 import test_tabs { BrowserTab, css, open_blank_tab, open_tab }
-import ./job { Job }
 import ./rules/choices { Choices, Option, Part }
 import ./rules/kit { Kit, OwnedLens, sample_kit }
 import ./rules/plan { Plan, Status }
 import ./rules/room { Room, Span }
+import ./rules/saved_job { Job }
 import ./rules/setup { Camera, Framing, Gap, Lens }
 import ./rules/test_kits { kit_of, sample_on }
 import ./rules/units { Units }

@@ -1,79 +1,20 @@
 // The state of the page, which is kept in the browser, and what follows from it.
-import json { Json }
 import storage
 import extra/undo
-import ./rules/choices { Choices, Option, Part }
+import ./earlier_storage
+import ./rules/choices { Option, Part }
 import ./rules/kit { KitChange, Refusal }
 import ./rules/plan { Change, Plan }
-import ./rules/room { Room, Side, Span }
+import ./rules/room { Side, Span }
 import ./rules/round_marks { sheet_layout }
+import ./rules/saved_job { Job, Update, blank, storage_key }
 import ./rules/units { Units }
 import ./warnings
 
-const sample = Plan { room: Room { length: 520, width: 340, height: 260 }, choices: Choices {} }
-
-pub data Job { plan: Plan, units: Units = :metric, title: Text = "" }
-
-// A link is kept too, so it has to say which version wrote it.
-pub Job is Json { is_saved = true }
-
-const blank = Job { plan: sample }
-
-// `seen` is the plan that was on her screen. Another tab may have saved a newer one meanwhile.
-type Update =
-  | change(change: Change, seen: Plan)
-  | show_in(Units)
-  | rename(Text)
-  | open(Job)
-  | open_if_blank(Job)
-
-// Returns the plan as it was before.
-fn Job.update(edit self, update: Update) -> Plan {
-  claim result == old @plan
-  claim self == match update {
-    :change(:adopt(_) | :accept_suggestions, seen) if seen != old @plan => old self
-    :change(change, _) => Job { ..old self, plan: changed(old @plan, change) }
-    :show_in(units) => Job { ..old self, units }
-    :rename(text) => Job { ..old self, title: text }
-    :open(other) => other
-    :open_if_blank(other) => if old self == blank { other } else { old self }
-  }
-
-  before = copy @plan
-  match update {
-    :change(change, seen) => {
-      // An offer, an Undo or a suggestion is only good for the plan that it was made from.
-      is_stale = seen != before and change is :adopt(_) | :accept_suggestions
-      if not is_stale { @plan.apply(change) }
-    }
-    :show_in(units) => @units = units
-    :rename(text) => @title = text
-    :open(other) => self = other
-    :open_if_blank(other) => if self == blank { self = other }
-  }
-
-  before
-}
-
-// A claim can't call a function that edits, so it calls this.
-fn changed(take plan: Plan, change: Change) -> Plan {
-  plan.apply(change)
-  plan
-}
-
-// Earlier versions of the page kept the sheet in :local. That one stands until she changes it.
-var earlier_text: Text? = if Storage.get(:unsent, "job") is none {
-  Storage.get(:local, "job")
-} else {
-  none
-}
-
-live earlier_sheet = json.try_decode<Job>(@earlier_text else "")
-
 // Only the area :unsent outlasts a crash of the browser.
 live saved = storage.slot(
-  "job",
-  @earlier_sheet else blank,
+  storage_key,
+  earlier_storage.found else blank,
   area: :unsent,
   on.outside_change: follow_outside_change(),
 )
@@ -167,7 +108,7 @@ pub fn open_if_blank(other: Job) {
 
 // The sample stands in for a sheet that can't be read.
 task report_unreadable {
-  run while @saved.is_unreadable or (@earlier_text is not none and @earlier_sheet is none)
+  run while @saved.is_unreadable or earlier_storage.is_unreadable
 
   warnings.show("The saved sheet couldn't be read, so this is a new one.")
 }

@@ -6,8 +6,9 @@ import json
 import router
 import widgets/dialog
 import widgets/toasts
-import ./job { Job }
+import ./job
 import ./rules/kit { sample_kit }
+import ./rules/saved_job { Job }
 import ./warnings
 
 const prefix = "job="

@@ -4,11 +4,11 @@ import ../helpers {
   add_lens, add_roll, chosen, kit_items, open_85_mm_sheet, open_phone, open_ready, open_room,
   options_for, room_on_sheet, show,
 }
-import ../job { Job }
 import ../rules/choices { Choices }
 import ../rules/kit { prime }
 import ../rules/plan { Plan }
 import ../rules/room { largest_room }
+import ../rules/saved_job { Job }
 import ../rules/test_kits { kit_of, largest_kit }
 
 with test_tabs

@@ -3,10 +3,10 @@ import ../helpers {
   chosen, enter, open_85_mm_sheet, open_phone, open_ready, open_room, open_with, room_on_sheet,
   show,
 }
-import ../job { Job }
 import ../rules/choices { Choices }
 import ../rules/plan { Plan }
 import ../rules/room { Room }
+import ../rules/saved_job { Job }
 
 with test_tabs
 
