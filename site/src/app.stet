@@ -96,7 +96,7 @@ view Page() {
           <Drawings
             setup={job.setup}
             layout={job.layout}
-            room={job.current.room}
+            room={job.plan.room}
             units={job.shown_in}
           />
         </section>

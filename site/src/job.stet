@@ -19,16 +19,16 @@ live saved = storage.slot(
   on.outside_change: follow_outside_change(),
 )
 
-pub live whole = @saved.value
-pub live current = @saved.value.plan
+pub live whole_job = @saved.value
+pub live plan = @saved.value.plan
 pub live shown_in = @saved.value.units
 pub live title = @saved.value.title
 
-pub live setup = @current.shown_setup()
-pub live status = @current.status()
+pub live setup = @plan.shown_setup()
+pub live status = @plan.status()
 
 // The sheet and the drawings above it all take their figures from this.
-pub live layout = sheet_layout(@setup, @current.room, @status)
+pub live layout = sheet_layout(@setup, @plan.room, @status)
 
 pub var history = undo.History<Plan>.new()
 var before_drag: Plan? = none
@@ -45,8 +45,8 @@ fn save(update: Update) -> ignorable Plan { @saved.change(it => it.update(update
 // Returns the plan as it was before.
 fn apply(change: Change) -> ignorable Plan {
   stop_sliding()
-  before = save(:change(change, seen: @current))
-  if @current != before { @history.record(before) }
+  before = save(:change(change, seen: @plan))
+  if @plan != before { @history.record(before) }
   before
 }
 
@@ -64,12 +64,12 @@ pub fn edit_kit(change: KitChange) -> Refusal? { apply(:edit_kit(change)).kit.re
 
 // A whole drag of a slider is one step to undo, which is recorded when it ends.
 pub fn slide(side: Side, span: Span) {
-  before = save(:change(:resize(side, span), seen: @current))
+  before = save(:change(:resize(side, span), seen: @plan))
   if @before_drag is none { @before_drag = before }
 }
 
 pub fn stop_sliding() {
-  if @before_drag is some(before) and before != @current { @history.record(before) }
+  if @before_drag is some(before) and before != @plan { @history.record(before) }
   @before_drag = none
 }
 
@@ -82,13 +82,13 @@ pub type Direction = back | forward
 
 pub fn travel(direction: Direction) {
   stop_sliding()
-  var restored = copy @current
+  var restored = copy @plan
   match direction {
     :back => @history.undo(edit restored)
     :forward => @history.redo(edit restored)
   }
 
-  save(:change(:adopt(restored), seen: @current))
+  save(:change(:adopt(restored), seen: @plan))
 }
 
 pub fn show_in(wanted: Units) { save(:show_in(wanted)) }
@@ -103,7 +103,7 @@ pub fn open(other: Job) {
 // This goes by what's saved, which may be newer than what this tab shows.
 pub fn open_if_blank(other: Job) {
   before = save(:open_if_blank(other))
-  if @current != before { forget_history() }
+  if @plan != before { forget_history() }
 }
 
 // The sample stands in for a sheet that can't be read.

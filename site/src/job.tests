@@ -108,8 +108,12 @@ test "another tab's change can't be undone here, and closes an offer that's out 
 
 // Another tab saves, and this one hasn't heard of it by the time of her next press.
 fn save_headshots_elsewhere(tab: BrowserTab) {
-  plan = Plan { room: Room { ..sample_room, length: 900 }, choices: Choices { framing: :headshot } }
-  tab.store(:unsent, "job", json.encode(Job { plan }), is_heard: false)
+  theirs = Plan {
+    room: Room { ..sample_room, length: 900 },
+    choices: Choices { framing: :headshot },
+  }
+
+  tab.store(:unsent, "job", json.encode(Job { plan: theirs }), is_heard: false)
 }
 
 test "an offer, a suggestion or an Undo that's out of date leaves the other tab's sheet alone" {

@@ -24,7 +24,7 @@ pub action copy_link() {
   skip if running
 
   address = "{window.origin}{router.url}"
-  if await Clipboard.write("{address.cut('#').0}#{prefix}{encode(job.whole)}") {
+  if await Clipboard.write("{address.cut('#').0}#{prefix}{encode(job.whole_job)}") {
     toasts.show("Link copied. It opens this sheet as it is now.", kind: :success)
   } else {
     warnings.show("This browser wouldn't copy the link.")
@@ -38,7 +38,7 @@ task open_link {
   text = fragment.strip_prefix(prefix) else return
   if decode(text) is some(linked) {
     job.open_if_blank(linked)
-    if job.whole != linked and await agrees_to_replace(linked) { job.open(linked) }
+    if job.whole_job != linked and await agrees_to_replace(linked) { job.open(linked) }
   } else {
     warnings.show("That link is damaged, so nothing was changed.")
   }
@@ -52,7 +52,7 @@ fn agrees_to_replace(linked: Job) -> Bool {
   // question.
   _ = await Window.next_frame()
   var detail = "It replaces the whole sheet that's saved in this browser, including the job's name."
-  if job.current.kit != sample_kit and job.current.kit != linked.plan.kit {
+  if job.plan.kit != sample_kit and job.plan.kit != linked.plan.kit {
     detail.add(" Your kit would be replaced too.")
   }
 

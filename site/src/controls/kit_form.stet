@@ -20,7 +20,7 @@ pub action open() {
 }
 
 pub view KitForm() {
-  live hers = job.current.kit
+  live hers = job.plan.kit
 
   <section id="kit" aria-labelledby="kit-heading">
     <header>
@@ -50,7 +50,7 @@ view Cameras() {
     <legend>"Camera"</legend>
     for camera in Camera.all {
       <button
-        aria-pressed={job.current.kit.camera == camera}
+        aria-pressed={job.plan.kit.camera == camera}
         on.click={_ = job.edit_kit(:pick(camera))}
       >
         {camera.label}
@@ -65,7 +65,7 @@ data Refused { reason: Text }
 data Item { key id: Text, name: Text, removal: KitChange }
 
 view Lenses() {
-  live items = job.current.kit.lenses.map(lens => {
+  live items = job.plan.kit.lenses.map(lens => {
     name = wording.lens_name(lens)
     Item { id: name, name, removal: :remove_lens(lens) }
   })
@@ -74,7 +74,7 @@ view Lenses() {
 }
 
 view Rolls() {
-  live items = job.current.kit.backdrops().map(roll => Item {
+  live items = job.plan.kit.backdrops().map(roll => Item {
     id: "{roll.width}",
     name: "{job.shown_in.length(roll.width)} roll",
     removal: :remove_roll(roll),
@@ -109,14 +109,14 @@ view Shelf(kind: Kind, items: [Item], example: Str) {
 
   // Another tab's kit can arrive along with the refusal that it caused, which has to stay.
   task forget_mistake {
-    restart on job.current.kit
+    restart on job.plan.kit
 
-    if @last_tried_on.take() != job.current.kit { @mistake = none }
+    if @last_tried_on.take() != job.plan.kit { @mistake = none }
   }
 
   fn make(change: KitChange) {
     @mistake = job.edit_kit(change).map(refusal => wording.refusal(refusal, job.shown_in))
-    @last_tried_on = job.current.kit
+    @last_tried_on = job.plan.kit
   }
 
   fn add() {

@@ -9,7 +9,7 @@ pub view OptionGroup(part: Part) {
   <section id="options-{part.name}" aria-labelledby="heading-{part.name}">
     <header>
       <h2 id="heading-{part.name}">{part.label}</h2>
-      if job.current.choices.get(part) is not none {
+      if job.plan.choices.get(part) is not none {
         <button
           class="ghost small"
           aria-label="Leave open: {part.label}"
@@ -20,8 +20,7 @@ pub view OptionGroup(part: Part) {
       }
     </header>
     <div class="options">
-      for option in part.options(job.current.choices, job.current.kit)
-          key wording.name(option, :metric) {
+      for option in part.options(job.plan.choices, job.plan.kit) key wording.name(option, :metric) {
         <OptionTile option={option}/>
       }
     </div>
@@ -29,14 +28,13 @@ pub view OptionGroup(part: Part) {
 }
 
 view OptionTile(option: Option) {
-  live objections =
-    search.objections(option, job.current.choices, job.current.room, job.current.kit)
+  live objections = search.objections(option, job.plan.choices, job.plan.room, job.plan.kit)
   live is_available = @objections.is_empty()
-  live chosen = job.current.choices.get(option.part())
+  live chosen = job.plan.choices.get(option.part())
   live is_chosen = @chosen == option
   live is_suggested =
     @chosen is none and @is_available and option_in(job.setup, option.part()) == option
-  live hint = wording.hint(option, job.current.kit.camera)
+  live hint = wording.hint(option, job.plan.kit.camera)
   live name = wording.name(option, job.shown_in)
 
   <button

@@ -25,7 +25,7 @@ pub view RoomForm() {
 }
 
 view SideField(side: Side) {
-  live span = job.current.room.span(side)
+  live span = job.plan.room.span(side)
   live written = job.shown_in.length(@span)
   var draft: Text? = none
   var draft_before_press: Text? = none
@@ -61,7 +61,7 @@ view SideField(side: Side) {
     }
 
     entered = Span.of(length) else {
-      (least, most) = (units.shortfall(shortest_span), units.spare(longest_span))
+      (least, most) = (units.at_least(shortest_span), units.spare(longest_span))
       complain("Still {@written}. Enter from {least} to {most}.")
       return
     }

@@ -31,11 +31,7 @@ pub view Toolbar() {
         </button>
       }
     </div>
-    <button
-      class="ghost"
-      disabled={job.current.choices == Choices {}}
-      on.click={job.clear_choices()}
-    >
+    <button class="ghost" disabled={job.plan.choices == Choices {}} on.click={job.clear_choices()}>
       "Clear choices"
     </button>
     <button on.click={links.copy_link()}><Icon name={icons.link}/><span>"Copy link"</span></button>

@@ -21,7 +21,7 @@ pub view Verdict() {
 }
 
 view Draft() {
-  open_parts = Part.all.filter(part => job.current.choices.get(part) is none)
+  open_parts = Part.all.filter(part => job.plan.choices.get(part) is none)
   suggestions = open_parts.map(part => wording.name(option_in(job.setup, part), job.shown_in))
 
   <p>
@@ -32,10 +32,10 @@ view Draft() {
 }
 
 view Conflict() {
-  live conflicts = search.conflicts(job.current.choices, job.current.room, job.current.kit)
-  live is_hopeless = ways_out.is_hopeless(job.current.kit, kept: Choices {})
-  live ways = ways_out.ways_out(job.current, kept: Choices {})
-  live advice = ways_out.advice(job.current, kept: Choices {})
+  live conflicts = search.conflicts(job.plan.choices, job.plan.room, job.plan.kit)
+  live is_hopeless = ways_out.is_hopeless(job.plan.kit, kept: Choices {})
+  live ways = ways_out.ways_out(job.plan, kept: Choices {})
+  live advice = ways_out.advice(job.plan, kept: Choices {})
 
   <p>
     <strong class="danger"><Prose text={wording.complaints(@conflicts, job.shown_in)}/></strong>
@@ -50,6 +50,6 @@ view Conflict() {
   if @is_hopeless {
     <OpenKit on.press={kit_form.open()}/>
   } else {
-    <Offers stuck={job.current} ways={@ways} advice={@advice} on.accept={job.take_offer(value)}/>
+    <Offers stuck={job.plan} ways={@ways} advice={@advice} on.accept={job.take_offer(value)}/>
   }
 }

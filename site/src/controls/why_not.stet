@@ -24,7 +24,7 @@ fn leave_for_kit() {
 
 // Any change ends the question, whether it's an offer that she took or comes from elsewhere.
 task close_after_change {
-  restart on job.current
+  restart on job.plan
 
   @asked_about = none
 }
@@ -43,14 +43,14 @@ pub view WhyNot() {
 
 view Explanation(option: Option) {
   live name = wording.name(option, job.shown_in)
-  live wished = Plan { ..job.current, choices: job.current.choices.choosing(option) }
+  live wished = Plan { ..job.plan, choices: job.plan.choices.choosing(option) }
   live nearest = search.best_setup(@wished.choices, @wished.room, @wished.kit)
   live conflicts = search.conflicts(@wished.choices, @wished.room, @wished.kit)
   live kept = Choices {}.choosing(option)
   live is_hopeless = ways_out.is_hopeless(@wished.kit, @kept)
   live ways = ways_out.ways_out(@wished, @kept)
   live advice = ways_out.advice(@wished, @kept)
-  live kit = Part.all.map(part => wording.name(option_in(@nearest, part), job.shown_in))
+  live shown_options = Part.all.map(part => wording.name(option_in(@nearest, part), job.shown_in))
 
   <div>
     for absent in @conflicts.missing key absent.part() {
@@ -64,7 +64,9 @@ view Explanation(option: Option) {
         {wording.consequence(problem.reason, @nearest)}
       </p>
     }
-    <p class="muted"><Prose text="This is how it would look with {wording.listed(@kit)}."/></p>
+    <p class="muted">
+      <Prose text="This is how it would look with {wording.listed(@shown_options)}."/>
+    </p>
   </div>
   <Drawings setup={@nearest} layout={Layout.of(@nearest)} room={@wished.room} units={job.shown_in}/>
   if @is_hopeless {

@@ -57,7 +57,7 @@ view Entry(label: Str, children: view()) {
 view RoomAndKit() {
   <dl id="room-entries">
     for side in Side.all {
-      <Entry label="Room {side.name}">{job.shown_in.length(job.current.room.span(side))}</Entry>
+      <Entry label="Room {side.name}">{job.shown_in.length(job.plan.room.span(side))}</Entry>
     }
     <Entry label="Camera">{job.setup.camera.label}</Entry>
     <Entry label="Camera held">
@@ -68,16 +68,16 @@ view RoomAndKit() {
     for part in Part.all {
       <Entry label={part.label}>
         {wording.name(option_in(job.setup, part), job.shown_in)}
-        if part == :lens and job.current.kit.zoom_for(job.setup.lens) is some(zoom) {
+        if part == :lens and job.plan.kit.zoom_for(job.setup.lens) is some(zoom) {
           <Prose text=", on the {wording.lens_name(zoom)}"/>
         }
-        if job.current.choices.get(part) is none { <small>" (not yet chosen)"</small> }
+        if job.plan.choices.get(part) is none { <small>" (not yet chosen)"</small> }
       </Entry>
     }
   </dl>
 
   // A printout has no verdict, and its clearances may all be fine.
-  for absent in search.missing(job.current.choices, job.current.kit) key absent.part() {
+  for absent in search.missing(job.plan.choices, job.plan.kit) key absent.part() {
     <p class="danger absent"><Prose text="{wording.absence(absent, job.shown_in)}."/></p>
   }
 }
@@ -86,9 +86,7 @@ view LineAndHeights() {
   units = job.shown_in
 
   <dl id="height-entries">
-    <Entry label="Centre line, from a side wall">
-      {units.length(job.current.room.centre_line())}
-    </Entry>
+    <Entry label="Centre line, from a side wall">{units.length(job.plan.room.centre_line())}</Entry>
     <Entry label="Lens height, held level">{units.length(job.setup.framing.lens_height)}</Entry>
     <Entry label="Crossbar height, at least">{units.length(job.layout.crossbar_height)}</Entry>
   </dl>
@@ -97,7 +95,7 @@ view LineAndHeights() {
 view Clearances() {
   <dl id="clearances">
     for reason in Reason.all {
-      spare = fit.spare_with(job.layout, job.setup, job.current.room, reason)
+      spare = fit.spare_with(job.layout, job.setup, job.plan.room, reason)
       <Entry label={clearance(reason)}>
         if spare >= 0 {
           "{job.shown_in.spare(spare)} spare"
@@ -114,12 +112,12 @@ view Clearances() {
 view Allowances() {
   units = job.shown_in
   words = "What's spare is on top of "
-    + "{units.shortfall(layout.standing_space)} to stand in, "
-    + "{units.shortfall(layout.stand_reach)} round each stand, "
-    + "a ceiling of {units.shortfall(layout.standing_height)} to stand under "
-    + "(or {units.shortfall(layout.headroom)} above the crossbar, if that's higher), "
-    + "{units.shortfall(layout.paper_margin)} of paper past each edge of the picture, and "
-    + "{units.shortfall(layout.closest_distance)} between the camera and the sitter."
+    + "{units.at_least(layout.standing_space)} to stand in, "
+    + "{units.at_least(layout.stand_reach)} round each stand, "
+    + "a ceiling of {units.at_least(layout.standing_height)} to stand under "
+    + "(or {units.at_least(layout.headroom)} above the crossbar, if that's higher), "
+    + "{units.at_least(layout.paper_margin)} of paper past each edge of the picture, and "
+    + "{units.at_least(layout.closest_distance)} between the camera and the sitter."
 
   <p class="allowances"><Prose text={words}/></p>
 }
