@@ -3,15 +3,17 @@ import ./rules/choices { Option }
 import ./rules/fit { Problem, Reason }
 import ./rules/kit { OwnedLens, Refusal, most_items, roll_tolerance }
 import ./rules/layout { Layout, stand_reach, standing_height }
+import ./rules/length_entry { LengthMistake }
 import ./rules/lens_entry { LensMistake }
 import ./rules/plan { Plan }
-import ./rules/room { Room, Side }
+import ./rules/room { Room, Side, Span }
 import ./rules/search { Objections }
 import ./rules/setup { Camera, Setup, longest_focal_length, shortest_focal_length }
 import ./rules/units { Units }
 import ./rules/ways_out { Swap, swaps }
 
 pub const hopeless = "Nothing in your kit would do, in any room."
+pub const roll_example = "1.35 m or 53 in"
 
 pub fn name(option: Option, units: Units) -> Text {
   match option {
@@ -128,6 +130,23 @@ table adjective(side: Side) -> Str {
   :length => "long"
   :width  => "wide"
   :height => "high"
+}
+
+// A side's field goes back to the size that's `kept`.
+pub fn side_mistake(mistake: LengthMistake, kept: Span, units: Units) -> Text {
+  "Still {units.length(kept)}. {length_mistake(mistake, "a length such as {units.example}", units)}"
+}
+
+pub fn roll_mistake(mistake: LengthMistake, units: Units) -> Text {
+  length_mistake(mistake, "a width such as {roll_example}", units)
+}
+
+// The limits are rounded inward, so that each can be typed as it's written.
+fn length_mistake(mistake: LengthMistake, wanted: Str, units: Units) -> Text {
+  match mistake {
+    :unreadable => "Write {wanted}."
+    :out_of_range(least, most) => "Enter from {units.at_least(least)} to {units.at_most(most)}."
+  }
 }
 
 pub fn lens_mistake(mistake: LensMistake) -> Text {

@@ -3,8 +3,10 @@ import icons { Icon }
 import ../job
 import ../prose { Prose }
 import ../rules/kit { Kit, KitChange }
-import ../rules/lens_entry { read_lens }
-import ../rules/setup { Backdrop, Camera, RollWidth, narrowest_roll, widest_roll }
+import ../rules/length_entry { LengthMistake, read_roll }
+import ../rules/lens_entry { LensMistake, read_lens }
+import ../rules/setup { Camera }
+import ../rules/units { Units }
 import ../wording
 
 var is_open = false
@@ -59,9 +61,6 @@ view Cameras() {
   </fieldset>
 }
 
-// The reason is in words for her to read.
-data Refused { reason: Text }
-
 data Item { key id: Text, name: Text, removal: KitChange }
 
 view Lenses() {
@@ -80,7 +79,7 @@ view Rolls() {
     removal: :remove_roll(roll),
   })
 
-  <Shelf kind={:roll} items={@items} example="1.35 m or 53 in"/>
+  <Shelf kind={:roll} items={@items} example={wording.roll_example}/>
 }
 
 table Kind | legend: Str {
@@ -88,18 +87,11 @@ table Kind | legend: Str {
   roll     | "Rolls"
 }
 
-fn addition(kind: Kind, typed: Str) -> KitChange {
-  if kind == :lens {
-    return :add_lens(read_lens(typed) catch mistake {
-      fail Refused { reason: wording.lens_mistake(mistake) }
-    })
+fn addition(kind: Kind, typed: Str, units: Units) -> KitChange {
+  match kind {
+    :lens => :add_lens(read_lens(typed))
+    :roll => :add_roll(read_roll(typed, units))
   }
-
-  units = job.shown_in
-  cm = units.read(typed) else fail Refused { reason: "Write a width such as 1.35 m or 53 in." }
-  (least, most) = (units.at_least(narrowest_roll), units.spare(widest_roll))
-  :add_roll(Backdrop(RollWidth.of(cm)
-    else fail Refused { reason: "Enter from {least} to {most}." }))
 }
 
 view Shelf(kind: Kind, items: [Item], example: Str) {
@@ -120,11 +112,16 @@ view Shelf(kind: Kind, items: [Item], example: Str) {
   }
 
   fn add() {
-    make(addition(kind, @draft) catch refused {
-      @mistake = refused.reason
-      return
-    })
+    change = addition(kind, @draft, job.shown_in) catch failure {
+      @mistake = match failure {
+        LensMistake(it) => wording.lens_mistake(it)
+        LengthMistake(it) => wording.roll_mistake(it, job.shown_in)
+      }
 
+      return
+    }
+
+    make(change)
     if @mistake is none { @draft = "" }
   }
 

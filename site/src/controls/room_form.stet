@@ -1,7 +1,9 @@
 import icons { Icon }
 import ../job
 import ../prose { Prose }
-import ../rules/room { Side, Span, longest_span, shortest_span, span_step, stepped }
+import ../rules/length_entry { read_side }
+import ../rules/room { Side, Span, span_step, stepped }
+import ../wording
 
 pub view RoomForm() {
   <section aria-labelledby="room-heading">
@@ -54,15 +56,8 @@ view SideField(side: Side) {
   // reports no change.
   fn enter() {
     typed = @draft.take() else return
-    units = job.shown_in
-    length = units.read(typed) else {
-      complain("Still {@written}. Write a length such as {units.example}.")
-      return
-    }
-
-    entered = Span.of(length) else {
-      (least, most) = (units.at_least(shortest_span), units.spare(longest_span))
-      complain("Still {@written}. Enter from {least} to {most}.")
+    entered = read_side(typed, job.shown_in) catch mistake {
+      complain(wording.side_mistake(mistake, @span, job.shown_in))
       return
     }
 

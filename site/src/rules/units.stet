@@ -36,6 +36,9 @@ pub fn Units.at_least(self, cm: Int) -> Text { @shortfall(cm) }
 // What's left over is rounded down, so that it never reads as more than it is.
 pub fn Units.spare(self, cm: Int) -> Text { @amount(cm, inches: cm * 100 / 254) }
 
+// So is an upper limit, so that typing it in is never too much.
+pub fn Units.at_most(self, cm: Int) -> Text { @spare(cm) }
+
 fn Units.amount(self, cm: Int, inches: Int) -> Text {
   match self {
     :metric => if cm < 100 { "{cm} cm" } else { metres(cm) }
