@@ -9,6 +9,7 @@ import ./controls/toolbar { Toolbar }
 import ./controls/verdict { Verdict }
 import ./controls/why_not { WhyNot }
 import ./drawings/drawings { Drawings }
+import ./history { Direction }
 import ./job
 import ./links
 import ./rules/choices { Part }
@@ -53,6 +54,11 @@ claim never uses job.travel except [Toolbar, follow_shortcut]
 claim never uses job.open except [links.open_link]
 claim never uses job.open_if_blank except [links.open_link]
 
+// Undo's steps only change along with the plan.
+claim never uses history.record except [job.apply, job.stop_sliding]
+claim never uses history.step except [job.travel]
+claim never uses history.clear except [job.forget_history]
+
 // A link only replaces her sheet once she has agreed.
 claim before job.save(update) {
   if update is :open(_) { dialog.confirm returned true }
@@ -63,8 +69,8 @@ claim before toasts.show(_, kind, duration) { kind == :success or duration == 0s
 claim before toasts.show_with_button(_, _, kind, duration) { kind == :success or duration == 0s }
 
 const commands = [
-  shortcuts.Command { id: job.Direction.back, label: "Undo", keys: "mod+z" },
-  shortcuts.Command { id: job.Direction.forward, label: "Redo", keys: "mod+shift+z" },
+  shortcuts.Command { id: Direction.back, label: "Undo", keys: "mod+z" },
+  shortcuts.Command { id: Direction.forward, label: "Redo", keys: "mod+shift+z" },
 ]
 
 var listener = shortcuts.Listener()

@@ -1,7 +1,7 @@
 // The state of the page, which is kept in the browser, and what follows from it.
 import storage
-import extra/undo
 import ./earlier_storage
+import ./history { Direction }
 import ./rules/choices { Option, Part }
 import ./rules/kit { KitChange, Refusal }
 import ./rules/plan { Change, Plan }
@@ -30,11 +30,10 @@ pub live status = @plan.status()
 // The sheet and the drawings above it all take their figures from this.
 pub live layout = sheet_layout(@setup, @plan.room, @status)
 
-pub var history = undo.History<Plan>.new()
 var before_drag: Plan? = none
 
 fn forget_history() {
-  @history.clear()
+  history.clear()
   @before_drag = none
 }
 
@@ -46,7 +45,7 @@ fn save(update: Update) -> ignorable Plan { @saved.change(it => it.update(update
 fn apply(change: Change) -> ignorable Plan {
   stop_sliding()
   before = save(:change(change, seen: @plan))
-  if @plan != before { @history.record(before) }
+  history.record(before, @plan)
   before
 }
 
@@ -69,7 +68,7 @@ pub fn slide(side: Side, span: Span) {
 }
 
 pub fn stop_sliding() {
-  if @before_drag is some(before) and before != @plan { @history.record(before) }
+  if @before_drag is some(before) { history.record(before, @plan) }
   @before_drag = none
 }
 
@@ -78,16 +77,9 @@ pub fn cancel_sliding(side: Side) {
   stop_sliding()
 }
 
-pub type Direction = back | forward
-
 pub fn travel(direction: Direction) {
   stop_sliding()
-  var restored = copy @plan
-  match direction {
-    :back => @history.undo(edit restored)
-    :forward => @history.redo(edit restored)
-  }
-
+  restored = history.step(direction, @plan)
   save(:change(:adopt(restored), seen: @plan))
 }
 

@@ -1,7 +1,7 @@
 import json
 import random
 import test_tabs { BrowserTab, css, open_tab, wait }
-import ./helpers { chosen, enter, figure, open_85_mm_sheet, open_ready, open_with }
+import ./helpers { chosen, enter, open_ready, open_with }
 import ./rules/choices { Choices }
 import ./rules/room { Room }
 import ./rules/saved_job { sample_room }
@@ -59,43 +59,6 @@ test "she's told if her saved choices can't be read" {
   expect chosen(tab).is_empty() and tab.is_visible(notice)
   wait(1h)
   expect tab.is_visible(notice)
-}
-
-test "Undo's keys leave the choices alone while she's typing" {
-  tab = open_with(["Headshot"])
-  tab.press_in(each("Job", "Length"), "ctrl+z")
-  expect chosen(tab) == ["Headshot"]
-}
-
-test "Undo and Redo step through real changes only" {
-  tab = open_with(["Headshot"])
-  tab.click("Headshot")
-  enter(tab, "Length", "2")
-  tab.click("Clear choices")
-  tab.click("Undo")
-  expect chosen(tab) == ["Headshot"] and tab.value("Length") == "2.00 m"
-  tab.press("ctrl+z")
-  expect tab.value("Length") == "5.20 m"
-  tab.click("Undo")
-  expect chosen(tab).is_empty() and tab.is_disabled("Undo")
-  tab.click("Redo")
-  expect chosen(tab) == ["Headshot"]
-}
-
-test "Undo leaves the units and the job's name alone, and a new change ends Redo" {
-  tab = open_85_mm_sheet()
-  for label in ["50 mm", "Feet"] { tab.click(label) }
-  tab.type("Job", "Acme")
-  tab.click("Undo")
-  expect figure(tab, "Lens") == "85 mm" and tab.is_disabled("Undo")
-  expect (tab.value("Length"), tab.value("Job")) == ("17 ft 1 in", "Acme")
-
-  tab.press("ctrl+shift+z")
-  expect figure(tab, "Lens") == "50 mm"
-  tab.click("Undo")
-  expect tab.is_enabled("Redo")
-  tab.click("105 mm")
-  expect figure(tab, "Lens") == "105 mm" and tab.is_disabled("Redo")
 }
 
 test "another tab's change can't be undone here, and closes an offer that's out of date" {

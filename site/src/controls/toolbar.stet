@@ -1,4 +1,5 @@
 import icons { Icon }
+import ../history
 import ../job
 import ../links
 import ../rules/choices { Choices }
@@ -10,7 +11,7 @@ pub view Toolbar() {
       class="ghost icon"
       aria-label="Undo"
       data-tip="Undo"
-      disabled={not job.history.can_undo()}
+      disabled={not history.can_undo}
       on.click={job.travel(:back)}
     >
       <Icon name={icons.undo_2}/>
@@ -19,7 +20,7 @@ pub view Toolbar() {
       class="ghost icon"
       aria-label="Redo"
       data-tip="Redo"
-      disabled={not job.history.can_redo()}
+      disabled={not history.can_redo}
       on.click={job.travel(:forward)}
     >
       <Icon name={icons.redo_2}/>
