@@ -8,6 +8,7 @@ import ./controls/room_form { RoomForm }
 import ./controls/toolbar { Toolbar }
 import ./controls/verdict { Verdict }
 import ./controls/why_not { WhyNot }
+import ./drag
 import ./drawings/drawings { Drawings }
 import ./history { Direction }
 import ./job
@@ -55,7 +56,7 @@ claim never uses job.open except [links.open_link]
 claim never uses job.open_if_blank except [links.open_link]
 
 // Undo's steps only change along with the plan.
-claim never uses history.record except [job.apply, job.stop_sliding]
+claim never uses history.record except [job.apply, drag.end]
 claim never uses history.step except [job.travel]
 claim never uses history.clear except [job.forget_history]
 

@@ -1,5 +1,6 @@
 // The state of the page, which is kept in the browser, and what follows from it.
 import storage
+import ./drag
 import ./earlier_storage
 import ./history { Direction }
 import ./rules/choices { Option, Part }
@@ -30,11 +31,9 @@ pub live status = @plan.status()
 // The sheet and the drawings above it all take their figures from this.
 pub live layout = sheet_layout(@setup, @plan.room, @status)
 
-var before_drag: Plan? = none
-
 fn forget_history() {
   history.clear()
-  @before_drag = none
+  drag.forget()
 }
 
 // Nothing else writes to storage. The claims in app.stet say so, and say who may call each of the
@@ -43,7 +42,7 @@ fn save(update: Update) -> ignorable Plan { @saved.change(it => it.update(update
 
 // Returns the plan as it was before.
 fn apply(change: Change) -> ignorable Plan {
-  stop_sliding()
+  drag.end()
   before = save(:change(change, seen: @plan))
   history.record(before, @plan)
   before
@@ -61,24 +60,13 @@ pub fn take_offer(way: Plan) { apply(:adopt(way)) }
 // A refusal goes by the kit that's saved, which may be newer than the one that this tab shows.
 pub fn edit_kit(change: KitChange) -> Refusal? { apply(:edit_kit(change)).kit.refusal(change) }
 
-// A whole drag of a slider is one step to undo, which is recorded when it ends.
-pub fn slide(side: Side, span: Span) {
-  before = save(:change(:resize(side, span), seen: @plan))
-  if @before_drag is none { @before_drag = before }
-}
-
-pub fn stop_sliding() {
-  if @before_drag is some(before) { history.record(before, @plan) }
-  @before_drag = none
-}
-
-pub fn cancel_sliding(side: Side) {
-  if @before_drag is some(before) { slide(side, before.room.span(side)) }
-  stop_sliding()
+// Unlike `resize`, this is no step of Undo by itself. It returns the plan as it was before.
+pub fn slide(side: Side, span: Span) -> ignorable Plan {
+  save(:change(:resize(side, span), seen: @plan))
 }
 
 pub fn travel(direction: Direction) {
-  stop_sliding()
+  drag.end()
   restored = history.step(direction, @plan)
   save(:change(:adopt(restored), seen: @plan))
 }

@@ -1,4 +1,5 @@
 import icons { Icon }
+import ../drag
 import ../job
 import ../prose { Prose }
 import ../rules/length_entry { read_side }
@@ -30,7 +31,7 @@ view SideField(side: Side) {
   live span = job.plan.room.span(side)
   live written = job.shown_in.length(@span)
   var draft: Text? = none
-  var draft_before_press: Text? = none
+  live gesture = drag.gesture(side, on.replace_draft: @draft = value)
   var mistake: Text? = none
 
   task forget_mistake {
@@ -80,33 +81,6 @@ view SideField(side: Side) {
     job.resize(side, stepped(@span, steps))
   }
 
-  fn press_slider(press: PointerEvent) {
-    job.stop_sliding()
-    is_mouse = not (press.touch or press.pen)
-    @draft_before_press = if is_mouse { none } else { @draft }
-
-    // A mouse only leaves a field after the slider has jumped, which would split the drag in two.
-    if is_mouse {
-      for any_side in Side.all { Window.report_change("field-{any_side.name}") }
-    }
-  }
-
-  // A finger on the slider leaves the focus in the field, so what she typed there is still waiting.
-  fn slide(to: Span) {
-    if give_way_to_scroll.running { return }
-    @draft = none
-    job.slide(side, to)
-  }
-
-  // In a slanting scroll, the browser goes on moving the slider until she lifts her finger.
-  action give_way_to_scroll() {
-    restart if running
-
-    @draft = @draft_before_press.take()
-    job.cancel_sliding(side)
-    await Window.wait_for(["touchend", "touchcancel", "pointerdown"])
-  }
-
   <div class="side">
     <label>
       {side.label}
@@ -121,8 +95,8 @@ view SideField(side: Side) {
         on.blur={enter()}
       />
     </label>
-    // A slider jumps to a finger at once, before the browser knows whether she means to scroll.
-    // It reports no change after a drag that ends where it began, though the room may have changed.
+    // A slider reports no change after a drag that ends where it began, though the room may have
+    // changed.
     <input
       type="range"
       aria-label="{side.label} slider"
@@ -132,11 +106,11 @@ view SideField(side: Side) {
       step={span_step}
       value={@span}
       on.keydown={step_by(event)}
-      on.pointerdown={press_slider(event)}
-      on.input={slide(value)}
-      on.change={job.stop_sliding()}
-      on.pointerup={job.stop_sliding()}
-      on.pointercancel={give_way_to_scroll()}
+      on.pointerdown={@gesture.press(event, @draft)}
+      on.input={@gesture.move_to(value)}
+      on.change={drag.end()}
+      on.pointerup={drag.end()}
+      on.pointercancel={@gesture.give_way_to_scroll()}
     />
     <small id="mistake-{side.name}" class="danger mistake" role="alert">
       <Prose text={@mistake else ""}/>
