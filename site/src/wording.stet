@@ -9,8 +9,8 @@ import ./rules/plan { Plan }
 import ./rules/room { Room, Side, Span }
 import ./rules/search { Objections }
 import ./rules/setup { Camera, Setup, longest_focal_length, shortest_focal_length }
+import ./rules/swaps { Swap, swaps }
 import ./rules/units { Units }
-import ./rules/ways_out { Swap, swaps }
 
 pub const hopeless = "Nothing in your kit would do, in any room."
 pub const roll_example = "1.35 m or 53 in"

@@ -1,6 +1,8 @@
 import ./helpers { option_named }
+import ./rules/advice as advice_rules
 import ./rules/choices { Choices, Part }
 import ./rules/kit { sample_kit }
+import ./rules/offers { offers }
 import ./rules/setup { Backdrop }
 import ./rules/test_kits { Story, picked }
 
@@ -59,7 +61,7 @@ test "an offer's words are enough to carry it out" (
   stuck = Plan { room: each(room, shallow_room), choices: others.choosing(option), kit: hers }
   if stuck.status() != :conflict { return }
   for kept in [Choices {}, Choices {}.choosing(option)] {
-    ways = ways_out.ways_out(stuck, kept)
+    ways = offers(stuck, kept)
     buttons = ways.map(way => offer(stuck, way, :metric))
     expect buttons.map(words => carry_out(words, stuck, :metric)) == ways
 
@@ -85,7 +87,7 @@ test "doing as the advice says makes her choices fit, and a centimetre less woul
   stuck = Plan { room: Room { length, width, height }, choices: others.choosing(option), kit: hers }
   if stuck.status() != :conflict { return }
   for kept in [Choices {}, Choices {}.choosing(option)] {
-    advised = ways_out.advice(stuck, kept) else continue
+    advised = advice_rules.advice(stuck, kept) else continue
     expect carry_out(advice(stuck, advised, :metric), stuck, :metric) == advised
     expect carry_out(advice(stuck, advised, :imperial), stuck, :imperial).status() != :conflict
     for side in Side.all.filter(it => advised.room.span(it) > stuck.room.span(it)) {
@@ -108,6 +110,6 @@ test "advice in feet tells apart two rolls that look the same" {
     choices: Choices { backdrop: Backdrop(219) },
   }
 
-  expect ways_out.advice(stuck, Choices {}).map(way => advice(stuck, way, :imperial))
+  expect advice_rules.advice(stuck, Choices {}).map(way => advice(stuck, way, :imperial))
     == "Ask for a room at least 9 ft 2 in wide. Swap 2.19 m paper for 2.18 m paper."
 }

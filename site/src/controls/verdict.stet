@@ -1,12 +1,13 @@
 // Between the plan and the sheet, this says how things stand and what to do next.
 import ../job
 import ../prose { Prose }
+import ../rules/advice { advice }
 import ../rules/choices { Choices, Part, option_in }
+import ../rules/offers { offers }
 import ../rules/search
-import ../rules/ways_out
 import ../wording
 import ./kit_form
-import ./offers { Offers, OpenKit }
+import ./ways_out { Offers, OpenKit }
 
 pub view Verdict() {
   <section id="verdict" class="verdict-{job.status.name}" aria-label="Next step" tabindex="-1">
@@ -33,9 +34,9 @@ view Draft() {
 
 view Conflict() {
   live conflicts = search.conflicts(job.plan.choices, job.plan.room, job.plan.kit)
-  live is_hopeless = ways_out.is_hopeless(job.plan.kit, kept: Choices {})
-  live ways = ways_out.ways_out(job.plan, kept: Choices {})
-  live advice = ways_out.advice(job.plan, kept: Choices {})
+  live is_hopeless = search.is_hopeless(job.plan.kit, kept: Choices {})
+  live ways = offers(job.plan, kept: Choices {})
+  live advised = advice(job.plan, kept: Choices {})
 
   <p>
     <strong class="danger"><Prose text={wording.complaints(@conflicts, job.shown_in)}/></strong>
@@ -50,6 +51,6 @@ view Conflict() {
   if @is_hopeless {
     <OpenKit on.press={kit_form.open()}/>
   } else {
-    <Offers stuck={job.plan} ways={@ways} advice={@advice} on.accept={job.take_offer(value)}/>
+    <Offers stuck={job.plan} ways={@ways} advice={@advised} on.accept={job.take_offer(value)}/>
   }
 }

@@ -4,14 +4,15 @@ import widgets/dialog
 import ../drawings/drawings { Drawings }
 import ../job
 import ../prose { Prose }
+import ../rules/advice { advice }
 import ../rules/choices { Choices, Option, Part, option_in }
 import ../rules/layout { Layout }
+import ../rules/offers { offers }
 import ../rules/plan { Plan }
 import ../rules/search
-import ../rules/ways_out
 import ../wording
 import ./kit_form
-import ./offers { Offers, OpenKit }
+import ./ways_out { Offers, OpenKit }
 
 var asked_about: Option? = none
 
@@ -47,9 +48,9 @@ view Explanation(option: Option) {
   live nearest = search.best_setup(@wished.choices, @wished.room, @wished.kit)
   live conflicts = search.conflicts(@wished.choices, @wished.room, @wished.kit)
   live kept = Choices {}.choosing(option)
-  live is_hopeless = ways_out.is_hopeless(@wished.kit, @kept)
-  live ways = ways_out.ways_out(@wished, @kept)
-  live advice = ways_out.advice(@wished, @kept)
+  live is_hopeless = search.is_hopeless(@wished.kit, @kept)
+  live ways = offers(@wished, @kept)
+  live advised = advice(@wished, @kept)
   live shown_options = Part.all.map(part => wording.name(option_in(@nearest, part), job.shown_in))
 
   <div>
@@ -77,6 +78,6 @@ view Explanation(option: Option) {
       <p><Prose text="Nothing with {@name} fits this room against either wall."/></p>
     }
     <h3><Prose text="To have {@name} anyway"/></h3>
-    <Offers stuck={@wished} ways={@ways} advice={@advice} on.accept={job.take_offer(value)}/>
+    <Offers stuck={@wished} ways={@ways} advice={@advised} on.accept={job.take_offer(value)}/>
   }
 }

@@ -1,7 +1,7 @@
 // Which options are still available. A kit is small, so every complete setup is tried.
 import ./choices { Choices, Option, Part }
 import ./fit { Problem, Reason, are_problems_of, fits, shortfall, total_shortfall }
-import ./kit { Kit }
+import ./kit { Kit, sample_kit }
 import ./needs { has_focal_length, is_owned, really_fits }
 import ./room { Room, largest_room }
 import ./setup { Backdrop, Camera, Framing, Gap, Lens, Setup }
@@ -207,4 +207,32 @@ pub proof fn more_freedom_never_hurts(
   require larger.holds(room)
   claim some_setup_fits(choices, larger, kit)
   claim some_setup_fits(choices.without(opened), room, kit)
+}
+
+// Whether nothing in the kit that keeps these choices would fit any room.
+pub fn is_hopeless(kit: Kit, kept: Choices) -> Bool {
+  claim never panics
+  claim result == not some_setup_fits(kept, largest_room, kit)
+  claim every room: Room { not (result and some_setup_fits(kept, room, kit)) }
+
+  not owned_setups(kept, kit).any(setup => fits(setup, largest_room))
+}
+
+// The sample kit is never hopeless, even if one of its options has to be kept.
+pub proof fn the_sample_always_does(option: Option) {
+  require option.is_in(sample_kit)
+
+  spec kept = Choices {}.choosing(option)
+  claim not is_hopeless(sample_kit, Choices {}) and not is_hopeless(sample_kit, kept)
+
+  // This still fits with any one part replaced.
+  spec roomy = Setup {
+    camera: :full_frame,
+    framing: :half,
+    lens: Lens(200),
+    backdrop: Backdrop(356),
+    gap: :cm50,
+  }
+
+  prove really_fits(kept.filled_from(roomy), largest_room)
 }
