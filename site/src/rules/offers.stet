@@ -1,5 +1,5 @@
 // What can be offered when the choices don't fit the room. Nothing here takes an offer.
-import ./choices { Choices }
+import ./choices { Choices, Part }
 import ./fit { fits }
 import ./needs { is_owned, really_fits }
 import ./plan { Plan }
@@ -76,12 +76,12 @@ fn distinct_compromises(choices: Choices, setups: [Setup]) -> List<Setup> {
   claim every setup in result { setups.has(setup) }
   claim result.first() == setups.first()
 
-  var found = List<Setup>()
+  var found = List<Setup>(), offered = List<List<Part>>()
   for setup in setups {
-    changed = changed_parts(choices, setup)
-    is_covered =
-      found.any(earlier => changed_parts(choices, earlier).all(part => changed.has(part)))
-    if not is_covered { found.push(setup) }
+    changed = changed_parts(choices, moved_to(choices, setup))
+    if offered.any(earlier => earlier.all(part => changed.has(part))) { continue }
+    found.push(setup)
+    offered.push(changed)
   }
 
   found

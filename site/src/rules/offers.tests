@@ -1,5 +1,4 @@
 import ./advice { advice }
-import ./choices { Part }
 import ./kit { prime, sample_kit }
 import ./room { largest_room }
 import ./setup { Backdrop, Lens }

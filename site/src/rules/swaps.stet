@@ -6,6 +6,15 @@ import ./ways_out_specs { are_open_alike }
 
 pub data Swap { key part: Part, from: Option, to: Option }
 
+pub fn changed_parts(before: Choices, after: Choices) -> List<Part> {
+  Part.all.filter(part => match part {
+    :framing => before.framing != after.framing
+    :lens => before.lens != after.lens
+    :backdrop => before.backdrop != after.backdrop
+    :gap => before.gap != after.gap
+  })
+}
+
 // Each choice that differs, so that an offer can say all that it would change.
 pub fn swaps(before: Choices, after: Choices) -> List<Swap> {
   claim every part: Part {
@@ -18,19 +27,8 @@ pub fn swaps(before: Choices, after: Choices) -> List<Swap> {
     before.get(swap.part) == swap.from and after.get(swap.part) == swap.to
   }
 
-  Part.all
-    .filter(part => before.get(part) != after.get(part))
+  changed_parts(before, after)
     .filter_map(part => Swap { part, from: try before.get(part), to: try after.get(part) })
-}
-
-pub fn changed_parts(choices: Choices, setup: Setup) -> List<Part> {
-  hers = choices.filled_from(setup)
-  Part.all.filter(part => match part {
-    :framing => hers.framing != setup.framing
-    :lens => hers.lens != setup.lens
-    :backdrop => hers.backdrop != setup.backdrop
-    :gap => hers.gap != setup.gap
-  })
 }
 
 // The parts that have been chosen take the setup's options, and the open ones stay open.
@@ -48,5 +46,6 @@ pub fn moved_to(choices: Choices, setup: Setup) -> Choices {
 
 // How many choices a setup would change, and then how far.
 pub fn upheaval(choices: Choices, setup: Setup, lists: Lists) -> (Int, Int) {
-  (changed_parts(choices, setup).size, lists.steps(choices.filled_from(setup), setup))
+  changed = changed_parts(choices, moved_to(choices, setup))
+  (changed.size, lists.steps(choices.filled_from(setup), setup))
 }
