@@ -63,8 +63,9 @@ pub fn tape_marks(layout: Layout) -> List<Mark> {
   found
 }
 
-// When a setup fits, every mark is in the room. Only her space to stand may end at the back wall.
-pub proof fn marks_are_on_the_floor(setup: Setup, room: Room) {
+// When a setup fits, every mark is in the room before it's rounded. Only her space to stand may end
+// at the back wall. For the marks that she tapes, see `rounding_does_no_harm` in round_marks.stet.
+pub proof fn unrounded_marks_are_in_the_room(setup: Setup, room: Room) {
   require really_fits(setup, room)
   claim every mark in tape_marks(Layout.of(setup)) {
     0 < mark.at < room.length or (mark.at == room.length and mark.place == :standing_limit)

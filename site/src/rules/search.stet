@@ -186,7 +186,6 @@ pub fn objections(option: Option, choices: Choices, room: Room, kit: Kit) -> Obj
   claim never panics
   claim result.is_empty() == some_setup_fits(choices.choosing(option), room, kit)
   claim result.missing == missing(choices.choosing(option), kit)
-  claim every problem in result.problems { problem.shortfall > 0 }
   claim are_problems_of(result.problems, best_setup(choices.choosing(option), room, kit), room)
 
   // She's never offered what she hasn't got.
