@@ -1,13 +1,11 @@
 // Between the plan and the sheet, this says how things stand and what to do next.
 import ../job
 import ../prose { Prose }
-import ../rules/advice { advice }
 import ../rules/choices { Choices, Part, option_in }
-import ../rules/offers { offers }
-import ../rules/search
+import ../rules/diagnosis { Diagnosis }
 import ../wording
 import ./kit_form
-import ./ways_out { Offers, OpenKit }
+import ./ways_out { WaysOut }
 
 pub view Verdict() {
   <section id="verdict" class="verdict-{job.status.name}" aria-label="Next step" tabindex="-1">
@@ -33,24 +31,18 @@ view Draft() {
 }
 
 view Conflict() {
-  live conflicts = search.conflicts(job.plan.choices, job.plan.room, job.plan.kit)
-  live is_hopeless = search.is_hopeless(job.plan.kit, kept: Choices {})
-  live ways = offers(job.plan, kept: Choices {})
-  live advised = advice(job.plan, kept: Choices {})
+  live diagnosis = Diagnosis.of(job.plan, kept: Choices {})
+  live complaints = wording.complaints(@diagnosis.objections, job.shown_in)
 
   <p>
-    <strong class="danger"><Prose text={wording.complaints(@conflicts, job.shown_in)}/></strong>
-    if @is_hopeless {
+    <strong class="danger"><Prose text={@complaints}/></strong>
+    if @diagnosis.is_hopeless {
       {wording.hopeless}
-    } else if @ways.is_empty() {
+    } else if @diagnosis.offers.is_empty() {
       "Your choices are as you left them. Nothing fits this room against either wall."
     } else {
       "Your choices are as you left them. Any one of these would make it fit:"
     }
   </p>
-  if @is_hopeless {
-    <OpenKit on.press={kit_form.open()}/>
-  } else {
-    <Offers stuck={job.plan} ways={@ways} advice={@advised} on.accept={job.take_offer(value)}/>
-  }
+  <WaysOut diagnosis={@diagnosis} on.open_kit={kit_form.open()}/>
 }

@@ -4,15 +4,13 @@ import widgets/dialog
 import ../drawings/drawings { Drawings }
 import ../job
 import ../prose { Prose }
-import ../rules/advice { advice }
 import ../rules/choices { Choices, Option, Part, option_in }
+import ../rules/diagnosis { Diagnosis }
 import ../rules/layout { Layout }
-import ../rules/offers { offers }
 import ../rules/plan { Plan }
-import ../rules/search
 import ../wording
 import ./kit_form
-import ./ways_out { Offers, OpenKit }
+import ./ways_out { WaysOut }
 
 var asked_about: Option? = none
 
@@ -45,39 +43,34 @@ pub view WhyNot() {
 view Explanation(option: Option) {
   live name = wording.name(option, job.shown_in)
   live wished = Plan { ..job.plan, choices: job.plan.choices.choosing(option) }
-  live nearest = search.best_setup(@wished.choices, @wished.room, @wished.kit)
-  live conflicts = search.conflicts(@wished.choices, @wished.room, @wished.kit)
-  live kept = Choices {}.choosing(option)
-  live is_hopeless = search.is_hopeless(@wished.kit, @kept)
-  live ways = offers(@wished, @kept)
-  live advised = advice(@wished, @kept)
-  live shown_options = Part.all.map(part => wording.name(option_in(@nearest, part), job.shown_in))
+  live diagnosis = Diagnosis.of(@wished, kept: Choices {}.choosing(option))
+  live setup = @wished.shown_setup()
+  live shown_options = Part.all.map(part => wording.name(option_in(@setup, part), job.shown_in))
 
   <div>
-    for absent in @conflicts.missing key absent.part() {
+    for absent in @diagnosis.objections.missing key absent.part() {
       <p class="reason">
         <strong class="danger"><Prose text="{wording.absence(absent, job.shown_in)}."/></strong>
       </p>
     }
-    for problem in @conflicts.problems {
+    for problem in @diagnosis.objections.problems {
       <p class="reason">
         <strong class="danger"><Prose text="{wording.complaint(problem, job.shown_in)}. "/></strong>
-        {wording.consequence(problem.reason, @nearest)}
+        {wording.consequence(problem.reason, @setup)}
       </p>
     }
     <p class="muted">
       <Prose text="This is how it would look with {wording.listed(@shown_options)}."/>
     </p>
   </div>
-  <Drawings setup={@nearest} layout={Layout.of(@nearest)} room={@wished.room} units={job.shown_in}/>
-  if @is_hopeless {
+  <Drawings setup={@setup} layout={Layout.of(@setup)} room={@wished.room} units={job.shown_in}/>
+  if @diagnosis.is_hopeless {
     <p>{wording.hopeless}</p>
-    <OpenKit on.press={leave_for_kit()}/>
   } else {
-    if @ways.is_empty() {
+    if @diagnosis.offers.is_empty() {
       <p><Prose text="Nothing with {@name} fits this room against either wall."/></p>
     }
     <h3><Prose text="To have {@name} anyway"/></h3>
-    <Offers stuck={@wished} ways={@ways} advice={@advised} on.accept={job.take_offer(value)}/>
   }
+  <WaysOut diagnosis={@diagnosis} on.open_kit={leave_for_kit()}/>
 }
