@@ -1,7 +1,27 @@
 import test_tabs { BoundingBox, BrowserTab, becomes_true, css, role, wait }
-import ./helpers { enter, open_ready, open_with }
+import ./helpers { enter, figure, marks_on_sheet, open_ready, open_with }
 
 with test_tabs
+
+test "the example in README.md goes as it's shown" {
+  tab = open_with([])
+  for (side, size) in [("Length", "4.8"), ("Width", "3.2"), ("Ceiling", "2.5")] {
+    enter(tab, side, size)
+  }
+
+  for option in ["Head and shoulders", "85 mm", "1.80 m paper", "1.00 m gap"] { tab.click(option) }
+  expect tab.texts(css(".stamp")) == ["Ready to tape"]
+  expect tab.texts(css("td.mark-name"))
+    == ["A · Backdrop", "B · Sitter", "C · Camera", "D · Keep clear"]
+  expect marks_on_sheet(tab) == ["0.30 m", "1.30 m", "3.00 m", "3.70 m"]
+  expect tab.texts(css("td.from-previous")) == ["0.30 m", "1.00 m", "1.70 m", "0.70 m"]
+
+  expect tab.attribute("200 mm", "aria-description") == "Unavailable. Room 1.20 m too short."
+  tab.click("200 mm")
+  expect tab.texts(css(".offer")) == ["Swap Head and shoulders for Headshot"]
+  tab.click("Change nothing")
+  expect figure(tab, "Lens") == "85 mm"
+}
 
 test "the printout has the plan and the sheet, and no controls" {
   tab = open_ready()
